@@ -1,0 +1,33 @@
+fn road_cells() -> List<Cell> {
+  List
+    .filled_by(width * height, at => Cell { x: at % width, y: at / width })
+    .filter(cell => cell.is_road())
+}
+
+test "every road can be reached from every other" {
+  start = each(road_cells())
+  var reached: List<Cell> = [start], next = 0
+  while next < reached.size {
+    cell = reached[next]
+    for heading in cell.arrows() { _ = reached.push_unique(cell.ahead(heading)) }
+    next += 1
+  }
+
+  expect reached.size == road_cells().size
+}
+
+test "each space has a cell of its own" {
+  space = each(spaces)
+  expect space_at(cell_of(space)) == space
+}
+
+test "a car turns where it may, and otherwise goes straight on or around the bend" {
+  fork = Cell { x: 6, y: 1 }
+  expect fork.steer(:east, :south) == :south
+  expect fork.steer(:east, none) == :east
+  expect fork.steer(:east, :west) == :east
+  expect Cell { x: 12, y: 1 }.steer(:east, none) == :south
+}
+
+expect [space_name(0), space_name(25), space_name(79)] == ["A1", "C6", "H10"]
+expect [steps_from_door(30), steps_from_door(79)] == [1, 17]

@@ -1,0 +1,5 @@
+import ./screen
+
+fn main() {
+  for line in screen.map() { Console.print(line) }
+}
