@@ -1,0 +1,225 @@
+// The rules of the road, and all that a driver can see of the cars and spaces.
+import ./grid { Cell, Heading, Space }
+
+pub const top_speed = 3
+
+// How many turns in a row a car may stand still before it's honked onward.
+pub const longest_stop = 2
+
+pub type Speed = Int where 0 <= it <= top_speed  // In cells per turn.
+pub type Road = Cell where it.is_road()
+
+pub table Driver | title: Str | badge: Str {
+  you            | "You"      | "YOU"
+  rex            | "Rex"      | "REX"
+  zoe            | "Zoe"      | "ZOE"
+}
+
+pub data Car {
+  driver: Driver?,  // A shopper who is driving home isn't one of the drivers.
+  at: Road,
+  heading: Heading,
+  speed: Speed = 1,
+  turns_stopped: Int = 0,
+}
+
+// What a driver asks of the car for one turn. `turn` is the way to take at a fork.
+pub data Move { speed: Speed, turn: Heading? = none }
+
+pub fn Car.must_move(self) -> Bool { @turns_stopped >= longest_stop }
+
+// The nearest to the wanted speed that's allowed. A car can brake at once, but speeds up slowly.
+pub fn Car.allowed_speed(self, wanted: Speed) -> Speed {
+  if wanted == 0 and @must_move() { 1 } else { min(wanted, @speed + 1) }
+}
+
+pub type Stall = occupied | reversing | free | taken(Driver)
+
+pub type Ending = in_the_clear | held_up(by: Driver?) | parked(Space) | left_the_lot
+
+// One turn's driving. The path begins where the car stood, and `car` is how it ends up.
+pub data Trip { path: List<Cell>, car: Car, ending: Ending }
+
+pub type Lot { pub readonly cars: List<Car>, pub readonly stalls: [Stall; grid.space_count] }
+  // No two cars share a cell.
+  claim every i in 0..@cars.size {
+    every j in 0..i { @cars[i].at != @cars[j].at }
+  }
+  // No driver is ever left standing at a free space.
+  claim every car in @cars {
+    if car.driver is not none { not has_free_space(@stalls, car.at) }
+  }
+
+spec fn has_free_space(stalls: [Stall; grid.space_count], cell: Cell) -> Bool {
+  any space in 0..grid.space_count { stalls[space] == :free and grid.mouth(space) == cell }
+}
+
+// A lot with every space occupied, and nobody on its roads.
+pub fn Lot.full() -> Lot { Lot { cars: [], stalls: [:occupied; grid.space_count] } }
+
+pub fn Lot.car_at(self, cell: Cell) -> Car? {
+  claim (result is none) == every car in @cars { car.at != cell }
+
+  try @cars.first_where(car => car.at == cell)
+}
+
+// Returns the position in `cars`, or none once the driver has parked.
+pub fn Lot.find(self, driver: Driver) -> Int? { @cars.find_where(car => car.driver == driver) }
+
+// If the spaces on both sides are free, this is the one that's nearer the door.
+fn Lot.free_space_at(self, cell: Cell) -> Space? {
+  claim (result is not none) == has_free_space(@stalls, cell)
+  claim if result is some(space) { @stalls[space] == :free and grid.mouth(space) == cell }
+
+  var best: Space? = none
+  for space in 0..grid.space_count {
+    if @stalls[space] != :free or grid.mouth(space) != cell { continue }
+    if best is some(other) and grid.steps_from_door(other) <= grid.steps_from_door(space) {
+      continue
+    }
+
+    best = space
+  }
+
+  best
+}
+
+pub fn Lot.admit(edit self, car: Car) {
+  require @car_at(car.at) is none, @free_space_at(car.at) is none
+
+  @cars.push(car)
+}
+
+// The space that a driver wins, or the way out that a shopper takes, on reaching this cell.
+fn Lot.arrival(self, driver: Driver?, cell: Cell) -> Ending {
+  if driver is none {
+    return if cell == grid.exit { :left_the_lot } else { :in_the_clear }
+  }
+
+  if @free_space_at(cell) is some(space) { :parked(space) } else { :in_the_clear }
+}
+
+// Whether the trip keeps to the rules, for this car in this lot.
+spec fn is_lawful(lot: Lot, car: Car, trip: Trip) -> Bool {
+  path = trip.path
+  path.size >= 1
+    and path[0] == car.at
+    and path[path.size - 1] == trip.car.at
+    and trip.car.driver == car.driver
+    // Each step follows an arrow into an empty cell, so nobody is overtaken.
+    and (every i in 1..path.size { grid.follows_arrow(path[i - 1], path[i]) })
+    and (every i in 1..path.size {
+      every other in lot.cars { other.at != path[i] }
+    })
+    // A driver passes no free space, and parks just if the trip ends at one.
+    and (car.driver is none
+      or every i in 1..path.size - 1 { not has_free_space(lot.stalls, path[i]) })
+    and (trip.ending is :parked(_))
+      == (car.driver is not none and path.size > 1 and has_free_space(lot.stalls, trip.car.at))
+    and if trip.ending is :parked(space) {
+      lot.stalls[space] == :free and grid.mouth(space) == trip.car.at
+    } else {
+      true
+    }
+}
+
+// Whether the trip goes as far as it should, and keeps count of the turns spent standing.
+spec fn keeps_pace(lot: Lot, car: Car, move: Move, trip: Trip) -> Bool {
+  distance = trip.path.size - 1
+  is_blocked = any other in lot.cars { grid.follows_arrow(trip.car.at, other.at) }
+  distance <= car.allowed_speed(move.speed)
+    and (trip.ending != :in_the_clear or distance == car.allowed_speed(move.speed))
+    and (trip.ending is not :held_up(_) or is_blocked)
+    and (trip.ending != :left_the_lot or car.driver is none)
+    and (car.turns_stopped < 2 or distance > 0 or is_blocked)
+    and trip.car.turns_stopped == if distance == 0 { car.turns_stopped + 1 } else { 0 }
+}
+
+// Works out where a move would take a car, without making it.
+pub fn Lot.preview(self, car: Car, move: Move) -> Trip {
+  claim is_lawful(self, car, result)
+  claim keeps_pace(self, car, move, result)
+
+  var path: List<Cell> = [car.at], at = car.at, heading = car.heading, ending = Ending.in_the_clear
+  while path.size <= car.allowed_speed(move.speed) and ending == :in_the_clear {
+    invariant if ending is :held_up(_) {
+      @car_at(at.ahead(at.steer(heading, move.turn))) is not none
+    }
+
+    way = at.steer(heading, move.turn)
+    next = at.ahead(way)
+    if @car_at(next) is some(other) {
+      ending = :held_up(other.driver)
+    } else {
+      path.push(next)
+      at = next
+      heading = way
+      ending = @arrival(car.driver, at)
+    }
+  }
+
+  speed = path.size - 1
+  turns_stopped = if speed == 0 { car.turns_stopped + 1 } else { 0 }
+  Trip { path, car: Car { driver: car.driver, at, heading, speed, turns_stopped }, ending }
+}
+
+// Moves the car at this position in `cars`. One that parks or leaves is removed from the list.
+pub fn Lot.drive(edit self, index: Int, move: Move) -> Trip {
+  require 0 <= index < @cars.size
+  claim is_lawful(old self, old @cars[index], result)
+  claim keeps_pace(old self, old @cars[index], move, result)
+
+  // The car ends up where the trip says, and no other car moves.
+  claim @cars
+    == (old @cars)[..index]
+      + (if result.ending is :parked(_) | :left_the_lot { [] } else { [result.car] })
+      + (old @cars)[index + 1..]
+
+  // The space where the driver parked is now theirs, and no other space changes.
+  claim every space in 0..grid.space_count {
+    if result.ending == :parked(space) and result.car.driver is some(driver) {
+      @stalls[space] == :taken(driver)
+    } else {
+      @stalls[space] == (old @stalls)[space]
+    }
+  }
+
+  trip = @preview(@cars[index], move)
+  match trip.ending {
+    :in_the_clear | :held_up(_) => @cars[index] = trip.car
+    :left_the_lot => _ = @cars.remove(index)
+    :parked(space) => {
+      @stalls[space] = :taken(trip.car.driver else panic("only drivers park"))
+      _ = @cars.remove(index)
+    }
+  }
+
+  trip
+}
+
+// Turns on a parked car's reversing lights.
+pub fn Lot.start_engine(edit self, space: Space) {
+  require @stalls[space] == :occupied
+  claim @cars == old @cars
+  claim every other in 0..grid.space_count {
+    @stalls[other] == if other == space { :reversing } else { (old @stalls)[other] }
+  }
+
+  @stalls[space] = :reversing
+}
+
+// Backs a reversing car into the aisle and frees its space. Returns false if a car is in the way.
+pub fn Lot.back_out(edit self, space: Space) -> Bool {
+  require @stalls[space] == :reversing
+  claim result == every car in old @cars { car.at != grid.mouth(space) }
+  claim @cars.size >= old @cars.size and @cars[..old @cars.size] == old @cars
+  claim every other in 0..grid.space_count {
+    @stalls[other] == if result and other == space { :free } else { (old @stalls)[other] }
+  }
+
+  at = grid.mouth(space)
+  if @car_at(at) is not none { return false }
+  @cars.push(Car { driver: none, at, heading: at.steer(:east, none) })
+  @stalls[space] = :free
+  true
+}

@@ -1,0 +1,80 @@
+// In aisle A-B, which runs east, the cell with this x is beside spaces Ax and Bx, up to 5.
+fn in_first_aisle(driver: Driver, x: grid.X, speed: Speed = 3) -> Car {
+  Car { driver, at: Cell { x, y: 1 }, heading: :east, speed }
+}
+
+fn lot_with(cars: [Car]) -> Lot {
+  var lot = Lot.full()
+  for car in cars { lot.admit(car) }
+  lot
+}
+
+fn Lot.move(edit self, driver: Driver, speed: Speed, turn: Heading? = none) -> Trip {
+  @drive(@find(driver) else panic("the driver has parked"), Move { speed, turn })
+}
+
+// Frees a space, and drives its car a little way off.
+fn Lot.vacate(edit self, space: Space) {
+  @start_engine(space)
+  expect @back_out(space)
+  _ = @drive(@cars.size - 1, Move { speed: 2 })
+}
+
+const a3 = 2
+const b3 = 12
+
+test "a car speeds up by one each turn, and can stop at once" {
+  var lot = lot_with([in_first_aisle(:you, 0, speed: 0)])
+  for x in [1, 3, 6, 9] { expect lot.move(:you, 3).car.at.x == x }
+  expect lot.move(:you, 0).car.at.x == 9
+}
+
+test "a car takes the turn that it asks for, but never against an arrow" {
+  var lot = lot_with([in_first_aisle(:you, 5)])
+  expect lot.move(:you, 3, :south).car.at == Cell { x: 6, y: 3 }
+  expect lot.move(:you, 3, each(Heading.north, Heading.east)).car.at == Cell { x: 6, y: 6 }
+}
+
+test "a fast car has to stay behind a slow one" {
+  var lot = lot_with([in_first_aisle(:you, 1), in_first_aisle(:rex, 3)])
+  trip = lot.move(:you, 3)
+  expect trip.ending == :held_up(:rex) and trip.car.at.x == 2 and trip.car.speed == 1
+}
+
+test "a car is honked onward after two turns at rest, unless it's blocked" {
+  var lot = lot_with([in_first_aisle(:you, 1), in_first_aisle(:rex, 3)])
+  for x in [1, 1, 2, 2, 2, 2, 2] { expect lot.move(:you, 0).car.at.x == x }
+  _ = lot.move(:rex, 1)
+  expect lot.move(:you, 0).car.at.x == 3
+}
+
+test "a freed space goes to the first car behind it, and only to that one" {
+  var lot = lot_with([in_first_aisle(:you, 1), in_first_aisle(:rex, 2)])
+  lot.vacate(a3)
+  expect lot.move(:you, 3).ending == :held_up(:rex)
+  expect lot.move(:rex, 3).ending == :parked(a3)
+  expect lot.move(:you, 3).ending == :in_the_clear
+  expect lot.move(:you, 2).car.at.x == 4
+  expect lot.stalls[a3] == :taken(:rex) and lot.find(:rex) is none
+}
+
+test "a car that stops alongside keeps the space shut, and loses it to the car behind" {
+  var lot = lot_with([in_first_aisle(:you, 3), in_first_aisle(:rex, 2)])
+  lot.start_engine(a3)
+  expect not lot.back_out(a3)
+
+  _ = lot.move(:you, 3)
+  expect lot.back_out(a3)
+  expect lot.move(:rex, 1).ending == :held_up(none)
+
+  _ = lot.drive(2, Move { speed: 2 })
+  expect lot.move(:rex, 1).ending == :parked(a3)
+}
+
+test "of two free spaces that face each other, a driver gets the one nearer the door" {
+  var lot = lot_with([in_first_aisle(:you, 2)])
+  lot.vacate(a3)
+  _ = lot.drive(1, Move { speed: 2 })
+  lot.vacate(b3)
+  expect lot.move(:you, 1).ending == :parked(b3)
+}
