@@ -1,0 +1,111 @@
+// Shoppers and their secrets. A shopper's car, errand and whole walk are drawn when the round is
+// dealt and can't be edited. Other modules learn of them only through `Shopper.stage`.
+import random
+import ./grid { Cell, Heading, Space }
+
+const names: List<Text> = ["Amy", "Ben", "Joy", "Kit", "Lou", "Pam"]
+const entrance_turns = [0, 2, 6, 10, 14, 18]
+pub const per_round = 6
+
+// How many of a round's shoppers only drop off a bag. That leaves four spaces for three drivers.
+pub const bag_droppers = 2
+
+pub const loading_turns = 2
+
+pub type Shopper {
+  pub readonly name: Text,
+  appears: Size,
+  route: List<Cell>,  // From the door to the car, with a cell for each turn.
+  car: Space,
+  is_leaving: Bool,
+}
+
+// What anyone in the lot can see a shopper doing.
+pub type Stage =
+  | indoors
+  | walking(trail: List<Cell>)
+  | loading(Space)
+  | starting_engine(Space)
+  | going_back(Space)
+  | gone
+
+pub data Sighting { name: Text, stage: Stage }
+
+fn Shopper.reaches_car(self) -> Int { @appears + @route.size - 1 }
+
+// What the shopper is doing once this many turns have been played.
+pub fn Shopper.stage(self, turn: Int) -> Stage {
+  // The only car that a shopper ever opens is the one that they were dealt.
+  claim if result is :loading(car) | :starting_engine(car) | :going_back(car) {
+    car == @car and turn >= @reaches_car()
+  }
+
+  if turn < @appears { return :indoors }
+  if turn < @reaches_car() { return :walking(copy @route[..=turn - @appears]) }
+
+  turns_at_car = turn - @reaches_car()
+  if turns_at_car < loading_turns { return :loading(@car) }
+  if turns_at_car > loading_turns { return :gone }
+  if @is_leaving { :starting_engine(@car) } else { :going_back(@car) }
+}
+
+// Until they reach their cars, shoppers who have taken the same steps look exactly alike.
+pub proof fn the_car_is_hidden(a: Shopper, b: Shopper, turn: Int) {
+  require a.appears == b.appears, turn < a.reaches_car(), turn < b.reaches_car()
+  require every step in 0..=turn - a.appears { a.route[step] == b.route[step] }
+
+  claim a.stage(turn) == b.stage(turn)
+}
+
+// Nothing shows whether a shopper will drive off until they've finished loading.
+pub proof fn the_errand_is_hidden(shopper: Shopper, turn: Int) {
+  require turn < shopper.reaches_car() + loading_turns
+
+  claim shopper.stage(turn) == Shopper { ..shopper, is_leaving: not shopper.is_leaving }.stage(turn)
+}
+
+// Shoppers make roughly a straight line for their car, with the odd step astray.
+fn step_weight(from: Cell, heading: Heading, car: Cell) -> Int {
+  if from.neighbor(heading) is none { return 0 }
+  distance_that_way = (car.x - from.x) * heading.dx + (car.y - from.y) * heading.dy
+  if distance_that_way > 0 { 10 + 4 * distance_that_way } else { 2 }
+}
+
+// The chance that a shopper who is at `from`, on the way to `car`, steps in that direction.
+pub fn step_chance(from: Cell, heading: Heading, car: Cell) -> F64 {
+  total = Heading.all.sum(other => step_weight(from, other, car))
+  F64(step_weight(from, heading, car)) / F64(total)
+}
+
+fn wander(edit rng: random.Rng, car: Cell) -> List<Cell> {
+  var route: List<Cell> = [grid.door], at = grid.door
+  while at != car {
+    chances = Heading.all.map(heading => step_chance(at, heading, car))
+    choice = rng.weighted(chances) else panic("there's always somewhere to step")
+    at = at.neighbor(Heading.all[choice]) else panic("a step off the lot has no chance")
+    route.push(at)
+  }
+
+  route
+}
+
+// Deals one round's shoppers, each with a different car.
+pub fn deal(edit rng: random.Rng) -> List<Shopper> {
+  cars = rng.sample(grid.spaces, per_round)
+  var is_leaving = List.filled_by(per_round, i => i >= bag_droppers)
+  rng.shuffle(edit is_leaving)
+
+  var shoppers = List<Shopper>()
+  for i, car in cars {
+    route = wander(edit rng, grid.cell_of(car))
+    shoppers.push(Shopper {
+      name: names[i],
+      appears: entrance_turns[i],
+      route,
+      car,
+      is_leaving: is_leaving[i],
+    })
+  }
+
+  shoppers
+}
