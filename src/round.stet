@@ -1,0 +1,125 @@
+// One round: the drivers move one after another, and then the shoppers and their cars do.
+import random
+import ./grid { Cell, Heading, Space }
+import ./score { Turn }
+import ./shoppers { Shopper, Sighting }
+import ./traffic { Car, Driver, Lot, Move }
+
+// Where the drivers start, in the order that they move.
+const starts: List<(Cell, Heading)> = [
+  (Cell { x: 12, y: 2 }, :south),
+  (Cell { x: 6, y: 5 }, :south),
+  (Cell { x: 0, y: 9 }, :north),
+]
+
+// Going south at every fork leads to the exit from anywhere.
+const drive_home = Move { speed: 2, turn: :south }
+
+pub data Parking { driver: Driver, space: Space, turn: Turn }
+
+pub fn Parking.points(self) -> Int { score.points(@turn, @space) }
+
+pub type Event =
+  | honked(Driver)
+  | held_up(Driver, by: Driver?)
+  | parked(Parking)
+  | came_out(shopper: Text)
+  | opened_trunk(shopper: Text, Space)
+  | started_engine(shopper: Text, Space)
+  | went_back(shopper: Text, Space)
+  | backed_out(Space)
+  | boxed_in(Space)
+
+// All that a driver knows. The screen and the computer drivers are given this, and never a Round.
+pub data View { turn: Turn, lot: Lot, shoppers: List<Sighting> }
+
+pub type Round {
+  lot: Lot,
+  shoppers: List<Shopper>,
+  order: List<Driver>,
+  turn: Turn = 1,
+  // Those who have yet to move this turn. It's empty once the round is over.
+  waiting: List<Driver>,
+  pub readonly parkings: List<Parking> = [],
+}
+
+// The drivers change places from one round to the next, so that each has every start in turn.
+pub fn Round.deal(edit rng: random.Rng, number: Size) -> Round {
+  order = List.filled_by(starts.size, seat => Driver.all[(seat + number) % starts.size])
+  var lot = Lot.full()
+
+  // allow(slow-guard): the check runs three times a round.
+  for seat, (at, heading) in starts { lot.admit(Car { driver: order[seat], at, heading }) }
+  Round { lot, shoppers: shoppers.deal(edit rng), order, waiting: order }
+}
+
+// Returns none once the round is over.
+pub fn Round.next_driver(self) -> Driver? { try @waiting.first() }
+
+pub fn Round.view(self) -> View {
+  sightings =
+    @shoppers.map(shopper => Sighting { name: shopper.name, stage: shopper.stage(@turn - 1) })
+  View { turn: @turn, lot: @lot, shoppers: sightings }
+}
+
+// Makes the next driver's move, and finishes the turn if that was its last.
+pub fn Round.play(edit self, move: Move) -> List<Event> {
+  require @next_driver() is not none
+
+  // Whatever the drivers do, every shopper keeps their car, their errand and their walk.
+  claim @shoppers == old @shoppers
+
+  driver = @waiting.remove(0)
+  index = @lot.find(driver) else panic("a driver who has parked doesn't move")
+  var events = List<Event>()
+  if move.speed == 0 and @lot.cars[index].must_move() { events.push(:honked(driver)) }
+
+  match @lot.drive(index, move).ending {
+    :in_the_clear | :left_the_lot => {}
+    :held_up(other) => events.push(:held_up(driver, other))
+    :parked(space) => {
+      parking = Parking { driver, space, turn: @turn }
+      @parkings.push(parking)
+      events.push(:parked(parking))
+    }
+  }
+
+  if @waiting.is_empty() { @finish_turn(edit events) }
+  events
+}
+
+fn Round.finish_turn(edit self, edit events: List<Event>) {
+  searching = @order.filter(driver => @lot.find(driver) is not none)
+  if searching.is_empty() or @turn == score.last_turn { return }
+
+  move_departing_cars(edit @lot, edit events)
+  for shopper in @shoppers { move_shopper(shopper, @turn, edit @lot, edit events) }
+  @turn += 1
+  @waiting = searching
+}
+
+fn move_departing_cars(edit lot: Lot, edit events: List<Event>) {
+  // This goes backward because a car that leaves is removed from the list.
+  for index in reverse 0..lot.cars.size {
+    if lot.cars[index].driver is none { _ = lot.drive(index, drive_home) }
+  }
+
+  for space in grid.spaces {
+    if lot.stalls[space] != :reversing { continue }
+    events.push(if lot.back_out(space) { :backed_out(space) } else { :boxed_in(space) })
+  }
+}
+
+fn move_shopper(shopper: Shopper, turn: Turn, edit lot: Lot, edit events: List<Event>) {
+  before = shopper.stage(turn - 1)
+  match shopper.stage(turn) {
+    :indoors | :gone => {}
+    :walking(_) => if before == :indoors { events.push(:came_out(shopper.name)) }
+    :loading(space) => if before is :walking(_) { events.push(:opened_trunk(shopper.name, space)) }
+    :going_back(space) => events.push(:went_back(shopper.name, space))
+    :starting_engine(space) => {
+      lot.start_engine(space)
+      events.push(:started_engine(shopper.name, space))
+    }
+  }
+}

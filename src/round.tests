@@ -1,0 +1,75 @@
+fn dealt(seed: Int, number: Size = 0) -> Round {
+  var rng = random.new(seed)
+  Round.deal(edit rng, number)
+}
+
+// Plays to the end, going through the moves again and again. Returns each view, and every event.
+fn play_out(edit round: Round, moves: [Move]) -> (List<View>, List<Event>) {
+  var views = List<View>(), events = List<Event>()
+  while round.next_driver() is not none {
+    move = if moves.is_empty() { Move { speed: 0 } } else { moves[views.size % moves.size] }
+    views.push(round.view())
+    events.append(round.play(move))
+  }
+
+  (views, events)
+}
+
+test "over three rounds, each driver has each start and moves first once" {
+  orders = List.filled_by(3, number => dealt(1, number).order)
+  expect orders == [[:you, :rex, :zoe], [:rex, :zoe, :you], [:zoe, :you, :rex]]
+}
+
+test "a round ends when all have parked, each in a space that was freed, or on turn 40" (
+  seed: Int,
+  moves: List<Move>,
+) {
+  var round = dealt(seed)
+  (views, events) = play_out(edit round, moves)
+  expect round.parkings.size == 3 or round.turn == 40
+
+  for driver in Driver.all {
+    parkings = round.parkings.filter(parking => parking.driver == driver)
+    turns_played = if parkings.first() is some(parking) { parking.turn } else { 40 }
+    expect parkings.size == if round.lot.find(driver) is none { 1 } else { 0 }
+    expect views.any(view => view.turn == turns_played and view.lot.find(driver) is not none)
+  }
+
+  expect views.size == round.parkings.sum(parking => parking.turn) + 40 * (3 - round.parkings.size)
+  for parking in round.parkings {
+    expect round.lot.stalls[parking.space] == :taken(parking.driver)
+    expect events.count(event => event == :backed_out(parking.space)) == 1
+    expect events.any(event => event is :started_engine(_, space) and space == parking.space)
+  }
+}
+
+test "shoppers do the same whatever the drivers do" (
+  seed: Int,
+  one: List<Move>,
+  other: List<Move>,
+) {
+  var first = dealt(seed), second = dealt(seed)
+  (first_views, _) = play_out(edit first, one)
+  (second_views, _) = play_out(edit second, other)
+  for view in first_views {
+    if second_views.first_where(it => it.turn == view.turn) is some(same_turn) {
+      expect view.shoppers == same_turn.shoppers
+    }
+  }
+}
+
+test "drivers who never touch the pedal are honked along, a cell in every three turns" {
+  var round = dealt(1), events = List<Event>()
+  for _ in 0..3 * 6 { events.append(round.play(Move { speed: 0 })) }
+  expect events.count(event => event == :honked(:you)) == 2
+  expect round.lot.cars[0].at == Cell { x: 12, y: 4 }
+}
+
+test "a shopper's car backs out and finds the exit from any space" {
+  space = each(grid.spaces)
+  var lot = Lot.full(), events = List<Event>()
+  lot.start_engine(space)
+  for _ in 0..30 { move_departing_cars(edit lot, edit events) }
+  expect events == [:backed_out(space)]
+  expect lot.cars.is_empty() and lot.stalls[space] == :free
+}
