@@ -1,0 +1,32 @@
+// Guesses which car a shopper is walking to, from their footsteps alone.
+import ./grid { Cell, Heading }
+import ./shoppers
+import ./traffic { Lot }
+
+// The chance of each space, by its number. It starts even among the parked cars, and Bayes' rule
+// updates it with each footstep.
+pub fn chances(lot: Lot, trail: [Cell]) -> List<F64> {
+  var guess = grid.spaces.map(space => if lot.stalls[space] == :occupied { 1.0 } else { 0.0 })
+  normalize(edit guess)
+  for step in 1..trail.size { observe_step(edit guess, trail[step - 1], trail[step]) }
+  guess
+}
+
+fn observe_step(edit guess: List<F64>, from: Cell, to: Cell) {
+  heading =
+    Heading.all.first_where(way => from.neighbor(way) == to) else panic("a trail has no gaps")
+  for space in grid.spaces {
+    car = grid.cell_of(space)
+
+    // A shopper who had reached their own car would be opening it, and not walking.
+    guess[space] *= if car == to { 0.0 } else { shoppers.step_chance(from, heading, car) }
+  }
+
+  normalize(edit guess)
+}
+
+fn normalize(edit weights: List<F64>) {
+  total = weights.sum()
+  if total <= 0.0 { panic("the shopper's own car is always still possible") }
+  for edit weight in weights { weight /= total }
+}
