@@ -163,6 +163,26 @@ pub fn Lot.preview(self, car: Car, move: Move) -> Trip {
   Trip { path, car: Car { driver: car.driver, at, heading, speed, turns_stopped }, ending }
 }
 
+pub data Option { move: Move, trip: Trip }
+
+// One move for each place that the car can get to this turn, naming a turn only if it needs one.
+pub fn Lot.options(self, car: Car) -> List<Option> {
+  turns: List<Heading?> = [none, :north, :east, :south, :west]
+  var options = List<Option>()
+  for speed in 0..=top_speed {
+    if car.allowed_speed(speed) != speed { continue }
+    for turn in turns {
+      move = Move { speed, turn }
+      trip = @preview(car, move)
+      if options.all(other => other.trip.car.at != trip.car.at) {
+        options.push(Option { move, trip })
+      }
+    }
+  }
+
+  options
+}
+
 // Moves the car at this position in `cars`. One that parks or leaves is removed from the list.
 pub fn Lot.drive(edit self, index: Int, move: Move) -> Trip {
   require 0 <= index < @cars.size

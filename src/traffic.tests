@@ -78,3 +78,14 @@ test "of two free spaces that face each other, a driver gets the one nearer the 
   lot.vacate(b3)
   expect lot.move(:you, 1).ending == :parked(b3)
 }
+
+test "a car's options are the different places that it can get to" {
+  lot = lot_with([in_first_aisle(:you, 5), in_first_aisle(:rex, 8)])
+  expect lot.options(lot.cars[0]).map(option => option.move) == [
+    Move { speed: 0 },
+    Move { speed: 1 },
+    Move { speed: 2 },
+    Move { speed: 2, turn: :south },
+    Move { speed: 3, turn: :south },
+  ]
+}
