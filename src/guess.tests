@@ -41,7 +41,7 @@ test "guesses come true about as often as they say, and far more often than blin
         guess = chances(Lot.full(), trail)
         favorite: Space = grid.spaces.max_by(space => guess[space]) else panic("no spaces")
         expected_hits += guess[favorite]
-        if stages.has(:loading(favorite)) { hits += 1 }
+        if stages.has(:loading(favorite, 1)) { hits += 1 }
         tries += 1
       }
     }

@@ -84,18 +84,22 @@ pub fn Round.play(edit self, move: Move) -> List<Event> {
     }
   }
 
-  if @waiting.is_empty() { @finish_turn(edit events) }
+  if @parkings.size == shoppers.leavers {
+    @waiting.clear()  // There's nothing left to win.
+  } else if @waiting.is_empty() {
+    @finish_turn(edit events)
+  }
+
   events
 }
 
 fn Round.finish_turn(edit self, edit events: List<Event>) {
-  searching = @order.filter(driver => @lot.find(driver) is not none)
-  if searching.is_empty() or @turn == score.last_turn { return }
+  if @turn == score.last_turn { return }
 
   move_departing_cars(edit @lot, edit events)
   for shopper in @shoppers { move_shopper(shopper, @turn, edit @lot, edit events) }
   @turn += 1
-  @waiting = searching
+  @waiting = @order.filter(driver => @lot.find(driver) is not none)
 }
 
 fn move_departing_cars(edit lot: Lot, edit events: List<Event>) {
@@ -115,7 +119,9 @@ fn move_shopper(shopper: Shopper, turn: Turn, edit lot: Lot, edit events: List<E
   match shopper.stage(turn) {
     :indoors | :gone => {}
     :walking(_) => if before == :indoors { events.push(:came_out(shopper.name)) }
-    :loading(space) => if before is :walking(_) { events.push(:opened_trunk(shopper.name, space)) }
+    :loading(space, _) => if before is :walking(_) {
+      events.push(:opened_trunk(shopper.name, space))
+    }
     :going_back(space) => events.push(:went_back(shopper.name, space))
     :starting_engine(space) => {
       lot.start_engine(space)

@@ -20,22 +20,31 @@ test "over three rounds, each driver has each start and moves first once" {
   expect orders == [[:you, :rex, :zoe], [:rex, :zoe, :you], [:zoe, :you, :rex]]
 }
 
-test "a round ends when all have parked, each in a space that was freed, or on turn 40" (
+test "a round ends on turn 40, or as soon as two drivers have parked in freed spaces" (
   seed: Int,
   moves: List<Move>,
 ) {
   var round = dealt(seed)
   (views, events) = play_out(edit round, moves)
-  expect round.parkings.size == 3 or round.turn == 40
-
-  for driver in Driver.all {
-    parkings = round.parkings.filter(parking => parking.driver == driver)
-    turns_played = if parkings.first() is some(parking) { parking.turn } else { 40 }
-    expect parkings.size == if round.lot.find(driver) is none { 1 } else { 0 }
-    expect views.any(view => view.turn == turns_played and view.lot.find(driver) is not none)
+  if round.parkings.size < 2 {
+    expect round.turn == 40
+  } else {
+    expect events.last() is some(:parked(_))
   }
 
-  expect views.size == round.parkings.sum(parking => parking.turn) + 40 * (3 - round.parkings.size)
+  expect round.parkings.size <= 2
+
+  for driver in Driver.all {
+    parkings = round.parkings.count(parking => parking.driver == driver)
+    expect parkings == if round.lot.find(driver) is none { 1 } else { 0 }
+  }
+
+  // On every turn before the last, each driver who is still looking moves once.
+  for turn in 1..round.turn {
+    parked = round.parkings.count(parking => parking.turn < turn)
+    expect views.count(view => view.turn == turn) == 3 - parked
+  }
+
   for parking in round.parkings {
     expect round.lot.stalls[parking.space] == :taken(parking.driver)
     expect events.count(event => event == :backed_out(parking.space)) == 1

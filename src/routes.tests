@@ -1,3 +1,5 @@
+import ./grid { Cell }
+
 const corner = Cell { x: 0, y: 1 }
 
 fn stopped_at(at: Road) -> Car { Car { driver: :rex, at, heading: :south, speed: 0 } }

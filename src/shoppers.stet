@@ -3,12 +3,12 @@
 import random
 import ./grid { Cell, Heading, Space }
 
-const names: List<Text> = ["Amy", "Ben", "Joy", "Kit", "Lou", "Pam"]
-const entrance_turns = [0, 2, 6, 10, 14, 18]
-pub const per_round = 6
+const names: List<Text> = ["Amy", "Joy", "Kit", "Lou"]
+const entrance_turns = [0, 2, 6, 10]
+pub const per_round = 4
 
-// How many of a round's shoppers only drop off a bag. That leaves four spaces for three drivers.
-pub const bag_droppers = 2
+// How many of them drive off. The others only drop off a bag, so one driver goes without a space.
+pub const leavers = 2
 
 pub const loading_turns = 2
 
@@ -24,7 +24,7 @@ pub type Shopper {
 pub type Stage =
   | indoors
   | walking(trail: List<Cell>)
-  | loading(Space)
+  | loading(Space, turns_left: Int)
   | starting_engine(Space)
   | going_back(Space)
   | gone
@@ -36,7 +36,7 @@ fn Shopper.reaches_car(self) -> Int { @appears + @route.size - 1 }
 // What the shopper is doing once this many turns have been played.
 pub fn Shopper.stage(self, turn: Int) -> Stage {
   // The only car that a shopper ever opens is the one that they were dealt.
-  claim if result is :loading(car) | :starting_engine(car) | :going_back(car) {
+  claim if result is :loading(car, _) | :starting_engine(car) | :going_back(car) {
     car == @car and turn >= @reaches_car()
   }
 
@@ -44,7 +44,7 @@ pub fn Shopper.stage(self, turn: Int) -> Stage {
   if turn < @reaches_car() { return :walking(copy @route[..=turn - @appears]) }
 
   turns_at_car = turn - @reaches_car()
-  if turns_at_car < loading_turns { return :loading(@car) }
+  if turns_at_car < loading_turns { return :loading(@car, loading_turns - turns_at_car) }
   if turns_at_car > loading_turns { return :gone }
   if @is_leaving { :starting_engine(@car) } else { :going_back(@car) }
 }
@@ -92,7 +92,7 @@ fn wander(edit rng: random.Rng, car: Cell) -> List<Cell> {
 // Deals one round's shoppers, each with a different car.
 pub fn deal(edit rng: random.Rng) -> List<Shopper> {
   cars = rng.sample(grid.spaces, per_round)
-  var is_leaving = List.filled_by(per_round, i => i >= bag_droppers)
+  var is_leaving = List.filled_by(per_round, i => i < leavers)
   rng.shuffle(edit is_leaving)
 
   var shoppers = List<Shopper>()

@@ -3,10 +3,10 @@ fn dealt(seed: Int) -> List<Shopper> {
   deal(edit rng)
 }
 
-test "shoppers have different cars, and four of them drive off" (seed: Int) {
+test "shoppers have different cars, and two of them drive off" (seed: Int) {
   shoppers = dealt(seed)
-  expect Set.of(shoppers.map(shopper => shopper.car)).size == 6
-  expect shoppers.count(shopper => shopper.is_leaving) == 4
+  expect Set.of(shoppers.map(shopper => shopper.car)).size == 4
+  expect shoppers.count(shopper => shopper.is_leaving) == 2
 }
 
 test "a shopper walks from the door a step at a time, and stops on reaching their car" (seed: Int) {
@@ -28,8 +28,8 @@ test "a shopper walks, loads the car, and then drives off or goes back" {
     :indoors,
     :walking(route[..1]),
     :walking(route[..2]),
-    :loading(d2),
-    :loading(d2),
+    :loading(d2, 2),
+    :loading(d2, 1),
     if is_leaving { :starting_engine(d2) } else { :going_back(d2) },
     :gone,
   ]

@@ -1,0 +1,152 @@
+// The computer drivers. One tries each of its moves, estimates the points that every driver could
+// then expect, and picks the move that's best for itself and worst for the others.
+import ./grid { Space }
+import ./guess
+import ./round { View }
+import ./routes { Routes }
+import ./score
+import ./shoppers
+import ./traffic { Car, Driver, Lot, Move }
+
+// How much a driver cares about costing the others a point, compared with winning one.
+pub table spite(driver: Driver) -> F64 {
+  :rex => 0.7
+  :zoe => 0.2
+  :you => 0.5
+}
+
+// A space that may open, and how many turns from now it could then be entered.
+data Prospect { space: Space, chance: F64, wait: F64 }
+
+// One shopper's prospects, of which at most one comes true, or a space that's certain to open.
+type Lead = List<Prospect>
+
+// After its lights come on, a car takes a turn to back out and another to clear the way.
+const turns_to_pull_out = 2
+const turns_per_step = 1.25  // Shoppers stray a little.
+const cells_in_a_lap = 18
+
+// Everyone knows how many shoppers drive off, so each errand that's seen changes the odds of the
+// rest.
+pub fn chance_of_leaving(view: View) -> F64 {
+  seen_leaving = view.lot.stalls.count(stall => stall != :occupied)
+  undecided =
+    view.shoppers.count(shopper => shopper.stage is :indoors | :walking(_) | :loading(_, _))
+  if undecided == 0 { 0.0 } else { F64(shoppers.leavers - seen_leaving) / F64(undecided) }
+}
+
+fn shopper_leads(view: View) -> List<Lead> {
+  leaving = chance_of_leaving(view)
+  view.shoppers.filter_map(shopper => match shopper.stage {
+    :walking(trail) => some(walking_lead(view.lot, trail, leaving))
+    :loading(space, turns_left) =>
+      some([Prospect { space, chance: leaving, wait: F64(turns_left + turns_to_pull_out) }])
+    :indoors | :starting_engine(_) | :going_back(_) | :gone => none
+  })
+}
+
+fn walking_lead(lot: Lot, trail: [grid.Cell], leaving: F64) -> Lead {
+  chances = guess.chances(lot, trail)
+  grid.spaces.map(space => {
+    walk = turns_per_step * F64(trail[trail.size - 1].steps_to(grid.cell_of(space)))
+    wait = walk + F64(shoppers.loading_turns + turns_to_pull_out)
+    Prospect { space, chance: leaving * chances[space], wait }
+  })
+}
+
+fn certain_leads(lot: Lot) -> List<Lead> {
+  grid.spaces.filter_map(space => match lot.stalls[space] {
+    :free => some([Prospect { space, chance: 1.0, wait: 1.0 }])
+    :reversing => some([Prospect { space, chance: 1.0, wait: F64(turns_to_pull_out) }])
+    :occupied | :taken(_) => none
+  })
+}
+
+// A driver who is still looking, with their routes on empty roads and among the other drivers.
+data Racer { car: Car, open_roads: Routes, in_traffic: Routes }
+
+fn racers(lot: Lot) -> List<Racer> {
+  cars = lot.cars.filter(car => car.driver is not none)
+  cars.map(car => Racer {
+    car,
+    open_roads: Routes.from(car.at, []),
+    in_traffic: Routes.from(car.at, cars.filter(other => other != car)),
+  })
+}
+
+// How soon this driver could be first in line for the space.
+fn Racer.turns_to(self, prospect: Prospect) -> F64 {
+  mouth = grid.mouth(prospect.space)
+  cells_lost_speeding_up = [3, 1, 0, 0][@car.speed]
+  var cells = @in_traffic.to(mouth) + cells_lost_speeding_up
+
+  // One who gets there too early is honked past it, and has to come around again.
+  stops_left = max(traffic.longest_stop - @car.turns_stopped, 0)
+  longest_crawl = stops_left + (traffic.longest_stop + 1) * (@open_roads.to(mouth) - 1)
+  if F64(longest_crawl + turns_to_pull_out) < prospect.wait { cells += cells_in_a_lap }
+
+  F64(cells) / F64(traffic.top_speed)
+}
+
+// The chance of winning a lead's space, and the points for it multiplied by that chance.
+data Hope { chance: F64 = 0.0, points: F64 = 0.0 }
+
+// Shares out a lead among the racers. A head start counts for less when the space is far off in
+// time.
+fn hopes(racers: [Racer], lead: Lead, turn: score.Turn) -> List<Hope> {
+  var shares = List.filled(racers.size, Hope {})
+  for prospect in lead {
+    times = racers.map(racer => racer.turns_to(prospect))
+    odds = times.map(time => (-time / (0.4 + 0.1 * prospect.wait)).exp())
+    for i, time in times {
+      chance = prospect.chance * odds[i] / odds.sum()
+      delay_cost = F64(score.cost_of_a_turn) * max(time, prospect.wait)
+      shares[i].chance += chance
+      shares[i].points += chance * max(F64(score.points(turn, prospect.space)) - delay_cost, 1.0)
+    }
+  }
+
+  shares
+}
+
+// A driver parks only once, so each hope counts only if the better ones come to nothing.
+fn expected_points(hopes: [Hope]) -> F64 {
+  var points = 0.0, still_looking = 1.0
+  for hope in hopes.filter(it => it.chance > 0.0).sorted_by(it => -it.points / it.chance) {
+    points += still_looking * hope.points
+    still_looking *= 1.0 - hope.chance
+  }
+
+  points
+}
+
+// What the driver can expect from here on, less a share of what the others can.
+fn outlook(lot: Lot, leads: [Lead], turn: score.Turn, driver: Driver, spite: F64) -> F64 {
+  field = racers(lot)
+  hopes_by_lead = leads.map(lead => hopes(field, lead, turn))
+  var total = 0.0
+  for i, racer in field {
+    points = expected_points(hopes_by_lead.map(shares => shares[i]))
+    total += if racer.car.driver == driver { points } else { -spite * points / 2.0 }
+  }
+
+  total
+}
+
+fn best_move(view: View, driver: Driver, spite: F64) -> Move {
+  index = view.lot.find(driver) else panic("a driver who has parked doesn't move")
+  options = view.lot.options(view.lot.cars[index])
+  from_shoppers = shopper_leads(view)
+  best = options.find_max_by(option => {
+    var lot = copy view.lot
+    trip = lot.drive(index, option.move)
+    won = if trip.ending is :parked(space) { score.points(view.turn, space) } else { 0 }
+    var leads = certain_leads(lot)
+    leads.extend(from_shoppers)
+    F64(won) + outlook(lot, leads, view.turn, driver, spite)
+  })
+
+  options[best else panic("a car always has an option")].move
+}
+
+pub fn choose(view: View, driver: Driver) -> Move { best_move(view, driver, spite(driver)) }

@@ -1,0 +1,120 @@
+import random
+import ./grid { Cell, Heading }
+import ./round { Round }
+import ./shoppers { Sighting, Stage }
+
+fn car(driver: Driver, x: grid.X, y: grid.Y, heading: Heading) -> Car {
+  Car { driver, at: Cell { x, y }, heading, speed: 2 }
+}
+
+fn scene(cars: [Car], stage: Stage) -> View {
+  var lot = Lot.full()
+  for each_car in cars { lot.admit(each_car) }
+  View {
+    turn: 5,
+    lot,
+    shoppers: [Sighting { name: "Amy", stage }]
+      + List.filled(3, Sighting { name: "Joy", stage: :indoors }),
+  }
+}
+
+fn View.drive(edit self, driver: Driver, move: Move) -> traffic.Ending {
+  @lot.drive(@lot.find(driver) else panic("the driver has parked"), move).ending
+}
+
+fn walking(cells: [(grid.X, grid.Y)]) -> Stage { :walking(cells.map(((x, y)) => Cell { x, y })) }
+
+test "a driver at a fork goes the way that the footsteps point" {
+  // She can't wait there for more of them.
+  cars = [Car { ..car(:zoe, 0, 7, :north), speed: 0, turns_stopped: 2 }]
+  to_the_north = walking([(0, 5), (0, 4), (0, 3), (1, 3), (1, 2), (1, 1), (2, 1)])
+  to_the_south = walking([(0, 5), (1, 5), (1, 6), (2, 6), (2, 7), (3, 7)])
+  expect choose(scene(cars, to_the_north), :zoe) == Move { speed: 1 }
+  expect choose(scene(cars, to_the_south), :zoe) == Move { speed: 1, turn: :east }
+}
+
+test "a driver blocks the aisle behind a car that's being loaded, and then takes its space" {
+  a4 = 3
+  var view = scene([car(:rex, 2, 1, :east), car(:you, 1, 1, :east)], :gone)
+  for stage in [Stage.loading(a4, 2), :loading(a4, 1), :starting_engine(a4), :gone] {
+    view.shoppers[0].stage = stage
+    if stage is :starting_engine(_) { view.lot.start_engine(a4) }
+    if stage == :gone { expect view.lot.back_out(a4) }
+    _ = view.drive(:rex, choose(view, :rex))
+    expect view.lot.cars[0].at.x < grid.mouth(a4).x
+    expect view.drive(:you, Move { speed: 3 }) == :held_up(:rex)
+  }
+
+  _ = view.lot.drive(2, Move { speed: 2 })
+  expect view.drive(:rex, choose(view, :rex)) == :parked(a4)
+}
+
+test "a driver who is alone takes the quickest way to a free space, wherever it is" {
+  space = each(grid.spaces)
+  var view = scene([], :gone)
+  view.lot.start_engine(space)
+  expect view.lot.back_out(space)
+  while view.lot.cars.size > 0 { _ = view.lot.drive(0, Move { speed: 2, turn: :south }) }
+  view.lot.admit(car(:rex, 6, 5, :south))
+
+  turns = Routes.from(view.lot.cars[0].at, []).to(grid.mouth(space)).ceil_div(traffic.top_speed)
+  for _ in 1..turns { expect view.drive(:rex, choose(view, :rex)) == :in_the_clear }
+  expect view.drive(:rex, choose(view, :rex)) == :parked(space)
+}
+
+test "a bag that's dropped off makes the other shoppers likelier to leave" {
+  expect chance_of_leaving(scene([], :loading(0, 1))) == 0.5
+  expect chance_of_leaving(scene([], :going_back(0))) == 2.0 / 3.0
+
+  var view = scene([], :starting_engine(0))
+  view.lot.start_engine(0)
+  expect chance_of_leaving(view) == 1.0 / 3.0
+}
+
+// Ways to drive the player's car.
+type Style = like_the_computer | ignoring_footsteps | at_random | circling_by_the_door
+
+fn Style.move(self, view: View, edit dice: random.Rng) -> Move {
+  match self {
+    :like_the_computer => choose(view, :you)
+    :ignoring_footsteps => {
+      hidden = view.shoppers.map(it => if it.stage is :walking(_) {
+        Sighting { ..it, stage: :indoors }
+      } else {
+        it
+      })
+
+      choose(View { ..view, shoppers: hidden }, :you)
+    }
+    :at_random => Move { speed: dice.below(4), turn: dice.choice(Heading.all) }
+    :circling_by_the_door => Move { speed: 3, turn: :west }
+  }
+}
+
+// The player's points against Rex and Zoe, over the same deals for each style.
+fn points_for(style: Style, rounds: Size) -> Int {
+  var rng = random.new(1), dice = random.new(2), points = 0
+  for number in 0..rounds {
+    var game = Round.deal(edit rng, number)
+    while game.next_driver() is some(driver) {
+      view = game.view()
+      _ = game.play(if driver == :you { style.move(view, edit dice) } else { choose(view, driver) })
+    }
+
+    points += game.parkings.sum(parking => if parking.driver == :you {
+      parking.points()
+    } else {
+      0
+    })
+  }
+
+  points
+}
+
+test "the computer's way of driving beats mindless ways by far, and reading footsteps pays" {
+  set_time_limit(120s)
+  computer_points = points_for(:like_the_computer, 210)
+  expect 5 * computer_points > 6 * points_for(:ignoring_footsteps, 210)
+  expect computer_points > 2 * points_for(:at_random, 210)
+  expect computer_points > 2 * points_for(:circling_by_the_door, 210)
+}
