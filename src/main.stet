@@ -1,5 +1,8 @@
+import random
+import ./round { Round }
 import ./screen
 
 fn main() {
-  for line in screen.map() { Console.print(line) }
+  var rng = random.new(1)
+  for line in screen.map(Round.deal(edit rng, 0).view(), []) { Console.print(line) }
 }

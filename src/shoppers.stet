@@ -3,7 +3,7 @@
 import random
 import ./grid { Cell, Heading, Space }
 
-const names: List<Text> = ["Amy", "Joy", "Kit", "Lou"]
+const names: List<Text> = ["Amy", "Joy", "Kit", "Pam"]
 const entrance_turns = [0, 2, 6, 10]
 pub const per_round = 4
 
