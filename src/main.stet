@@ -1,8 +1,101 @@
+// Plays the game on standard input and output, a line at a time.
+import cli
+import io
 import random
-import ./round { Round }
+import ./command
+import ./computer
+import ./round { Event, Round, View }
+import ./score
 import ./screen
+import ./traffic { Move }
+import ./words { Totals }
 
-fn main() {
-  var rng = random.new(1)
-  for line in screen.map(Round.deal(edit rng, 0).view(), []) { Console.print(line) }
+type Rounds = Int where it >= 1, "must be at least 1"
+
+// Following the Shopper: beat two computer drivers to a parking space.
+data Options {
+  seed: Int?,          // deal the same shoppers as another game with this seed
+  rounds: Rounds = 3,  // how many rounds to play
+}
+
+Options is cli.Cli { seed as "--seed N", rounds as "--rounds N" }
+
+// The player typed quit, or the input ended.
+type Quit {}
+
+fn show(heading: Str, view: View, options: [traffic.Option], news: [Event]) {
+  Console.print("\n== {heading} ==")
+  for line in screen.map(view, options) { Console.print(line) }
+  for event in news { Console.print("* {words.news(event)}") }
+}
+
+fn ask_move(edit input: io.Reader, prompt: Str, speed: traffic.Speed) -> Move {
+  loop {
+    Console.print(prompt)
+    line = input.read_line() else fail Quit {}
+    match command.parse(line) {
+      some(:drive(move)) => return move
+      some(:keep_going) => return Move { speed }
+      some(:help) => Console.print(words.instructions())
+      some(:quit) => fail Quit {}
+      none => Console.print(words.not_understood)
+    }
+  }
+}
+
+fn pause(edit input: io.Reader, prompt: Str) {
+  Console.print(prompt)
+  line = input.read_line() else fail Quit {}
+  if command.parse(line) == :quit { fail Quit {} }
+}
+
+fn player_move(edit input: io.Reader, title: Str, view: View, news: [Event]) -> Move {
+  car = view.lot.cars[view.lot.find(:you) else panic("a driver who has parked doesn't move")]
+  options = view.lot.options(car)
+  show("{title}, turn {view.turn} of {score.last_turn}", view, options, news)
+  Console.print(words.drivers(view))
+  ask_move(edit input, words.prompt(options), car.speed)
+}
+
+fn play_round(edit input: io.Reader, title: Str, edit game: Round) {
+  var news = List<Event>()  // What has happened since the player last saw the lot.
+  while game.next_driver() is some(driver) {
+    view = game.view()
+    if driver == :you {
+      news = game.play(player_move(edit input, title, view, news))
+    } else {
+      news.append(game.play(computer.choose(view, driver)))
+    }
+  }
+
+  show("{title} is over", game.view(), [], news)
+}
+
+fn play_game(edit input: io.Reader, seed: Int, rounds: Rounds) {
+  Console.print(words.instructions())
+  var rng = random.new(seed), totals: Totals = [0, 0, 0]
+  for number in 0..rounds {
+    pause(edit input, "\nPress Enter to start round {number + 1}.")
+    var game = Round.deal(edit rng, number)
+    play_round(edit input, "Round {number + 1} of {rounds}", edit game)
+    for parking in game.parkings { totals[Int(parking.driver)] += parking.points() }
+    Console.print(words.standings(totals))
+  }
+
+  Console.print(words.verdict(totals))
+}
+
+fn main() -> u8 {
+  options = cli.read<Options>("shopper") catch e { return cli.report(e) }
+  seed = options.seed else Random.below(1_000_000)
+  var input = io.stdin()
+  play_game(edit input, seed, options.rounds) catch e {
+    match e {
+      Quit(_) => Console.print("You give up and drive home.")
+      io.Error(reason) => return io.report(1, "shopper: {reason}")
+    }
+  }
+
+  Console.print("To meet the same shoppers again, pass --seed {seed}.")
+  0
 }

@@ -1,6 +1,26 @@
 #!/bin/sh
-# Runs the built program, $PROGRAM, in an empty folder.
+# Plays the built program, $PROGRAM, through pipes. It runs in an empty folder.
 set -eu
 
-"$PROGRAM" > out
-grep -q DOOR out
+# Each prompt has to arrive before its answer is typed.
+mkfifo typed printed
+timeout 30 "$PROGRAM" --seed 1 --rounds 1 < typed > printed &
+exec 3> typed
+while IFS= read -r line; do
+  case $line in
+    'Press Enter'*) echo >&3 ;;
+    'Your move?'*) echo 3s >&3 ;;
+  esac
+  printf '%s\n' "$line"
+done < printed > out
+wait $!
+grep -q '^Scores: ' out
+
+# A long game ends, and every line fits an 80-column terminal.
+yes 3w | "$PROGRAM" --seed 2 --rounds 300 > out
+[ "$(grep -c '^Scores: ' out)" = 300 ]
+[ "$(awk 'length > 80' out | wc -l)" = 0 ]
+
+# A very long line is just a mistake.
+{ echo; head -c 10000000 /dev/zero | tr '\0' 3; echo; } | "$PROGRAM" > out
+grep -q '^Type a speed' out

@@ -1,0 +1,18 @@
+import ./screen
+
+test "every move can be typed as the map shows it" (move: Move) {
+  expect parse(screen.move_name(move)) == :drive(move)
+}
+
+test "case and blanks don't matter, and a direction may be spelled out" {
+  expect parse(each("2w", " 2 W ", "2 west", "2West")) == :drive(Move { speed: 2, turn: :west })
+  expect parse(each("", "  ")) == :keep_going
+  expect parse(each("q", "QUIT")) == :quit
+}
+
+test "anything else is refused" {
+  expect parse(each("4", "-1", "11", "s", "2x", "2 s s", "é", "2é")) is none
+  expect parse([255]) is none
+}
+
+test "no line makes the parser panic" (line: List<u8>) { _ = parse(line) }

@@ -1,0 +1,103 @@
+// All that the game says, apart from the map.
+import ./grid { Space, space_name }
+import ./round { Event, View }
+import ./score
+import ./screen
+import ./shoppers
+import ./traffic { Car, Driver, Option }
+
+pub fn instructions() -> Text {
+  """
+    FOLLOWING THE SHOPPER
+
+    The lot is full, and you, Rex and Zoe all want a space. Each round, {shoppers.per_round} shoppers
+    walk out to their cars. Only {shoppers.leavers} drive off, and the rest just drop off a bag.
+    Read their footsteps, and be first in line behind a car when it backs out.
+
+    Every road is one way, with no overtaking. You can brake at once, but gain only
+    1 speed a turn. After {traffic.longest_stop} turns at rest you're honked onward. You park in the
+    first free space that you reach, for {score.full_marks} points, less {score.cost_of_a_turn} for each turn and {score.cost_of_a_step} for
+    each step from the door.
+
+    Type  0 to {traffic.top_speed}    your speed. The map marks where each move would take you
+          3s, 2w    a speed, and the way to turn at a fork: n, e, s or w
+          Enter     the same speed again, straight on
+          help, quit
+
+    Map   [#] parked     ??? being loaded   !!! backing out   [ ] free
+          @A  Amy        a   her footprints  car a shopper driving home
+    """
+}
+
+// Picks the verb that agrees with the driver, as in "You park" and "Rex parks".
+fn does(driver: Driver, for_you: Str, for_others: Str) -> Text {
+  "{driver.title} {if driver == :you { for_you } else { for_others }}"
+}
+
+fn obstacle(driver: Driver?) -> Str {
+  match driver {
+    some(:you) => "you"
+    some(other) => other.title
+    none => "a shopper's car"
+  }
+}
+
+pub fn news(event: Event) -> Text {
+  match event {
+    :honked(driver) => "HONK! {does(driver, "have", "has")} stood still too long."
+    :held_up(driver, other) => "{does(driver, "are", "is")} stuck behind {obstacle(other)}."
+    :parked(parking) => {
+      place = "{space_name(parking.space)}, {grid.steps_from_door(parking.space).with_noun("step", "steps")} from the door"
+      "{does(parking.driver, "park", "parks")} in {place}, on turn {parking.turn}: {parking.points()} points!"
+    }
+    :came_out(name) => "{name} comes out of the store."
+    :opened_trunk(name, space) => "{name} opens the trunk at {space_name(space)}."
+    :started_engine(name, space) => "{name} gets in. Reversing lights at {space_name(space)}!"
+    :went_back(name, space) =>
+      "{name} only left a bag at {space_name(space)}, and goes back inside."
+    :backed_out(space) => "A car backs out, and {space_name(space)} is free!"
+    :boxed_in(space) => "The car in {space_name(space)} can't back out, with another alongside."
+  }
+}
+
+fn pace(car: Car) -> Text {
+  if car.speed > 0 { return "{car.heading.name} at {car.speed}" }
+  if car.must_move() { "must move on" } else { "stopped" }
+}
+
+// A line with each driver's direction and speed, or the space that they've won.
+pub fn drivers(view: View) -> Text {
+  Driver.all
+    .map(driver => {
+      if view.lot.find(driver) is some(index) {
+        return "{driver.title}: {pace(view.lot.cars[index])}"
+      }
+
+      "{driver.title}: parked"
+    })
+    .join("    ")
+}
+
+fn offer(option: Option) -> Text {
+  name = screen.move_name(option.move)
+  if option.trip.ending is :parked(space) { "{name} (parks in {space_name(space)})" } else { name }
+}
+
+pub fn prompt(options: [Option]) -> Text { "Your move? {options.map(offer).join(", ")}" }
+
+pub const not_understood =
+  "Type a speed from 0 to 3, with n, e, s or w to turn, as in 2s. Or type help."
+
+// Each driver's points, in the order of `Driver.all`.
+pub type Totals = [Int; 3]
+
+pub fn standings(totals: Totals) -> Text {
+  ranked = Driver.all.sorted_by(driver => -totals[Int(driver)])
+  "Scores: {ranked.map(driver => "{driver.title} {totals[Int(driver)]}").join(", ")}"
+}
+
+pub fn verdict(totals: Totals) -> Text {
+  leaders = Driver.all.filter(driver => totals.all(points => points <= totals[Int(driver)]))
+  if leaders is [winner] { return "{does(winner, "win", "wins")}!" }
+  "It's a tie: {leaders.map(driver => driver.title).join(" and ")}."
+}
