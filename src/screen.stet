@@ -4,21 +4,18 @@ import ./round { View }
 import ./shoppers { Sighting }
 import ./traffic { Move, Option }
 
-// Each cell has three characters for the ground or a car, and two for shoppers and their
-// footprints.
-const ground_width = 3
 const cell_width = 5
 const margin = 7
 
 // What the player types to make this move.
 pub fn move_name(move: Move) -> Text { "{move.speed}{move.turn?.letter else ""}" }
 
-fn stall(view: View, space: Space) -> Text {
+// A space where something is happening. Returns none for an ordinary parked car.
+fn notable_stall(view: View, space: Space) -> Text? {
   match view.lot.stalls[space] {
-    :occupied => if view.shoppers.any(it => it.stage is :loading(car, _) and car == space) {
-      "???"
-    } else {
-      "[#]"
+    :occupied => {
+      is_loading = view.shoppers.any(it => it.stage is :loading(car, _) and car == space)
+      if is_loading { "???" } else { none }
     }
     :reversing => "!!!"
     :free => "[ ]"
@@ -26,14 +23,26 @@ fn stall(view: View, space: Space) -> Text {
   }
 }
 
-fn ground(view: View, options: [Option], cell: Cell) -> Text {
+// What has to stay visible in this cell, even if a shopper is standing there.
+fn foreground(view: View, options: [Option], cell: Cell) -> Text? {
   if view.lot.car_at(cell) is some(car) { return car.driver?.badge else "car" }
   if options.first_where(option => option.trip.car.at == cell) is some(option) {
     return " {move_name(option.move)}"
   }
 
-  if grid.space_at(cell) is some(space) { return stall(view, space) }
-  " {cell.arrows().map(heading => heading.arrow).join("")}"
+  notable_stall(view, try grid.space_at(cell))
+}
+
+// A parked car or the arrows, with the initials of the shoppers who have walked by.
+fn background(view: View, cell: Cell) -> Text {
+  passed = view.shoppers.filter(shopper => shopper.stage is :walking(trail) and trail.has(cell))
+  footprints = passed.last_items(2).map(shopper => shopper.name[..1].lower_ascii()).join("")
+  if cell.is_road() {
+    return " {cell.arrows().map(heading => heading.arrow).join("")}{footprints}"
+  }
+
+  if grid.space_at(cell) is none { return " {footprints}" }
+  if footprints.is_empty() { "[#]" } else { "[{footprints}]" }
 }
 
 fn position(shopper: Sighting) -> Cell? {
@@ -44,16 +53,21 @@ fn position(shopper: Sighting) -> Cell? {
   }
 }
 
-// Shoppers' initials are in capitals where they stand, and in lower case where they've walked.
-fn on_foot(view: View, cell: Cell) -> Text {
-  here = view.shoppers.filter(shopper => position(shopper) == cell)
-  match here {
-    [] => {
-      passed = view.shoppers.filter(shopper => shopper.stage is :walking(trail) and trail.has(cell))
-      passed.last_items(2).map(shopper => shopper.name[..1].lower_ascii()).join("")
+fn draw_cell(view: View, options: [Option], cell: Cell) -> Text {
+  names = view.shoppers.filter(shopper => position(shopper) == cell).map(shopper => shopper.name)
+  initials = names.map(name => name[..1]).join("")
+  if foreground(view, options, cell) is some(front) {
+    return match names.size {
+      0 => front
+      1 => "{front}@{initials}"
+      else => "{front}{initials[..2]}"
     }
-    [only] => "@{only.name[..1]}"
-    [first, second, ..] => "{first.name[..1]}{second.name[..1]}"
+  }
+
+  match names {
+    [] => background(view, cell)
+    [name] => "@{name}"
+    else => "@{initials}"
   }
 }
 
@@ -79,12 +93,7 @@ pub fn map(view: View, options: [Option]) -> List<Text> {
   for y in 0..grid.height {
     var line = row_label(y)
     for x in 0..grid.width {
-      cell = Cell { x, y }
-      line.add(
-        (ground(view, options, cell).pad_end(ground_width) + on_foot(view, cell)).pad_end(
-          cell_width
-        )
-      )
+      line.add(draw_cell(view, options, Cell { x, y }).pad_end(cell_width))
     }
 
     lines.push(line.trim_end())

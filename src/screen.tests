@@ -21,8 +21,8 @@ test "the map shows cars, spaces, shoppers, footprints and the moves on offer" {
             >    >    >    >    >   YOU   1    2    3    >    >    >    v
     B       ^   [#]  [#]  [#]  [#]  [#]   2s  [#]  [#]  [#]  ???@A[#]   v
     C       ^   [#]  [#]  [#]  [#]  [#]   3s  [#]  [#]  [#]  [#]  [#]   v
-           REX   < j  < @J <    <    <    v<   <    <    <    <    <    v<
-    D DOOR  ^ j [#]j [#]  [#]  [#]  [#]   v   [#]  [#]  [#]  [#]  [#]   v
+           REX   <j  @Joy  <    <    <    v<   <    <    <    <    <    v<
+    D DOOR  ^j  [j]  [#]  [#]  [#]  [#]   v   [#]  [#]  [#]  [#]  [#]   v
     E       ^   [#]  [#]  [ ]  [#]  [#]   v   [#]  [#]  [#]  [#]  [#]   v
             ^>   >    >   car   >    >    >v   >    >    >    >    >    v
     F       ^   [#]  [#]  [#]  [#]  [#]   v   [#]  [#]  [#]  [#]  [#]   v

@@ -24,8 +24,8 @@ pub fn instructions() -> Text {
           Enter     the same speed again, straight on
           help, quit
 
-    Map   [#] parked     ??? being loaded   !!! backing out   [ ] free
-          @A  Amy        a   her footprints  car a shopper driving home
+    Map   [#] parked   ??? being loaded   !!! backing out   [ ] free
+          @Amy or @A, a shopper   a, her footprints   car, a shopper driving home
     """
 }
 
