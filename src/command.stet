@@ -2,13 +2,14 @@
 import ./grid { Heading }
 import ./traffic { Move, Speed }
 
-pub type Command = drive(Move) | keep_going | help | quit
+pub type Command = drive(Move) | keep_going | hint | help | quit
 
 // Returns none for a line that isn't a command.
 pub fn parse(line: [u8]) -> Command? {
   text = (try line.utf8()).trim().lower_ascii()
   match text {
     "" => :keep_going
+    "hint" => :hint
     "help" | "?" => :help
     "quit" | "q" => :quit
     else => :drive(try parse_move(text))

@@ -26,17 +26,8 @@ const turns_to_pull_out = 2
 const turns_per_step = 1.25  // Shoppers stray a little.
 const cells_in_a_lap = 18
 
-// Everyone knows how many shoppers drive off, so each errand that's seen changes the odds of the
-// rest.
-pub fn chance_of_leaving(view: View) -> F64 {
-  seen_leaving = view.lot.stalls.count(stall => stall != :occupied)
-  undecided =
-    view.shoppers.count(shopper => shopper.stage is :indoors | :walking(_) | :loading(_, _))
-  if undecided == 0 { 0.0 } else { F64(shoppers.leavers - seen_leaving) / F64(undecided) }
-}
-
 fn shopper_leads(view: View) -> List<Lead> {
-  leaving = chance_of_leaving(view)
+  leaving = view.chance_of_leaving()
   view.shoppers.filter_map(shopper => match shopper.stage {
     :walking(trail) => some(walking_lead(view.lot, trail, leaving))
     :loading(space, turns_left) =>

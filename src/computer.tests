@@ -63,12 +63,12 @@ test "a driver who is alone takes the quickest way to a free space, wherever it 
 }
 
 test "a bag that's dropped off makes the other shoppers likelier to leave" {
-  expect chance_of_leaving(scene([], :loading(0, 1))) == 0.5
-  expect chance_of_leaving(scene([], :going_back(0))) == 2.0 / 3.0
+  expect scene([], :loading(0, 1)).chance_of_leaving() == 0.5
+  expect scene([], :going_back(0)).chance_of_leaving() == 2.0 / 3.0
 
   var view = scene([], :starting_engine(0))
   view.lot.start_engine(0)
-  expect chance_of_leaving(view) == 1.0 / 3.0
+  expect view.chance_of_leaving() == 1.0 / 3.0
 }
 
 // Ways to drive the player's car.

@@ -7,7 +7,7 @@ import ./computer
 import ./round { Event, Round, View }
 import ./score
 import ./screen
-import ./traffic { Move }
+import ./traffic { Car, Move }
 import ./words { Totals }
 
 type Rounds = Int where it >= 1, "must be at least 1"
@@ -29,13 +29,14 @@ fn show(heading: Str, view: View, options: [traffic.Option], news: [Event]) {
   for event in news { Console.print("* {words.news(event)}") }
 }
 
-fn ask_move(edit input: io.Reader, prompt: Str, speed: traffic.Speed) -> Move {
+fn ask_move(edit input: io.Reader, view: View, car: Car) -> Move {
   loop {
-    Console.print(prompt)
+    Console.print(words.prompt(view.lot.options(car)))
     line = input.read_line() else fail Quit {}
     match command.parse(line) {
       some(:drive(move)) => return move
-      some(:keep_going) => return Move { speed }
+      some(:keep_going) => return Move { speed: car.speed }
+      some(:hint) => Console.print(words.hint(view, computer.choose(view, :you)))
       some(:help) => Console.print(words.instructions())
       some(:quit) => fail Quit {}
       none => Console.print(words.not_understood)
@@ -51,10 +52,10 @@ fn pause(edit input: io.Reader, prompt: Str) {
 
 fn player_move(edit input: io.Reader, title: Str, view: View, news: [Event]) -> Move {
   car = view.lot.cars[view.lot.find(:you) else panic("a driver who has parked doesn't move")]
-  options = view.lot.options(car)
-  show("{title}, turn {view.turn} of {score.last_turn}", view, options, news)
+  show("{title}, turn {view.turn} of {score.last_turn}", view, view.lot.options(car), news)
   Console.print(words.drivers(view))
-  ask_move(edit input, words.prompt(options), car.speed)
+  Console.print(words.odds(view))
+  ask_move(edit input, view, car)
 }
 
 fn play_round(edit input: io.Reader, title: Str, edit game: Round) {
@@ -69,6 +70,7 @@ fn play_round(edit input: io.Reader, title: Str, edit game: Round) {
   }
 
   show("{title} is over", game.view(), [], news)
+  for line in words.still_circling(game.view()) { Console.print(line) }
 }
 
 fn play_game(edit input: io.Reader, seed: Int, rounds: Rounds) {

@@ -15,6 +15,7 @@ test "a game has three rounds, and a seed repeats it" with scenarios {
     moves = "3w\n".repeat(130)
     printed = transcript("--seed 7", moves)
     expect printed.count("Scores: ") == 3 and printed.contains("== Round 3 of 3 is over ==")
+    expect printed.count("left circling") + printed.count(" points!") == 3 * 3
     expect printed.contains(" wins!\n") or printed.contains("You win!\n")
     expect transcript("--seed 7", moves) == printed
   })
@@ -32,6 +33,17 @@ test "help and mistakes cost no turn" with scenarios {
   with_game(() => {
     printed = transcript("--seed 7", "help\n9\nleft\n")
     expect printed.count("FOLLOWING THE SHOPPER") == 2 and printed.count(words.not_understood) == 2
+    expect not printed.contains("turn 2 of 40")
+  })
+}
+
+test "a hint costs no turn, and knows nothing of a shopper who hasn't taken a step" with scenarios {
+  with_game(() => {
+    printed = transcript("--seed {each(1..=3)}", "hint\n")
+    expect printed.contains("2 of the 4 shoppers still to finish will drive off.")
+    expect printed.contains(
+      "Amy's car: A1 1%, A2 1%, A3 1%, A4 1%, A5 1%\nThe computer would play "
+    )
     expect not printed.contains("turn 2 of 40")
   })
 }

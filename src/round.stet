@@ -33,6 +33,20 @@ pub type Event =
 // All that a driver knows. The screen and the computer drivers are given this, and never a Round.
 pub data View { turn: Turn, lot: Lot, shoppers: List<Sighting> }
 
+// The shoppers who haven't yet shown whether they'll drive off.
+pub fn View.undecided(self) -> Int {
+  @shoppers.count(shopper => shopper.stage is :indoors | :walking(_) | :loading(_, _))
+}
+
+// How many of those will. Everyone knows the total, so this takes only counting.
+pub fn View.leavers_to_come(self) -> Int {
+  shoppers.leavers - @lot.stalls.count(stall => stall != :occupied)
+}
+
+pub fn View.chance_of_leaving(self) -> F64 {
+  if @undecided() == 0 { 0.0 } else { F64(@leavers_to_come()) / F64(@undecided()) }
+}
+
 pub type Round {
   lot: Lot,
   shoppers: List<Shopper>,

@@ -1,10 +1,11 @@
 // All that the game says, apart from the map.
-import ./grid { Space, space_name }
+import ./grid { Cell, space_name }
+import ./guess
 import ./round { Event, View }
 import ./score
 import ./screen
 import ./shoppers
-import ./traffic { Car, Driver, Option }
+import ./traffic { Car, Driver, Lot, Move, Option }
 
 pub fn instructions() -> Text {
   """
@@ -22,6 +23,7 @@ pub fn instructions() -> Text {
     Type  0 to {traffic.top_speed}    your speed. The map marks where each move would take you
           3s, 2w    a speed, and the way to turn at a fork: n, e, s or w
           Enter     the same speed again, straight on
+          hint      the likeliest cars, and what the computer would do
           help, quit
 
     Map   [#] parked   ??? being loaded   !!! backing out   [ ] free
@@ -76,6 +78,38 @@ pub fn drivers(view: View) -> Text {
       "{driver.title}: parked"
     })
     .join("    ")
+}
+
+// A line with the odds that the next shopper drives off.
+pub fn odds(view: View) -> Text {
+  if view.leavers_to_come() == 0 { return "No more cars will leave." }
+  "{view.leavers_to_come()} of the {view.undecided().with_noun("shopper", "shoppers")} still to finish will drive off."
+}
+
+fn percent(chance: F64) -> Text { "{(100.0 * chance).to_fixed(0)}%" }
+
+fn likeliest_cars(lot: Lot, trail: [Cell]) -> Text {
+  chances = guess.chances(lot, trail)
+  ranked = grid.spaces.sorted_by(space => -chances[space])
+  ranked[..5].map(space => "{space_name(space)} {percent(chances[space])}").join(", ")
+}
+
+// The guesses that the computer drivers have too, and the move that one of them would make.
+pub fn hint(view: View, advice: Move) -> Text {
+  var text = ""
+  for shopper in view.shoppers {
+    if shopper.stage is :walking(trail) {
+      text.add("{shopper.name}'s car: {likeliest_cars(view.lot, trail)}\n")
+    }
+  }
+
+  "{text}The computer would play {screen.move_name(advice)}."
+}
+
+// Says who went without, once a round is over.
+pub fn still_circling(view: View) -> List<Text> {
+  unlucky = Driver.all.filter(driver => view.lot.find(driver) is not none)
+  unlucky.map(driver => "{does(driver, "are", "is")} left circling, with no points.")
 }
 
 fn offer(option: Option) -> Text {
