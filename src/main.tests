@@ -41,9 +41,7 @@ test "a hint costs no turn, and knows nothing of a shopper who hasn't taken a st
   with_game(() => {
     printed = transcript("--seed {each(1..=3)}", "hint\n")
     expect printed.contains("2 of the 4 shoppers still to finish will drive off.")
-    expect printed.contains(
-      "Amy's car: A1 1%, A2 1%, A3 1%, A4 1%, A5 1%\nThe computer would play "
-    )
+    expect printed.contains("Amy's car: it could be any\nThe computer would play ")
     expect not printed.contains("turn 2 of 40")
   })
 }

@@ -63,7 +63,11 @@ pub fn news(event: Event) -> Text {
 }
 
 fn pace(car: Car) -> Text {
-  if car.speed > 0 { return "{car.heading.name} at {car.speed}" }
+  // At a bend this is the way that the car goes next, and not the way that it came.
+  if car.speed > 0 {
+    return "{car.at.steer(car.heading, none).name} at {car.speed}"
+  }
+
   if car.must_move() { "must move on" } else { "stopped" }
 }
 
@@ -89,6 +93,7 @@ pub fn odds(view: View) -> Text {
 fn percent(chance: F64) -> Text { "{(100.0 * chance).to_fixed(0)}%" }
 
 fn likeliest_cars(lot: Lot, trail: [Cell]) -> Text {
+  if trail.size == 1 { return "it could be any" }
   chances = guess.chances(lot, trail)
   ranked = grid.spaces.sorted_by(space => -chances[space])
   ranked[..5].map(space => "{space_name(space)} {percent(chances[space])}").join(", ")

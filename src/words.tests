@@ -13,3 +13,12 @@ test "the most points wins, and equal points tie" {
   expect verdict([9, 0, 5]) == "You win!"
   expect verdict([9, 9, 5]) == "It's a tie: You and Rex."
 }
+
+test "a car at a bend is said to be going the way that the road turns" {
+  expect pace(Car { driver: :you, at: Cell { x: 12, y: 1 }, heading: :east }) == "south at 1"
+}
+
+test "a hint ranks the cars that the footsteps point to" {
+  trail: List<Cell> = [grid.door, Cell { x: 0, y: 4 }, Cell { x: 0, y: 3 }, Cell { x: 0, y: 2 }]
+  expect likeliest_cars(Lot.full(), trail).starts_with("A1 ")
+}
