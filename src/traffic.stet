@@ -49,6 +49,12 @@ pub type Lot { pub readonly cars: List<Car>, pub readonly stalls: [Stall; grid.s
   claim every car in @cars {
     if car.driver is not none { not has_free_space(@stalls, car.at) }
   }
+  // A space that a driver has won stays theirs.
+  claim every method {
+    every space in 0..grid.space_count {
+      if (old @stalls)[space] is :taken(_) { @stalls[space] == (old @stalls)[space] }
+    }
+  }
 
 spec fn has_free_space(stalls: [Stall; grid.space_count], cell: Cell) -> Bool {
   any space in 0..grid.space_count { stalls[space] == :free and grid.mouth(space) == cell }
