@@ -3,6 +3,7 @@
 ## Open questions
 SPEC.md is a short brief, so these were decided without the owner.
 - **May a driver turn a space down?** No. "A freed space goes to the first car that can legally enter it" is taken literally: a driver who reaches a free space parks there. To hold out for a better one, take another route.
+- **Does everyone get a space?** No. Two are freed for three drivers, because with enough to go around, guessing hardly changed the scores.
 - **How many people play?** One, against two computer drivers.
 - **May a car overtake outside an aisle?** No. The roads that join the aisles have one lane and one direction too.
 
@@ -14,3 +15,16 @@ SPEC.md is a short brief, so these were decided without the owner.
 5. No driver, human or computer, is told a shopper's car before the shopper opens it.
 6. Nobody can sit and wait: after a brief stop I have to move on, unless a car is in my way.
 7. Parking sooner scores more, and so does parking nearer the door.
+
+## Other rules
+- The drivers move one after another, and then the shoppers and their cars do. The order and the starting places rotate each round, so they even out over three.
+- Shoppers come out at the start, and after turns 2, 6 and 10. Each has a different car, and every space is as likely.
+- A shopper takes a step a turn, mostly toward their car, through aisles and between cars alike. Shoppers and cars never block each other.
+- A shopper opens the trunk on first reaching their car, and loads for two turns. One who only left a bag then disappears from the map.
+- A car backs out a turn after its lights come on, or as soon after that as the aisle is clear. It then drives to the exit at speed 2, under the same rules as everyone.
+- Of two free spaces that face each other, a driver gets the one nearer the door.
+- Asking for more speed than you can reach gives the most that you can. A direction that no fork offers during the move is ignored.
+- Your speed is the distance that you last covered, so being held up slows you down. Turns spent stuck count toward a honk.
+- A honked driver rolls one cell in the direction that they chose, and stays put if a car is there.
+- Once you've parked, the rest of the round plays out at once. Equal totals tie.
+- A line that isn't a command costs no turn. The end of the input quits, with exit code 0.
