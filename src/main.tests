@@ -65,3 +65,41 @@ test "bad options are refused" with scenarios {
     expect run_command(each("--rounds 0", "--seed x", "extra")).exit_code == 2
   })
 }
+
+// The hint on this turn of the first round, for a player who has typed 0 on every turn before it.
+fn hint_on_turn(seed: Int, turn: Size) -> Text {
+  printed = transcript("--seed {seed}", "{"0\n".repeat(turn - 1)}hint\n")
+  printed.cut_text("== Round 1 of 3, turn {turn} of 40 ==").1 else panic("the round ended early")
+}
+
+test "a hint leaves out the cars that other shoppers have just opened" with scenarios {
+  with_game(() => {
+    expect hint_on_turn(40, 11).contains("\nKit's car: A2 29%, A3 20%, A4 15%, A6 6%, B1 5%\n")
+    expect hint_on_turn(443, 9).contains("\nJoy's car: A5 8%, A6 8%, A4 8%, A7 8%, B4 7%\n")
+  })
+}
+
+test "a hint gives nothing away when another shopper is a step from their car" with scenarios {
+  with_game(() => {
+    expect hint_on_turn(443, 8).contains("\nJoy's car: B3 6%, A9 5%, A8 5%, A10 5%, A7 4%\n")
+  })
+}
+
+test "a hint leaves out a car where another shopper left a bag" with scenarios {
+  with_game(() => {
+    expect hint_on_turn(1, 11).contains("\nKit's car: E4 6%, E5 5%, F1 4%, E6 4%, E7 3%\n")
+    expect hint_on_turn(118, 12).contains("\nKit's car: A1 7%, C2 7%, B2 6%, C3 6%, B3 5%\n")
+  })
+}
+
+test "a car that was opened in one round can be anyone's in the next" with scenarios {
+  with_game(() => {
+    first_round = transcript("--seed 2 --rounds 1", "0\n".repeat(40))
+    expect first_round.contains("Pam only left a bag at G1")
+
+    moves = "0\n".repeat(first_round.count("Your move?"))
+    printed = transcript("--seed 2", "{moves}\n0\n0\n0\nhint\n")
+    (_, some(turn)) = printed.cut_text("== Round 2 of 3, turn 4 of 40 ==") else panic("no turn 4")
+    expect turn.contains("\nAmy's car: G1 5%, F1 5%, H1 5%, H2 4%, H3 4%\n")
+  })
+}
