@@ -2,6 +2,7 @@ import random
 import ./grid { Cell, Heading }
 import ./round { Round }
 import ./shoppers { Sighting, Stage }
+import ./spectator
 
 fn car(driver: Driver, x: grid.X, y: grid.Y, heading: Heading) -> Car {
   Car { driver, at: Cell { x, y }, heading, speed: 2 }
@@ -69,6 +70,25 @@ test "a bag that's dropped off makes the other shoppers likelier to leave" {
   var view = scene([], :starting_engine(0))
   view.lot.start_engine(0)
   expect view.chance_of_leaving() == 1.0 / 3.0
+}
+
+test "on every turn, computer drivers have the right odds, which never rule out the real car" (
+  seed: Int,
+  moves: List<Move>,
+) {
+  spectator.watch(seed, moves, (view, walkers) => {
+    leaving = view.chance_of_leaving()
+    leads = shopper_leads(view).filter(lead => lead.size > 1)  // A loading shopper's has one car.
+    expect leads.size == walkers.size
+    for i, walker in walkers {
+      expect leads[i].map(prospect => prospect.space) == grid.spaces
+      for prospect in leads[i] {
+        expect spectator.is_close(prospect.chance, leaving * walker.odds[prospect.space])
+      }
+
+      if leaving > 0.0 { expect leads[i][walker.car].chance > 0.0 }
+    }
+  })
 }
 
 // Ways to drive the player's car.
