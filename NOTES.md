@@ -1,11 +1,7 @@
 # Notes
 
 ## Open questions
-SPEC.md is a short brief, so these were decided without the owner.
-- **May a driver turn a space down?** No. "A freed space goes to the first car that can legally enter it" is taken literally: a driver who reaches a free space parks there. To hold out for a better one, take another route.
-- **Does everyone get a space?** No. Two are freed for three drivers, because with enough to go around, guessing hardly changed the scores.
-- **How many people play?** One, against two computer drivers.
-- **May a car overtake outside an aisle?** No. The roads that join the aisles have one lane and one direction too.
+None.
 
 ## Rules that must always hold
 1. No car drives against an arrow.
@@ -15,12 +11,17 @@ SPEC.md is a short brief, so these were decided without the owner.
 5. No driver, human or computer, is told a shopper's car before the shopper opens it.
 6. Nobody can sit and wait: after a brief stop I have to move on, unless a car is in my way.
 7. Parking sooner scores more, and so does parking nearer the door.
+8. No guess, in a hint or by a computer driver, gives a shopper any chance of a car that another has opened this round.
+9. Guesses use only what has already happened in plain sight, and a shopper's own car is never ruled out.
 
 ## Other rules
+- Nobody may turn a space down. To hold out for a better one, take another route.
 - The drivers move one after another, and then the shoppers and their cars do. The order and the starting places rotate each round, so they even out over three.
 - Shoppers come out at the start, and after turns 2, 6 and 10. Each has a different car, and every space is as likely.
 - A shopper takes a step a turn, mostly toward their car, through aisles and between cars alike. Shoppers and cars never block each other.
 - A shopper opens the trunk on first reaching their car, and loads for two turns. One who only left a bag then disappears from the map.
+- An opened car is ruled out for the other shoppers from the turn that shows its trunk opening until the round ends, even if only a bag was left. The remaining cars keep their proportions, and add up to 100%.
+- One walking shopper's footsteps don't affect the guess about another. For a shopper who hasn't taken a step, the hint gives no odds and says "it could be any".
 - A car backs out a turn after its lights come on, or as soon after that as the aisle is clear. It then drives to the exit at speed 2, under the same rules as everyone.
 - Of two free spaces that face each other, a driver gets the one nearer the door.
 - Asking for more speed than you can reach gives the most that you can. A direction that no fork offers during the move is ignored.

@@ -37,7 +37,7 @@ Here Amy is loading the car in B9, and may or may not leave in it. Joy is still 
 - You park in the first free space that you come alongside. Wait *behind* a car that's leaving: if you stop alongside it, it can't back out until you've gone past.
 - Parking scores 200, less 3 for each turn and 4 for each step from the door. A round ends when both spaces are taken, or after 40 turns. The highest total wins.
 
-The computer drivers see just what you see. They update their odds on each car with every footstep, and weigh their own chances against yours. Rex cares more about spoiling yours than Zoe does.
+The computer drivers see just what you see. They update their odds on each car with every footstep, rule out the cars that other shoppers have opened this round, and weigh their own chances against yours. Rex cares more about spoiling yours than Zoe does.
 
 ## What's proved, and what's tested
 Proved, for every move and position:

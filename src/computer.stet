@@ -29,15 +29,15 @@ const cells_in_a_lap = 18
 fn shopper_leads(view: View) -> List<Lead> {
   leaving = view.chance_of_leaving()
   view.shoppers.filter_map(shopper => match shopper.stage {
-    :walking(trail) => some(walking_lead(view.lot, trail, leaving))
+    :walking(trail) => some(walking_lead(view, trail, leaving))
     :loading(space, turns_left) =>
       some([Prospect { space, chance: leaving, wait: F64(turns_left + turns_to_pull_out) }])
-    :indoors | :starting_engine(_) | :going_back(_) | :gone => none
+    :indoors | :starting_engine(_) | :going_back(_) | :gone(_) => none
   })
 }
 
-fn walking_lead(lot: Lot, trail: [grid.Cell], leaving: F64) -> Lead {
-  chances = guess.chances(lot, trail)
+fn walking_lead(view: View, trail: [grid.Cell], leaving: F64) -> Lead {
+  chances = guess.chances(view, trail)
   grid.spaces.map(space => {
     walk = turns_per_step * F64(trail[trail.size - 1].steps_to(grid.cell_of(space)))
     wait = walk + F64(shoppers.loading_turns + turns_to_pull_out)

@@ -36,11 +36,11 @@ test "a driver at a fork goes the way that the footsteps point" {
 
 test "a driver blocks the aisle behind a car that's being loaded, and then takes its space" {
   a4 = 3
-  var view = scene([car(:rex, 2, 1, :east), car(:you, 1, 1, :east)], :gone)
-  for stage in [Stage.loading(a4, 2), :loading(a4, 1), :starting_engine(a4), :gone] {
+  var view = scene([car(:rex, 2, 1, :east), car(:you, 1, 1, :east)], :indoors)
+  for stage in [Stage.loading(a4, 2), :loading(a4, 1), :starting_engine(a4), :gone(a4)] {
     view.shoppers[0].stage = stage
     if stage is :starting_engine(_) { view.lot.start_engine(a4) }
-    if stage == :gone { expect view.lot.back_out(a4) }
+    if stage is :gone(_) { expect view.lot.back_out(a4) }
     _ = view.drive(:rex, choose(view, :rex))
     expect view.lot.cars[0].at.x < grid.mouth(a4).x
     expect view.drive(:you, Move { speed: 3 }) == :held_up(:rex)
@@ -52,7 +52,7 @@ test "a driver blocks the aisle behind a car that's being loaded, and then takes
 
 test "a driver who is alone takes the quickest way to a free space, wherever it is" {
   space = each(grid.spaces)
-  var view = scene([], :gone)
+  var view = scene([], :gone(space))
   view.lot.start_engine(space)
   expect view.lot.back_out(space)
   while view.lot.cars.size > 0 { _ = view.lot.drive(0, Move { speed: 2, turn: :south }) }

@@ -1,12 +1,16 @@
-// Guesses which car a shopper is walking to, from their footsteps alone.
+// Guesses which car a shopper is walking to, from their footsteps and the cars that others have
+// opened.
 import ./grid { Cell, Heading }
+import ./round { View }
 import ./shoppers
-import ./traffic { Lot }
 
-// The chance of each space, by its number. It starts even among the parked cars, and Bayes' rule
-// updates it with each footstep.
-pub fn chances(lot: Lot, trail: [Cell]) -> List<F64> {
-  var guess = grid.spaces.map(space => if lot.stalls[space] == :occupied { 1.0 } else { 0.0 })
+// The chance of each space, by its number. It starts even among the parked cars that nobody has
+// opened, since each shopper has a different car, and Bayes' rule updates it with each footstep.
+pub fn chances(view: View, trail: [Cell]) -> List<F64> {
+  var guess = grid.spaces.map(space => {
+    if view.lot.stalls[space] == :occupied and not view.was_opened(space) { 1.0 } else { 0.0 }
+  })
+
   normalize(edit guess)
   for step in 1..trail.size { observe_step(edit guess, trail[step - 1], trail[step]) }
   guess

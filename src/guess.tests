@@ -1,5 +1,6 @@
 import random
 import ./grid { Space }
+import ./traffic { Lot }
 
 // The trail of a shopper who takes these steps from the door, such as "nne".
 fn trail_of(steps: Str) -> List<Cell> {
@@ -12,12 +13,16 @@ fn trail_of(steps: Str) -> List<Cell> {
   trail
 }
 
-fn chance_of_north_half(steps: Str) -> F64 { chances(Lot.full(), trail_of(steps))[..30].sum() }
+fn nothing_opened(lot: Lot) -> View { View { turn: 1, lot, shoppers: [] } }
+
+fn chance_of_north_half(steps: Str) -> F64 {
+  chances(nothing_opened(Lot.full()), trail_of(steps))[..30].sum()
+}
 
 test "before the first step, every parked car is as likely, and one that's leaving isn't" {
   var lot = Lot.full()
   lot.start_engine(7)
-  guess = chances(lot, trail_of(""))
+  guess = chances(nothing_opened(lot), trail_of(""))
   expect guess[7] == 0.0 and guess.count(chance => chance == 1.0 / 79.0) == 79
 }
 
@@ -27,7 +32,7 @@ test "each step north makes the northern rows likelier, and a step back less so"
 }
 
 test "a car that the shopper has walked past is ruled out" {
-  guess = chances(Lot.full(), trail_of("ee"))
+  guess = chances(nothing_opened(Lot.full()), trail_of("ee"))
   expect guess[30] == 0.0 and guess[31] == 0.0 and guess[32] > 0.0
 }
 
@@ -38,7 +43,7 @@ test "guesses come true about as often as they say, and far more often than blin
       stages = List.filled_by(100, turn => shopper.stage(turn))
       for stage in stages {
         :walking(trail) = stage else continue
-        guess = chances(Lot.full(), trail)
+        guess = chances(nothing_opened(Lot.full()), trail)
         favorite: Space = grid.spaces.max_by(space => guess[space]) else panic("no spaces")
         expected_hits += guess[favorite]
         if stages.has(:loading(favorite, 1)) { hits += 1 }

@@ -33,6 +33,11 @@ pub type Event =
 // All that a driver knows. The screen and the computer drivers are given this, and never a Round.
 pub data View { turn: Turn, lot: Lot, shoppers: List<Sighting> }
 
+// Whether a shopper has opened this car at any time in the round so far.
+pub fn View.was_opened(self, car: Space) -> Bool {
+  @shoppers.any(shopper => shopper.stage.opened_car() == car)
+}
+
 // The shoppers who haven't yet shown whether they'll drive off.
 pub fn View.undecided(self) -> Int {
   @shoppers.count(shopper => shopper.stage is :indoors | :walking(_) | :loading(_, _))
@@ -135,7 +140,7 @@ fn move_departing_cars(edit lot: Lot, edit events: List<Event>) {
 fn move_shopper(shopper: Shopper, turn: Turn, edit lot: Lot, edit events: List<Event>) {
   before = shopper.stage(turn - 1)
   match shopper.stage(turn) {
-    :indoors | :gone => {}
+    :indoors | :gone(_) => {}
     :walking(_) => if before == :indoors { events.push(:came_out(shopper.name)) }
     :loading(space, _) => if before is :walking(_) {
       events.push(:opened_trunk(shopper.name, space))

@@ -49,7 +49,7 @@ fn position(shopper: Sighting) -> Cell? {
   match shopper.stage {
     :walking(trail) => try trail.last()
     :loading(space, _) | :going_back(space) => grid.cell_of(space)
-    :indoors | :starting_engine(_) | :gone => none
+    :indoors | :starting_engine(_) | :gone(_) => none
   }
 }
 

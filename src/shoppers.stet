@@ -27,7 +27,15 @@ pub type Stage =
   | loading(Space, turns_left: Int)
   | starting_engine(Space)
   | going_back(Space)
-  | gone
+  | gone(from: Space)
+
+// The car that the shopper has been seen to open this round.
+pub fn Stage.opened_car(self) -> Space? {
+  match self {
+    :indoors | :walking(_) => none
+    :loading(car, _) | :starting_engine(car) | :going_back(car) | :gone(car) => car
+  }
+}
 
 pub data Sighting { name: Text, stage: Stage }
 
@@ -36,7 +44,7 @@ fn Shopper.reaches_car(self) -> Int { @appears + @route.size - 1 }
 // What the shopper is doing once this many turns have been played.
 pub fn Shopper.stage(self, turn: Int) -> Stage {
   // The only car that a shopper ever opens is the one that they were dealt.
-  claim if result is :loading(car, _) | :starting_engine(car) | :going_back(car) {
+  claim if result is :loading(car, _) | :starting_engine(car) | :going_back(car) | :gone(car) {
     car == @car and turn >= @reaches_car()
   }
 
@@ -45,7 +53,7 @@ pub fn Shopper.stage(self, turn: Int) -> Stage {
 
   turns_at_car = turn - @reaches_car()
   if turns_at_car < loading_turns { return :loading(@car, loading_turns - turns_at_car) }
-  if turns_at_car > loading_turns { return :gone }
+  if turns_at_car > loading_turns { return :gone(@car) }
   if @is_leaving { :starting_engine(@car) } else { :going_back(@car) }
 }
 

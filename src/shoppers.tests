@@ -31,7 +31,7 @@ test "a shopper walks, loads the car, and then drives off or goes back" {
     :loading(d2, 2),
     :loading(d2, 1),
     if is_leaving { :starting_engine(d2) } else { :going_back(d2) },
-    :gone,
+    :gone(d2),
   ]
 
   expect List.filled_by(7, turn => shopper.stage(turn)) == expected

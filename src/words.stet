@@ -5,7 +5,7 @@ import ./round { Event, View }
 import ./score
 import ./screen
 import ./shoppers
-import ./traffic { Car, Driver, Lot, Move, Option }
+import ./traffic { Car, Driver, Move, Option }
 
 pub fn instructions() -> Text {
   """
@@ -92,9 +92,9 @@ pub fn odds(view: View) -> Text {
 
 fn percent(chance: F64) -> Text { "{(100.0 * chance).to_fixed(0)}%" }
 
-fn likeliest_cars(lot: Lot, trail: [Cell]) -> Text {
+fn likeliest_cars(view: View, trail: [Cell]) -> Text {
   if trail.size == 1 { return "it could be any" }
-  chances = guess.chances(lot, trail)
+  chances = guess.chances(view, trail)
   ranked = grid.spaces.sorted_by(space => -chances[space])
   ranked[..5].map(space => "{space_name(space)} {percent(chances[space])}").join(", ")
 }
@@ -104,7 +104,7 @@ pub fn hint(view: View, advice: Move) -> Text {
   var text = ""
   for shopper in view.shoppers {
     if shopper.stage is :walking(trail) {
-      text.add("{shopper.name}'s car: {likeliest_cars(view.lot, trail)}\n")
+      text.add("{shopper.name}'s car: {likeliest_cars(view, trail)}\n")
     }
   }
 

@@ -1,5 +1,6 @@
 import ./round { Parking }
 import ./spectator
+import ./traffic { Lot }
 
 test "the news agrees with its subject" {
   expect news(:held_up(:you, :rex)) == "You are stuck behind Rex."
@@ -21,7 +22,8 @@ test "a car at a bend is said to be going the way that the road turns" {
 
 test "a hint ranks the cars that the footsteps point to" {
   trail: List<Cell> = [grid.door, Cell { x: 0, y: 4 }, Cell { x: 0, y: 3 }, Cell { x: 0, y: 2 }]
-  expect likeliest_cars(Lot.full(), trail).starts_with("A1 ")
+  view = View { turn: 4, lot: Lot.full(), shoppers: [] }
+  expect likeliest_cars(view, trail).starts_with("A1 ")
 }
 
 test "on every turn, a hint names each walker's five likeliest cars, at the right odds" (
