@@ -46,9 +46,10 @@ Proved, for every move and position:
 - A car that has stood for two turns moves on, unless another is directly ahead of it on a road that it could take.
 - No move changes a shopper's car, errand or walk.
 - What drivers are shown of a shopper depends only on the footsteps so far until the shopper reaches the car, and doesn't depend on the errand until the loading is done.
+- Once a shopper has opened a car, drivers know it for the rest of the round, and the odds on a walking shopper give that car no chance.
 - Parking sooner scores more, parking nearer the door scores more, and any parking beats none.
 
-Only tested: the deal, the order of turns and the end of a round, adding up the scores, the computer drivers' guesses and driving, reading commands, and all that's printed. That each shopper leaves from a space that's still occupied is checked as the game runs.
+Only tested: the deal, the order of turns and the end of a round, adding up the scores, the odds on the other cars, that a shopper's own car is never ruled out, the hint's use of the odds, the computer drivers' choice of moves, reading commands, and all that's printed. That each shopper leaves from a space that's still occupied is checked as the game runs.
 
 ## The code
 In src/, `grid` is the ground plan, `traffic` the rules of the road, `shoppers` the secrets, and `round` and `score` the contest. `guess`, `routes` and `computer` make the computer drivers. `command`, `screen`, `words` and `main` talk to the player.

@@ -48,6 +48,9 @@ pub fn Shopper.stage(self, turn: Int) -> Stage {
     car == @car and turn >= @reaches_car()
   }
 
+  // From the turn that they open it, that stays known.
+  claim if turn >= @reaches_car() and turn >= @appears { result.opened_car() == @car }
+
   if turn < @appears { return :indoors }
   if turn < @reaches_car() { return :walking(copy @route[..=turn - @appears]) }
 
