@@ -60,6 +60,15 @@ spec fn has_free_space(stalls: [Stall; grid.space_count], cell: Cell) -> Bool {
   any space in 0..grid.space_count { stalls[space] == :free and grid.mouth(space) == cell }
 }
 
+// Whether the space is free and beside this cell, and no other such space is nearer the door.
+spec fn is_nearest_free_space(stalls: [Stall; grid.space_count], cell: Cell, space: Space) -> Bool {
+  stalls[space] == :free and grid.mouth(space) == cell and every other in 0..grid.space_count {
+    if stalls[other] == :free and grid.mouth(other) == cell {
+      grid.door.steps_to(grid.cell_of(space)) <= grid.door.steps_to(grid.cell_of(other))
+    }
+  }
+}
+
 // A lot with every space occupied, and nobody on its roads.
 pub fn Lot.full() -> Lot { Lot { cars: [], stalls: [:occupied; grid.space_count] } }
 
@@ -75,7 +84,7 @@ pub fn Lot.find(self, driver: Driver) -> Int? { @cars.find_where(car => car.driv
 // If the spaces on both sides are free, this is the one that's nearer the door.
 fn Lot.free_space_at(self, cell: Cell) -> Space? {
   claim (result is not none) == has_free_space(@stalls, cell)
-  claim if result is some(space) { @stalls[space] == :free and grid.mouth(space) == cell }
+  claim if result is some(space) { is_nearest_free_space(@stalls, cell, space) }
 
   var best: Space? = none
   for space in 0..grid.space_count {
@@ -123,28 +132,85 @@ spec fn is_lawful(lot: Lot, car: Car, trip: Trip) -> Bool {
     and (trip.ending is :parked(_))
       == (car.driver is not none and path.size > 1 and has_free_space(lot.stalls, trip.car.at))
     and if trip.ending is :parked(space) {
-      lot.stalls[space] == :free and grid.mouth(space) == trip.car.at
+      is_nearest_free_space(lot.stalls, trip.car.at, space)
     } else {
       true
     }
 }
 
-// Whether the trip goes as far as it should, and keeps count of the turns spent standing.
+// How far a car goes if nothing cuts its trip short. This spells out the rules' numbers, and
+// mustn't call `allowed_speed` or use its constants, or one slip would change both.
+spec fn due_distance(car: Car, move: Move) -> Int {
+  if move.speed == 0 {
+    return if car.turns_stopped >= 2 { 1 } else { 0 }
+  }
+
+  if move.speed > car.speed + 1 { car.speed + 1 } else { move.speed }
+}
+
+// Whether the trip goes as far as it should, and leaves the car with the right speed and the right
+// count of turns spent standing.
 spec fn keeps_pace(lot: Lot, car: Car, move: Move, trip: Trip) -> Bool {
   distance = trip.path.size - 1
   is_blocked = any other in lot.cars { grid.follows_arrow(trip.car.at, other.at) }
-  distance <= car.allowed_speed(move.speed)
-    and (trip.ending != :in_the_clear or distance == car.allowed_speed(move.speed))
-    and (trip.ending is not :held_up(_) or is_blocked)
-    and (trip.ending != :left_the_lot or car.driver is none)
+  distance <= due_distance(car, move)
+    and (trip.ending != :in_the_clear or distance == due_distance(car, move))
+    and (trip.ending is not :held_up(_) or is_blocked and distance < due_distance(car, move))
     and (car.turns_stopped < 2 or distance > 0 or is_blocked)
+    and trip.car.speed == distance
     and trip.car.turns_stopped == if distance == 0 { car.turns_stopped + 1 } else { 0 }
+}
+
+// Whether a shopper's car leaves the lot just as it reaches the exit, and no driver ever does.
+spec fn leaves_by_the_exit(car: Car, trip: Trip) -> Bool {
+  (trip.ending == :left_the_lot)
+      == (car.driver is none and trip.path.size > 1 and trip.car.at == grid.exit)
+    and (car.driver is not none or every i in 1..trip.path.size - 1 { trip.path[i] != grid.exit })
+}
+
+spec fn direction(from: Cell, to: Cell) -> Heading {
+  if to.x > from.x { return :east }
+  if to.x < from.x { return :west }
+  if to.y > from.y { :south } else { :north }
+}
+
+// Which way the car faces after this many steps along the path.
+spec fn facing(car: Car, path: [Cell], steps: Int) -> Heading {
+  if 1 <= steps < path.size { direction(path[steps - 1], path[steps]) } else { car.heading }
+}
+
+// Whether this step takes the turn that was asked for if there is one here, and otherwise goes
+// straight on if it can.
+spec fn is_chosen_step(from: Cell, heading: Heading, move: Move, to: Cell) -> Bool {
+  if move.turn is some(wanted) and from.has_arrow(wanted) { return direction(from, to) == wanted }
+  not from.has_arrow(heading) or direction(from, to) == heading
+}
+
+// Whether the trip goes the way that was asked, and leaves the car facing the way that it last
+// moved. Only a car that's on that way can hold it up.
+spec fn steers_as_asked(lot: Lot, car: Car, move: Move, trip: Trip) -> Bool {
+  path = trip.path
+  (every i in 1..path.size {
+    is_chosen_step(path[i - 1], facing(car, path, i - 1), move, path[i])
+  })
+    and trip.car.heading == facing(car, path, path.size - 1)
+    and if trip.ending is :held_up(blocker) {
+      any other in lot.cars {
+        other.driver == blocker
+          and grid.follows_arrow(trip.car.at, other.at)
+          and is_chosen_step(trip.car.at, trip.car.heading, move, other.at)
+      }
+    } else {
+      true
+    }
 }
 
 // Works out where a move would take a car, without making it.
 pub fn Lot.preview(self, car: Car, move: Move) -> Trip {
   claim is_lawful(self, car, result)
   claim keeps_pace(self, car, move, result)
+  claim steers_as_asked(self, car, move, result)
+  claim leaves_by_the_exit(car, result)
 
   var path: List<Cell> = [car.at], at = car.at, heading = car.heading, ending = Ending.in_the_clear
   while path.size <= car.allowed_speed(move.speed) and ending == :in_the_clear {
@@ -194,6 +260,12 @@ pub fn Lot.drive(edit self, index: Int, move: Move) -> Trip {
   require 0 <= index < @cars.size
   claim is_lawful(old self, old @cars[index], result)
   claim keeps_pace(old self, old @cars[index], move, result)
+  claim steers_as_asked(old self, old @cars[index], move, result)
+  claim leaves_by_the_exit(old @cars[index], result)
+
+  // No car jumps ahead, or goes further than it was asked to unless it's honked a single cell.
+  claim result.path.size - 1 <= min(old @cars[index].speed + 1, 3)
+  claim result.path.size - 1 <= max(move.speed, 1)
 
   // The car ends up where the trip says, and no other car moves.
   claim @cars
@@ -239,6 +311,11 @@ pub fn Lot.back_out(edit self, space: Space) -> Bool {
   require @stalls[space] == :reversing
   claim result == every car in old @cars { car.at != grid.mouth(space) }
   claim @cars.size >= old @cars.size and @cars[..old @cars.size] == old @cars
+  claim @cars.size == old @cars.size + if result { 1 } else { 0 }
+  claim if result {
+    @cars.last() is some(car) and car.driver is none and car.at == grid.mouth(space)
+  }
+
   claim every other in 0..grid.space_count {
     @stalls[other] == if result and other == space { :free } else { (old @stalls)[other] }
   }
