@@ -19,6 +19,17 @@ pub type Shopper {
   car: Space,
   is_leaving: Bool,
 }
+  claim is_walk_to(@route, grid.cell_of(@car))
+
+// Whether the route goes from the door a step at a time, and ends when it first reaches the goal.
+spec fn is_walk_to(route: [Cell], goal: Cell) -> Bool {
+  route.size >= 2
+    and route[0] == grid.door
+    and route[route.size - 1] == goal
+    and every i in 1..route.size {
+      route[i - 1] != goal and route[i - 1].steps_to(route[i]) == 1
+    }
+}
 
 // What anyone in the lot can see a shopper doing.
 pub type Stage =
@@ -50,6 +61,18 @@ pub fn Shopper.stage(self, turn: Int) -> Stage {
 
   // From the turn that they open it, that stays known.
   claim if turn >= @reaches_car() and turn >= @appears { result.opened_car() == @car }
+
+  // The rest counts from the shopper's entrance, and not by `reaches_car` or `loading_turns`. They
+  // take a step a turn, and nobody sees a step before it's taken.
+  spec steps = turn - @appears
+  claim (result == :indoors) == (steps < 0)
+  claim (result is :walking(_)) == (0 <= steps < @route.size - 1)
+  claim if result is :walking(trail) { trail == @route[..=steps] }
+
+  // They load for two turns, and then drive off or go back, as they were dealt.
+  claim (result is :loading(_, _)) == (@route.size - 1 <= steps <= @route.size)
+  claim (result is :starting_engine(_)) == (steps == @route.size + 1 and @is_leaving)
+  claim (result is :going_back(_)) == (steps == @route.size + 1 and not @is_leaving)
 
   if turn < @appears { return :indoors }
   if turn < @reaches_car() { return :walking(copy @route[..=turn - @appears]) }
@@ -89,8 +112,15 @@ pub fn step_chance(from: Cell, heading: Heading, car: Cell) -> F64 {
 }
 
 fn wander(edit rng: random.Rng, car: Cell) -> List<Cell> {
+  claim if car != grid.door { is_walk_to(result, car) }
+
   var route: List<Cell> = [grid.door], at = grid.door
   while at != car {
+    invariant route.size >= 1 and route[0] == grid.door and route[route.size - 1] == at
+    invariant every i in 1..route.size {
+      route[i - 1] != car and route[i - 1].steps_to(route[i]) == 1
+    }
+
     chances = Heading.all.map(heading => step_chance(at, heading, car))
     choice = rng.weighted(chances) else panic("there's always somewhere to step")
     at = at.neighbor(Heading.all[choice]) else panic("a step off the lot has no chance")
@@ -102,12 +132,25 @@ fn wander(edit rng: random.Rng, car: Cell) -> List<Cell> {
 
 // Deals one round's shoppers, each with a different car.
 pub fn deal(edit rng: random.Rng) -> List<Shopper> {
+  // Four come out: at the start, and after turns 2, 6 and 10. Two of them drive off.
+  claim result.map(shopper => shopper.appears) == [0, 2, 6, 10]
+  claim result.count(shopper => shopper.is_leaving) == 2
+  claim every i in 0..result.size {
+    every j in 0..i { result[i].car != result[j].car }
+  }
+
   cars = rng.sample(grid.spaces, per_round)
+  prove every i in 0..cars.size {
+    every j in 0..i { cars[i] != cars[j] }
+  }
+
   var is_leaving = List.filled_by(per_round, i => i < leavers)
   rng.shuffle(edit is_leaving)
 
   var shoppers = List<Shopper>()
   for i, car in cars {
+    invariant shoppers.map(shopper => shopper.car) == cars[..i]
+
     route = wander(edit rng, grid.cell_of(car))
     shoppers.push(Shopper {
       name: names[i],
