@@ -16,13 +16,13 @@ None.
 
 ## Other rules
 - Nobody may turn a space down. To hold out for a better one, take another route.
-- The drivers move one after another, and then the shoppers and their cars do. The order and the starting places rotate each round, so they even out over three.
+- The drivers move one after another, and then the shoppers and their cars do. The order and the starting places rotate each round, so they even out over three. Every car starts at speed 1.
 - Shoppers come out at the start, and after turns 2, 6 and 10. Each has a different car, and every space is as likely.
 - A shopper takes a step a turn, mostly toward their car, through aisles and between cars alike. Shoppers and cars never block each other.
 - A shopper opens the trunk on first reaching their car, and loads for two turns. One who only left a bag then disappears from the map.
 - An opened car is ruled out for the other shoppers from the turn that shows its trunk opening until the round ends, even if only a bag was left. The remaining cars keep their proportions, and add up to 100%.
 - One walking shopper's footsteps don't affect the guess about another. For a shopper who hasn't taken a step, the hint gives no odds and says "it could be any".
-- A car backs out a turn after its lights come on, or as soon after that as the aisle is clear. It then drives to the exit at speed 2, under the same rules as everyone.
+- A car backs out a turn after its lights come on, or as soon after that as the aisle is clear. It then drives to the exit at speed 2, under the same rules as everyone, going south at each fork. Of two such cars, the last to back out moves first, and both move before another backs out.
 - Of two free spaces that face each other, a driver gets the one nearer the door.
 - Asking for more speed than you can reach gives the most that you can. A direction that no fork offers during the move is ignored.
 - Your speed is the distance that you last covered, so being held up slows you down. Turns spent stuck count toward a honk.

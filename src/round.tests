@@ -1,3 +1,5 @@
+import ./referee { Referee }
+
 fn dealt(seed: Int, number: Size = 0) -> Round {
   var rng = random.new(seed)
   Round.deal(edit rng, number)
@@ -81,4 +83,62 @@ test "a shopper's car backs out and finds the exit from any space" {
   for _ in 0..30 { move_departing_cars(edit lot, edit events) }
   expect events == [:backed_out(space)]
   expect lot.cars.is_empty() and lot.stalls[space] == :free
+}
+
+test "shoppers' cars drive home at speed 2, and the last to back out moves first" {
+  var lot = Lot.full(), events = List<Event>()
+  for space in [0, 1] { lot.start_engine(space) }
+  for expected in [[1, 2], [3, 4], [5, 6]] {
+    move_departing_cars(edit lot, edit events)
+    expect lot.cars.map(car => Int(car.at.x)) == expected
+  }
+}
+
+// Plays a round beside the referee's, comparing them after each move, and returns the news.
+fn play_refereed(seed: Int, number: Size, next_move: fn(Int) -> Move) -> List<Event> {
+  var round = dealt(seed, number), all_news = List<Event>(), played = 0
+  var model = Referee.new(round.shoppers, number)
+  while model.next_driver() is not none {
+    expect round.next_driver() == model.next_driver()
+    move = next_move(played)
+    news = round.play(move)
+    expect news == model.play(move)
+
+    view = round.view()
+    expect view.turn == model.turn
+    expect view.lot.cars == model.cars and view.lot.stalls == model.stalls
+    expect round.parkings == model.parkings
+    all_news.append(news)
+    played += 1
+  }
+
+  expect round.next_driver() is none
+  for parking in round.parkings { expect parking.points() == referee.points(parking) }
+  all_news
+}
+
+test "after every move, the news, the cars and the spaces are as the referee has them" (
+  seed: Int,
+  number: u8,
+  first: Move,
+  others: List<Move>,
+) {
+  moves = [first] + others
+  _ = play_refereed(seed, number, played => moves[played % moves.size])
+}
+
+test "the referee agrees in rounds that between them have every kind of news" {
+  var dice = random.new(1), news = List<Event>()
+  for seed in 0..300 {
+    news.append(play_refereed(seed, seed, _ => {
+      Move { speed: dice.below(4), turn: dice.choice(Heading.all) }
+    }))
+  }
+
+  expect news.any(it => it is :honked(_)) and news.any(it => it is :boxed_in(_))
+  expect news.any(it => it is :held_up(_, none)) and news.any(it => it is :held_up(_, some(_)))
+  expect news.any(it => it is :came_out(_)) and news.any(it => it is :opened_trunk(_, _))
+  expect news.any(it => it is :went_back(_, _)) and news.any(it => it is :started_engine(_, _))
+  expect news.any(it => it is :backed_out(_))
+  expect news.any(it => it is :parked(parking) and parking.turn == 40)
 }
