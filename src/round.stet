@@ -1,8 +1,10 @@
 // One round: the drivers move one after another, and then the shoppers and their cars do.
+part secrecy
+
 import random
 import ./grid { Cell, Heading, Space }
 import ./score { Turn }
-import ./shoppers { Shopper, Sighting }
+import ./shoppers { Shopper, Sighting, Stage }
 import ./traffic { Car, Driver, Lot, Move }
 
 // Where the drivers start, in the order that they move.
@@ -80,9 +82,12 @@ pub fn Round.view(self) -> View {
   claim result.shoppers.size == @shoppers.size
   claim every i, shopper in @shoppers { result.shoppers[i].stage == shopper.stage(@turn - 1) }
 
-  sightings =
-    @shoppers.map(shopper => Sighting { name: shopper.name, stage: shopper.stage(@turn - 1) })
-  View { turn: @turn, lot: @lot, shoppers: sightings }
+  View { turn: @turn, lot: @lot, shoppers: sightings(@shoppers, @turn - 1) }
+}
+
+// What the shoppers are doing once this many turns have been played.
+fn sightings(everyone: [Shopper], turn: Int) -> List<Sighting> {
+  everyone.map(shopper => Sighting { name: shopper.name, stage: shopper.stage(turn) })
 }
 
 // Makes the next driver's move, and finishes the turn if that was its last.
@@ -120,7 +125,8 @@ fn Round.finish_turn(edit self, edit events: List<Event>) {
   if @turn == score.last_turn { return }
 
   move_departing_cars(edit @lot, edit events)
-  for shopper in @shoppers { move_shopper(shopper, @turn, edit @lot, edit events) }
+  before = sightings(@shoppers, @turn - 1)
+  move_shoppers(before, sightings(@shoppers, @turn), edit @lot, edit events)
   @turn += 1
   @waiting = @order.filter(driver => @lot.find(driver) is not none)
 }
@@ -137,9 +143,15 @@ fn move_departing_cars(edit lot: Lot, edit events: List<Event>) {
   }
 }
 
-fn move_shopper(shopper: Shopper, turn: Turn, edit lot: Lot, edit events: List<Event>) {
-  before = shopper.stage(turn - 1)
-  match shopper.stage(turn) {
+// This takes sightings, and not Shoppers, so that the news can't look ahead.
+fn move_shoppers(before: [Sighting], now: [Sighting], edit lot: Lot, edit events: List<Event>) {
+  for i, shopper in now {
+    move_shopper(shopper, before[i].stage, edit lot, edit events)
+  }
+}
+
+fn move_shopper(shopper: Sighting, before: Stage, edit lot: Lot, edit events: List<Event>) {
+  match shopper.stage {
     :indoors | :gone(_) => {}
     :walking(_) => if before == :indoors { events.push(:came_out(shopper.name)) }
     :loading(space, _) => if before is :walking(_) {

@@ -98,6 +98,28 @@ pub proof fn the_errand_is_hidden(shopper: Shopper, turn: Int) {
   claim shopper.stage(turn) == Shopper { ..shopper, is_leaving: not shopper.is_leaving }.stage(turn)
 }
 
+// Whether two shoppers have done the same in plain sight, once this many turns have been played.
+// Their cars may differ until they reach them, and their errands until they've loaded.
+pub spec fn have_done_the_same(a: Shopper, b: Shopper, turn: Int) -> Bool {
+  steps = turn - a.appears
+  a.name == b.name
+    and a.appears == b.appears
+    and if steps < a.route.size - 1 {
+      steps < b.route.size - 1 and every step in 0..=steps { a.route[step] == b.route[step] }
+    } else {
+      a.route == b.route
+        and a.car == b.car
+        and (steps <= a.route.size or a.is_leaving == b.is_leaving)
+    }
+}
+
+// Such shoppers have looked alike all along.
+pub proof fn the_future_is_hidden(a: Shopper, b: Shopper, turn: Int, earlier: Int) {
+  require have_done_the_same(a, b, turn), earlier <= turn
+
+  claim a.name == b.name and a.stage(earlier) == b.stage(earlier)
+}
+
 // Shoppers make roughly a straight line for their car, with the odd step astray.
 fn step_weight(from: Cell, heading: Heading, car: Cell) -> Int {
   if from.neighbor(heading) is none { return 0 }
