@@ -63,6 +63,16 @@ pub type Round {
   waiting: List<Driver>,
   pub readonly parkings: List<Parking> = [],
 }
+  // Points are given for just the spaces that were won, to their winners, and once for each.
+  claim every parking in @parkings { @lot.stalls[parking.space] == :taken(parking.driver) }
+  claim every space in 0..grid.space_count {
+    if @lot.stalls[space] is :taken(_) {
+      any parking in @parkings { parking.space == space }
+    }
+  }
+  claim every i in 0..@parkings.size {
+    every j in 0..i { @parkings[i].space != @parkings[j].space }
+  }
 
 // The drivers change places from one round to the next, so that each has every start in turn.
 pub fn Round.deal(edit rng: random.Rng, number: Size) -> Round {
@@ -97,6 +107,24 @@ pub fn Round.play(edit self, move: Move) -> List<Event> {
   // Whatever the drivers do, every shopper keeps their car, their errand and their walk.
   claim @shoppers == old @shoppers
 
+  // No parking is ever lost. A new one is this driver's, on this turn, and is in the news.
+  claim (old @parkings).is_prefix_of(@parkings) and @parkings.size <= old @parkings.size + 1
+  claim every parking in @parkings[old @parkings.size..] {
+    parking.driver == old @waiting[0] and parking.turn == old @turn and result.has(:parked(parking))
+  }
+
+  // This driver's car makes the move that was asked for, by the rules of the road.
+  claim any Lot.drive(_, _, made) returned trip {
+    made == move
+      and trip.car.driver == old @waiting[0]
+      and (trip.ending is :parked(_) or @lot.cars.has(trip.car))
+  }
+
+  // The other drivers' cars stay just as they were.
+  claim every car in old @lot.cars {
+    if car.driver is some(other) and other != old @waiting[0] { @lot.cars.has(car) }
+  }
+
   driver = @waiting.remove(0)
   index = @lot.find(driver) else panic("a driver who has parked doesn't move")
   var events = List<Event>()
@@ -122,6 +150,9 @@ pub fn Round.play(edit self, move: Move) -> List<Event> {
 }
 
 fn Round.finish_turn(edit self, edit events: List<Event>) {
+  claim (old events).is_prefix_of(events)
+  claim keeps_drivers(old @lot, @lot)
+
   if @turn == score.last_turn { return }
 
   move_departing_cars(edit @lot, edit events)
@@ -131,7 +162,29 @@ fn Round.finish_turn(edit self, edit events: List<Event>) {
   @waiting = @order.filter(driver => @lot.find(driver) is not none)
 }
 
+// Whether the same spaces have been won in both, by the same drivers.
+spec fn has_same_winners(before: Lot, after: Lot) -> Bool {
+  every space in 0..grid.space_count {
+    if before.stalls[space] is :taken(_) or after.stalls[space] is :taken(_) {
+      after.stalls[space] == before.stalls[space]
+    }
+  }
+}
+
+// Whether every driver's car is still on the road, just as it was.
+spec fn keeps_drivers(before: Lot, after: Lot) -> Bool {
+  every car in before.cars {
+    if car.driver is not none { after.cars.has(car) }
+  }
+}
+
 fn move_departing_cars(edit lot: Lot, edit events: List<Event>) {
+  claim (old events).is_prefix_of(events)
+  claim has_same_winners(old lot, lot) and keeps_drivers(old lot, lot)
+
+  // Only shoppers' cars are driven here, and at speed 2.
+  claim before Lot.drive(now, index, move) { now.cars[index].driver is none and move.speed == 2 }
+
   // This goes backward because a car that leaves is removed from the list.
   for index in reverse 0..lot.cars.size {
     if lot.cars[index].driver is none { _ = lot.drive(index, drive_home) }
@@ -145,6 +198,9 @@ fn move_departing_cars(edit lot: Lot, edit events: List<Event>) {
 
 // This takes sightings, and not Shoppers, so that the news can't look ahead.
 fn move_shoppers(before: [Sighting], now: [Sighting], edit lot: Lot, edit events: List<Event>) {
+  claim (old events).is_prefix_of(events)
+  claim has_same_winners(old lot, lot) and lot.cars == old lot.cars
+
   for i, shopper in now {
     move_shopper(shopper, before[i].stage, edit lot, edit events)
   }
