@@ -4,10 +4,10 @@ import io
 import random
 import ./command
 import ./computer
-import ./round { Event, Round, View }
+import ./round { Event, Parking, Round, View }
 import ./score
 import ./screen
-import ./traffic { Car, Move }
+import ./traffic { Car, Driver, Move }
 import ./words { Totals }
 
 type Rounds = Int where it >= 1, "must be at least 1"
@@ -58,7 +58,10 @@ fn player_move(edit input: io.Reader, title: Str, view: View, news: [Event]) -> 
   ask_move(edit input, view, car)
 }
 
-fn play_round(edit input: io.Reader, title: Str, edit game: Round) {
+// Returns who parked where.
+fn play_round(edit input: io.Reader, title: Str, edit game: Round) -> List<Parking> {
+  claim if succeeds { result == game.parkings }
+
   var news = List<Event>()  // What has happened since the player last saw the lot.
   while game.next_driver() is some(driver) {
     view = game.view()
@@ -71,16 +74,45 @@ fn play_round(edit input: io.Reader, title: Str, edit game: Round) {
 
   show("{title} is over", game.view(), [], news)
   for line in words.still_circling(game.view()) { Console.print(line) }
+  game.parkings
+}
+
+spec fn points_of(driver: Driver, parkings: [Parking]) -> Int {
+  parkings.sum(parking => if parking.driver == driver {
+    score.points(parking.turn, parking.space)
+  } else {
+    0
+  })
+}
+
+// Whether each driver's total is the sum of their points in every round that's been played.
+spec fn adds_up(totals: Totals) -> Bool {
+  every driver: Driver {
+    totals[Int(driver)] == play_round.calls.sum(call => points_of(driver, call.result else []))
+  }
+}
+
+fn add_points(edit totals: Totals, parkings: [Parking]) {
+  claim every driver: Driver {
+    totals[Int(driver)] == (old totals)[Int(driver)] + points_of(driver, parkings)
+  }
+
+  for parking in parkings { totals[Int(parking.driver)] += parking.points() }
 }
 
 fn play_game(edit input: io.Reader, seed: Int, rounds: Rounds) {
+  claim before words.standings(totals) { adds_up(totals) }
+  claim before words.verdict(totals) { adds_up(totals) and play_round.calls.size == rounds }
+
   Console.print(words.instructions())
   var rng = random.new(seed), totals: Totals = [0, 0, 0]
   for number in 0..rounds {
+    invariant adds_up(totals) and play_round.calls.size == number
+
     pause(edit input, "\nPress Enter to start round {number + 1}.")
     var game = Round.deal(edit rng, number)
-    play_round(edit input, "Round {number + 1} of {rounds}", edit game)
-    for parking in game.parkings { totals[Int(parking.driver)] += parking.points() }
+    parkings = play_round(edit input, "Round {number + 1} of {rounds}", edit game)
+    add_points(edit totals, parkings)
     Console.print(words.standings(totals))
   }
 

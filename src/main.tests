@@ -103,3 +103,25 @@ test "a car that was opened in one round can be anyone's in the next" with scena
     expect turn.contains("\nAmy's car: G1 5%, F1 5%, H1 5%, H2 4%, H3 4%\n")
   })
 }
+
+test "each total is the sum of the points that were announced, in all rounds so far"
+    with scenarios {
+  with_game(() => {
+    printed = transcript("--seed {each(1..=4)} --rounds 4", "3w\n".repeat(170))
+    var totals: Totals = [0, 0, 0], rounds = 0
+    for line in printed.lines() {
+      if line.words().list() is ["*", name, .., points, "points!"] {
+        driver = Driver.all.first_where(it => it.title == name) else panic("no such driver")
+        totals[Int(driver)] += points.to_int() else panic("not a number")
+      }
+
+      if line.starts_with("Scores: ") {
+        expect line == words.standings(totals)
+        rounds += 1
+      }
+    }
+
+    expect rounds == 4 and totals.any(total => total > 200)  // That takes more than one parking.
+    expect printed.contains("{words.standings(totals)}\n{words.verdict(totals)}\nTo meet")
+  })
+}
