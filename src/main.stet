@@ -24,6 +24,9 @@ Options is cli.Cli { seed as "--seed N", rounds as "--rounds N" }
 type Quit {}
 
 fn show(heading: Str, view: View, options: [traffic.Option], news: [Event]) {
+  claim every event in news { words.news(event) called }
+  claim before words.news(event) { news.has(event) }
+
   Console.print("\n== {heading} ==")
   for line in screen.map(view, options) { Console.print(line) }
   for event in news { Console.print("* {words.news(event)}") }
@@ -58,12 +61,36 @@ fn player_move(edit input: io.Reader, title: Str, view: View, news: [Event]) -> 
   ask_move(edit input, view, car)
 }
 
+// Whether all that has happened in the round has been put into words.
+spec fn has_told_everything() -> Bool {
+  after Round.play(_, _) returned events {
+    every event in events { words.news(event) called }
+  }
+}
+
 // Returns who parked where.
 fn play_round(edit input: io.Reader, title: Str, edit game: Round) -> List<Parking> {
-  claim if succeeds { result == game.parkings }
+  claim if succeeds { result == game.parkings and game.next_driver() is none }
+
+  // The player hears all the news before choosing a move, and by the end of the round.
+  claim before ask_move(_, _, _) { has_told_everything() }
+  claim if succeeds { has_told_everything() }
+
+  // Nothing is reported that hasn't happened.
+  claim before words.news(event) {
+    any Round.play(_, _) returned events { events.has(event) }
+  }
 
   var news = List<Event>()  // What has happened since the player last saw the lot.
   while game.next_driver() is some(driver) {
+    invariant after Round.play(_, _) returned events {
+      every event in events { news.has(event) or words.news(event) called }
+    }
+
+    invariant every event in news {
+      any Round.play(_, _) returned events { events.has(event) }
+    }
+
     view = game.view()
     if driver == :you {
       news = game.play(player_move(edit input, title, view, news))

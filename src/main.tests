@@ -1,5 +1,6 @@
 // These tests run the real main on a simulated machine.
 import server/scenarios { CommandResult, run_command }
+import ./referee
 
 fn with_game(scene: fn()) { scenarios.run(main, autostart: false, scene) }
 
@@ -123,5 +124,123 @@ test "each total is the sum of the points that were announced, in all rounds so 
 
     expect rounds == 4 and totals.any(total => total > 200)  // That takes more than one parking.
     expect printed.contains("{words.standings(totals)}\n{words.verdict(totals)}\nTo meet")
+  })
+}
+
+// What the player can type, short of quitting.
+type Typed = move(Move) | enter | hint | help | mistake
+
+fn Typed.line(self) -> Text {
+  match self {
+    :move(move) => screen.move_name(move)
+    :enter => ""
+    :hint => "hint"
+    :help => "help"
+    :mistake => "left"
+  }
+}
+
+// A game that's played without main: the lines to type, and those that must then be printed. The
+// printed ones are made from views and news alone, which are proved to hold no secret. So if main
+// prints just these, it has given none away.
+data Script { typed: List<Text> = [], printed: List<Text> = [] }
+
+fn Script.show(edit self, heading: Str, map: [Text], edit untold: List<Event>) {
+  @printed.extend(["", "== {heading} =="])
+  @printed.extend(map)
+  @printed.extend(untold.map(event => "* {words.news(event)}"))
+  untold.clear()
+}
+
+// The player goes through their habits again and again, so one of those has to be a move.
+fn Script.ask(edit self, view: View, car: Car, habits: [Typed]) -> Move {
+  loop {
+    typed = habits[@typed.size % habits.size]
+    @printed.push(words.prompt(view.lot.options(car)))
+    @typed.push(typed.line())
+    match typed {
+      :move(move) => return move
+      :enter => return Move { speed: car.speed }
+      :hint => @printed.push(words.hint(view, computer.choose(view, :you)))
+      :help => @printed.push(words.instructions())
+      :mistake => @printed.push(words.not_understood)
+    }
+  }
+}
+
+fn Script.play(edit self, title: Str, edit game: Round, habits: [Typed]) {
+  var untold = List<Event>()
+  while game.next_driver() is some(driver) {
+    view = game.view()
+    if driver != :you {
+      untold.append(game.play(computer.choose(view, driver)))
+      continue
+    }
+
+    car = view.lot.cars.first_where(it => it.driver == :you) else panic("the player has parked")
+    @show("{title}, turn {view.turn} of 40", screen.map(view, view.lot.options(car)), edit untold)
+    @printed.extend([words.drivers(view), words.odds(view)])
+    untold.append(game.play(@ask(view, car, habits)))
+  }
+
+  @show("{title} is over", screen.map(game.view(), []), edit untold)
+  @printed.extend(words.still_circling(game.view()))
+}
+
+fn script_of_a_game(seed: Int, habits: [Typed]) -> Script {
+  var script = Script { printed: [words.instructions()] }
+  var rng = random.new(seed), totals: Totals = [0, 0, 0]
+  for number in 1..=3 {
+    script.printed.extend(["", "Press Enter to start round {number}."])
+    script.typed.push("")
+    var game = Round.deal(edit rng, number - 1)
+    script.play("Round {number} of 3", edit game, habits)
+    for parking in game.parkings { totals[Int(parking.driver)] += referee.points(parking) }
+    script.printed.push(words.standings(totals))
+  }
+
+  script.printed.push(words.verdict(totals))
+  script.printed.push("To meet the same shoppers again, pass --seed {seed}.")
+  script
+}
+
+fn expect_the_script(seed: Int, habits: [Typed]) {
+  script = script_of_a_game(seed, habits)
+  result = run_command("--seed={seed}", input: "{script.typed.join("\n")}\n")
+  expect result == CommandResult { exit_code: 0, stdout: "{script.printed.join("\n")}\n" }
+}
+
+type Habits = List<Typed> where it.size <= 6
+
+test "a game prints each view, and each piece of news once and in order, and nothing more" (
+  seed: Int,
+  habits: Habits,
+  move: Move,
+) with scenarios {
+  set_time_limit(120s)
+  with_game(() => expect_the_script(seed, habits + [:move(move)]))
+}
+
+test "a game follows the script for a player who types everything" with scenarios {
+  habits: List<Typed> = [:hint, :move(Move { speed: 3, turn: :west }), :mistake, :enter, :help]
+  with_game(() => expect_the_script(each(1..=3), habits))
+}
+
+test "the seed, which would give every car away, is told only at the end" with scenarios {
+  with_game(() => {
+    printed = transcript("", "hint\n3\n3\n")
+    (_, some(ending)) = printed.cut_text("pass --seed ") else panic("no seed was told")
+    expect transcript("--seed {ending.trim_suffix(".\n")}", "hint\n3\n3\n") == printed
+    expect transcript("", "hint\n3\n3\n") != printed
+  })
+}
+
+test "the player can quit before a round starts" with scenarios {
+  with_game(() => {
+    result = run_command("--seed 7", input: each("", "quit\n\n"))
+    expect result.exit_code == 0
+    expect result.stdout.ends_with(
+      "start round 1.\nYou give up and drive home.\nTo meet the same shoppers again, pass --seed 7.\n"
+    )
   })
 }
