@@ -95,6 +95,11 @@ pub fn Referee.next_driver(self) -> Driver? {
   try @cars.filter_map(car => car.driver).first_where(driver => not @moved.has(driver))
 }
 
+// For each shopper who hasn't yet finished loading, whether they'll drive off.
+pub fn Referee.errands_to_come(self) -> List<Bool> {
+  @errands.filter(errand => errand.opens + 2 >= @turn).map(errand => errand.is_leaving)
+}
+
 // Returns the news.
 pub fn Referee.play(edit self, move: Move) -> List<Event> {
   driver = @next_driver() else panic("the round is over")

@@ -108,6 +108,8 @@ fn play_refereed(seed: Int, number: Size, next_move: fn(Int) -> Move) -> List<Ev
     expect view.turn == model.turn
     expect view.lot.cars == model.cars and view.lot.stalls == model.stalls
     expect round.parkings == model.parkings
+    expect view.undecided() == model.errands_to_come().size
+    expect view.leavers_to_come() == model.errands_to_come().count(is_leaving => is_leaving)
     all_news.append(news)
     played += 1
   }

@@ -239,6 +239,8 @@ pub data Option { move: Move, trip: Trip }
 
 // One move for each place that the car can get to this turn, naming a turn only if it needs one.
 pub fn Lot.options(self, car: Car) -> List<Option> {
+  claim every option in result { option.trip == @preview(car, option.move) }
+
   turns: List<Heading?> = [none, :north, :east, :south, :west]
   var options = List<Option>()
   for speed in 0..=top_speed {

@@ -89,3 +89,29 @@ test "a car's options are the different places that it can get to" {
     Move { speed: 3, turn: :south },
   ]
 }
+
+fn roads() -> List<Cell> {
+  List
+    .filled_by(grid.width * grid.height, at => Cell { x: at % grid.width, y: at / grid.width })
+    .filter(cell => cell.is_road())
+}
+
+fn every_move() -> List<Move> {
+  turns: List<Heading?> = [none, :north, :east, :south, :west]
+  turns.flat_map(turn => List.filled_by(4, speed => Move { speed, turn }))
+}
+
+test "anywhere on the roads, the options have each place that some move gets to, once" {
+  at = each(roads())
+  for other in roads().filter(cell => 1 <= cell.steps_to(at) <= 3) {
+    for heading in at.arrows() {
+      for (speed, turns_stopped) in [(0, 1), (0, 2), (1, 0), (2, 0), (3, 0)] {
+        car = Car { driver: :you, at, heading, speed, turns_stopped }
+        lot = lot_with([car, Car { driver: :rex, at: other, heading }])
+        offered = lot.options(car).map(option => option.trip.car.at)
+        expect Set.of(offered) == Set.of(every_move().map(move => lot.preview(car, move).car.at))
+        expect Set.of(offered).size == offered.size
+      }
+    }
+  }
+}
