@@ -8,6 +8,8 @@ test "case and blanks don't matter, and a direction may be spelled out" {
   expect parse(each("2w", " 2 W ", "2 west", "2West")) == :drive(Move { speed: 2, turn: :west })
   expect parse(each("", "  ")) == :keep_going
   expect parse(each("q", "QUIT")) == :quit
+  expect parse(each("?", "Help")) == :help
+  expect parse(" HINT") == :hint
 }
 
 test "anything else is refused" {

@@ -1,4 +1,6 @@
-import ./traffic { Car, Lot }
+import ./shoppers { Stage }
+import ./spectator
+import ./traffic { Car, Driver, Lot }
 
 fn busy_lot() -> View {
   var lot = Lot.full()
@@ -32,4 +34,59 @@ test "the map shows cars, spaces, shoppers, footprints and the moves on offer" {
     """
 
   expect map(view, view.lot.options(view.lot.cars[0])).join("\n") == expected
+}
+
+fn text_in(lines: [Text], cell: Cell) -> Text {
+  start = 7 + 5 * cell.x
+  lines[cell.y + 1].pad_end(start + 5)[start..start + 5].trim()
+}
+
+fn drawn(lot: Lot, stages: [Stage], cell: Cell) -> Text {
+  shoppers = List.filled_by(stages.size, i => Sighting {
+    name: ["Amy", "Joy", "Kit", "Pam"][i],
+    stage: stages[i],
+  })
+
+  text_in(map(View { turn: 9, lot, shoppers }, []), cell)
+}
+
+test "a shopper who leaves a bag disappears, and their car looks like any other again" {
+  b9 = grid.cell_of(18)
+  expect drawn(Lot.full(), [:loading(18, 2)], b9) == "???@A"
+  expect drawn(Lot.full(), [:going_back(18)], b9) == "@Amy"
+  expect drawn(Lot.full(), [:gone(18)], b9) == "[#]"
+}
+
+test "a crowd fits in its cell, and doesn't hide a car" {
+  at_the_door = Stage.walking([grid.door])
+  expect drawn(Lot.full(), [at_the_door; 4], grid.door) == "@AJKP"
+
+  var lot = Lot.full()
+  lot.admit(Car { driver: :zoe, at: grid.door, heading: :north })
+  expect drawn(lot, [at_the_door; 3], grid.door) == "ZOEAJ"
+
+  gone_north = Stage.walking([grid.door, Cell { x: 0, y: 4 }])
+  expect drawn(Lot.full(), [gone_north; 4], grid.door) == "^kp"
+}
+
+test "on every turn, the map shows each car and the state of each space in the right place" (
+  seed: Int,
+  moves: List<Move>,
+) {
+  spectator.watch(seed, moves, (view, _) => {
+    lines = map(view, [])
+    for car in view.lot.cars {
+      expect text_in(lines, car.at).starts_with(car.driver?.badge else "car")
+    }
+
+    for space in grid.spaces {
+      text = text_in(lines, grid.cell_of(space))
+      stall = view.lot.stalls[space]
+      expect text.starts_with("[ ]") == (stall == :free)
+      expect text.starts_with("!!!") == (stall == :reversing)
+      for (driver, mark) in [(Driver.you, "[Y]"), (:rex, "[R]"), (:zoe, "[Z]")] {
+        expect text.starts_with(mark) == (stall == :taken(driver))
+      }
+    }
+  })
 }

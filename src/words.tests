@@ -1,4 +1,5 @@
 import ./round { Parking }
+import ./shoppers { Sighting }
 import ./spectator
 import ./traffic { Lot }
 
@@ -7,6 +8,61 @@ test "the news agrees with its subject" {
   expect news(:held_up(:zoe, :you)) == "Zoe is stuck behind you."
   expect news(:parked(Parking { driver: :rex, space: 30, turn: 10 }))
     == "Rex parks in D1, 1 step from the door, on turn 10: 166 points!"
+}
+
+test news {
+  :honked(:rex)              => "HONK! Rex has stood still too long."
+  :held_up(:rex, none)       => "Rex is stuck behind a shopper's car."
+  :came_out("Pam")           => "Pam comes out of the store."
+  :opened_trunk("Amy", 25)   => "Amy opens the trunk at C6."
+  :started_engine("Joy", 79) => "Joy gets in. Reversing lights at H10!"
+  :went_back("Kit", 12)      => "Kit only left a bag at B3, and goes back inside."
+  :backed_out(41)            => "A car backs out, and E2 is free!"
+  :boxed_in(58)              => "The car in F9 can't back out, with another alongside."
+}
+
+fn free_up(edit lot: Lot, space: grid.Space) {
+  lot.start_engine(space)
+  expect lot.back_out(space)
+  while not lot.cars.is_empty() { _ = lot.drive(0, Move { speed: 2, turn: :south }) }
+}
+
+// Rex has won A2, Zoe has stopped, and the player is two cells short of A5, which is free.
+fn late_in_a_round() -> View {
+  var lot = Lot.full()
+  for space in [1, 4] { free_up(edit lot, space) }
+  lot.admit(Car { driver: :rex, at: Cell { x: 1, y: 1 }, heading: :east })
+  lot.admit(Car { driver: :zoe, at: Cell { x: 0, y: 9 }, heading: :north, speed: 0 })
+  lot.admit(Car { driver: :you, at: Cell { x: 3, y: 1 }, heading: :east, speed: 2 })
+  expect lot.drive(0, Move { speed: 1 }).ending == :parked(1)
+  View { turn: 20, lot, shoppers: [] }
+}
+
+test "the lines below the map say what each driver is doing, and which move would park" {
+  view = late_in_a_round()
+  expect drivers(view) == "You: east at 2    Rex: parked    Zoe: stopped"
+  expect prompt(view.lot.options(view.lot.cars[1])) == "Your move? 0, 1, 2 (parks in A5)"
+  expect still_circling(view)
+    == ["You are left circling, with no points.", "Zoe is left circling, with no points."]
+}
+
+test "the odds say how many more will drive off" {
+  var lot = Lot.full()
+  free_up(edit lot, 0)
+  view = View { turn: 9, lot, shoppers: List.filled(3, Sighting { name: "Kit", stage: :indoors }) }
+  expect odds(view) == "1 of the 3 shoppers still to finish will drive off."
+  expect odds(late_in_a_round()) == "No more cars will leave."
+}
+
+test "a hint's advice can be typed as it stands" {
+  expect hint(late_in_a_round(), Move { speed: 3, turn: :south }) == "The computer would play 3s."
+}
+
+test "the instructions give the rules' numbers" {
+  text = instructions().words().list().join(" ")
+  expect text.contains("Each round, 4 shoppers walk out to their cars. Only 2 drive off")
+  expect text.contains("After 2 turns at rest") and text.contains("Type 0 to 3 your speed")
+  expect text.contains("200 points, less 3 for each turn and 4 for each step from the door")
 }
 
 test "the most points wins, and equal points tie" {
