@@ -50,6 +50,24 @@ test "a driver blocks the aisle behind a car that's being loaded, and then takes
   expect view.drive(:rex, choose(view, :rex)) == :parked(a4)
 }
 
+// The driver has overshot A3, with the player right behind. C5 is being loaded too.
+fn ahead_of_the_player(driver: Driver) -> View {
+  var view = scene([car(driver, 3, 1, :east), car(:you, 2, 1, :east)], :loading(2, 2))
+  view.shoppers[1].stage = :loading(24, 2)
+  view
+}
+
+test "Rex dawdles just to hold the player up, where Zoe drives on" {
+  expect choose(ahead_of_the_player(:rex), :rex) == Move { speed: 1 }
+  expect choose(ahead_of_the_player(:zoe), :zoe) == Move { speed: 2 }
+  expect best_move(ahead_of_the_player(:rex), :rex, spite: 0.0) == Move { speed: 2 }
+}
+
+test "a car that's being loaded is only as likely to leave as any other" {
+  [[prospect]] = shopper_leads(scene([], :loading(7, 2))) else panic("there's one lead")
+  expect prospect.space == 7 and prospect.chance == 0.5
+}
+
 test "a driver who is alone takes the quickest way to a free space, wherever it is" {
   space = each(grid.spaces)
   var view = scene([], :gone(space))
