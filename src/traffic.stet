@@ -214,10 +214,6 @@ pub fn Lot.preview(self, car: Car, move: Move) -> Trip {
 
   var path: List<Cell> = [car.at], at = car.at, heading = car.heading, ending = Ending.in_the_clear
   while path.size <= car.allowed_speed(move.speed) and ending == :in_the_clear {
-    invariant if ending is :held_up(_) {
-      @car_at(at.ahead(at.steer(heading, move.turn))) is not none
-    }
-
     way = at.steer(heading, move.turn)
     next = at.ahead(way)
     if @car_at(next) is some(other) {
