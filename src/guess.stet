@@ -7,6 +7,8 @@ import ./shoppers
 // The chance of each space, by its number. It starts even among the parked cars that nobody has
 // opened, since each shopper has a different car, and Bayes' rule updates it with each footstep.
 pub fn chances(view: View, trail: [Cell]) -> List<F64> {
+  claim result.size == grid.space_count
+
   // A car that a shopper has opened has no chance, whatever the footsteps.
   claim every shopper in view.shoppers {
     if shopper.stage.opened_car() is some(car) { result[car] == 0.0 }

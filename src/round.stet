@@ -88,6 +88,8 @@ pub fn Round.deal(edit rng: random.Rng, number: Size) -> Round {
 pub fn Round.next_driver(self) -> Driver? { try @waiting.first() }
 
 pub fn Round.view(self) -> View {
+  claim result.turn == @turn and result.lot == @lot
+
   // Drivers see what each shopper is doing now, and nothing that's still to come.
   claim result.shoppers.size == @shoppers.size
   claim every i, shopper in @shoppers { result.shoppers[i].stage == shopper.stage(@turn - 1) }
