@@ -40,16 +40,24 @@ Here Amy is loading the car in B9, and may or may not leave in it. Joy is still 
 The computer drivers see just what you see. They update their odds on each car with every footstep, rule out the cars that other shoppers have opened this round, and weigh their own chances against yours. Rex cares more about spoiling yours than Zoe does.
 
 ## What's proved, and what's tested
-Proved, for every move and position:
-- A car moves only along the arrows and only into empty cells, while the others stay where they are. So none overtakes, and no two share a cell.
-- A driver who reaches a free space parks there, and never passes one or stands at one. A space that's been won stays won.
-- A car that has stood for two turns moves on, unless another is directly ahead of it on a road that it could take.
-- No move changes a shopper's car, errand or walk.
-- What drivers are shown of a shopper depends only on the footsteps so far until the shopper reaches the car, and doesn't depend on the errand until the loading is done.
-- Once a shopper has opened a car, drivers know it for the rest of the round, and the odds on a walking shopper give that car no chance.
-- Parking sooner scores more, parking nearer the door scores more, and any parking beats none.
+Each proof covers every deal, move and position. None says that the program doesn't crash.
 
-Only tested: the deal, the order of turns and the end of a round, adding up the scores, the odds on the other cars, that a shopper's own car is never ruled out, the hint's use of the odds, the computer drivers' choice of moves, reading commands, and all that's printed. That each shopper leaves from a space that's still occupied is checked as the game runs.
+| | Proved | Only tested |
+|-|-|-|
+| Driving | A car moves only along the arrows and only into empty cells, while the others stay where they are. So none overtakes, and no two share a cell. It takes the turn that it asks for if there is one, or else goes straight on if it can, and ends up facing the way that it last moved. | Where the arrows and spaces are, where cars start, and that every place you can reach is offered as a move. |
+| Speed | A car covers the distance asked for, up to one more than its speed, unless it's blocked, parks or leaves. That distance is its new speed. One that has stood for two turns moves on, unless another is directly ahead on the road that it chose. | That each driver gets one move a turn, in order, and when a round ends. |
+| Parking | A driver who reaches a free space parks there, in the nearer to the door if there are two, and never passes one or stands at one. A space that's been won stays won, and is recorded once, for its winner, on that turn. | When a car backs out and frees its space. |
+| Shoppers | There are four, with different cars, and two drive off. They come out at the start and after turns 2, 6 and 10, walk a step a turn from the door to their car, and load for two turns. No move changes a shopper's car, errand or walk. Their cars are only ever driven at speed 2, and leave on reaching the exit. | That every car and errand is as likely, that steps mostly lead toward the car, and that the cars move each turn and find the exit. |
+| Secrets | Two rounds with the same moves, whose shoppers have so far done the same in plain sight, give drivers the same views and the same news. So neither gives away a step before it's taken, a car before it's opened, or an errand before the loading is done. | That `main`, which holds the seed and the round, prints nothing more and gives the computer drivers just the present view. |
+| Guesses | Once a shopper has opened a car, drivers know it for the rest of the round, and the odds on a walking shopper give that car no chance. | The odds on the other cars, that a shopper's own car is never ruled out, the hint's use of the odds, and the computer drivers' choice of moves. |
+| News | All that a round reports is put into words before your next move, or at the round's end, and no other news is. | That the round reports the right things, and that each is printed once, in order and in the right words. |
+| Scores | Parking sooner scores more, parking nearer the door scores more, and any parking beats none. The standings and the verdict are given each driver's points from all the rounds so far. | The figures 200, 3 and 4, the ranking, and who is said to win. |
+
+Reading commands and drawing the map are only tested too. The limits in package.stet let only `round` look at a shopper, and only `main` deal a round, play it or print. So the map, the words and the computer drivers know just what they're handed.
+
+Three slow models check much of the rest in drawn games. A referee with its own plan of the lot checks each move and its news (src/referee.tests), and a spectator checks each guess (src/spectator.tests). A script that's made from views and news alone checks every line of a game (src/main.tests).
+
+These are checked as the game runs: a shopper leaves from a space that's still occupied, a driver who has parked doesn't move, and a guess leaves some car possible.
 
 ## The code
-In src/, `grid` is the ground plan, `traffic` the rules of the road, `shoppers` the secrets, and `round` and `score` the contest. `guess`, `routes` and `computer` make the computer drivers. `command`, `screen`, `words` and `main` talk to the player.
+In src/, `grid` is the ground plan, `traffic` the rules of the road, `shoppers` the secrets, and `round` and `score` the contest. `secrecy` proves that a round keeps the secrets. `guess`, `routes` and `computer` make the computer drivers. `command`, `screen`, `words` and `main` talk to the player.
