@@ -214,6 +214,11 @@ pub fn Lot.preview(self, car: Car, move: Move) -> Trip {
 
   var path: List<Cell> = [car.at], at = car.at, heading = car.heading, ending = Ending.in_the_clear
   while path.size <= car.allowed_speed(move.speed) and ending == :in_the_clear {
+    // A car that's held up still faces its blocker. Without this, the proof needs a second search.
+    invariant if ending is :held_up(_) {
+      @car_at(at.ahead(at.steer(heading, move.turn))) is not none
+    }
+
     way = at.steer(heading, move.turn)
     next = at.ahead(way)
     if @car_at(next) is some(other) {
