@@ -68,17 +68,37 @@ test "a car that's being loaded is only as likely to leave as any other" {
   expect prospect.space == 7 and prospect.chance == 0.5
 }
 
+// Frees a space, and drives its car out of the lot. The roads have to be empty.
+fn View.vacate(edit self, space: Space) {
+  @lot.start_engine(space)
+  expect @lot.back_out(space)
+  while @lot.cars.size > 0 { _ = @lot.drive(0, Move { speed: 2, turn: :south }) }
+}
+
+// Every shopper has finished, and these spaces are free.
+fn race_for(spaces: [Space], cars: [Car], turn: score.Turn) -> View {
+  var view = View { turn, lot: Lot.full(), shoppers: [] }
+  for space in spaces { view.vacate(space) }
+  for each_car in cars { view.lot.admit(each_car) }
+  view
+}
+
 test "a driver who is alone takes the quickest way to a free space, wherever it is" {
   space = each(grid.spaces)
   var view = scene([], :gone(space))
-  view.lot.start_engine(space)
-  expect view.lot.back_out(space)
-  while view.lot.cars.size > 0 { _ = view.lot.drive(0, Move { speed: 2, turn: :south }) }
+  view.vacate(space)
   view.lot.admit(car(:rex, 6, 5, :south))
 
   turns = Routes.from(view.lot.cars[0].at, []).to(grid.mouth(space)).ceil_div(traffic.top_speed)
   for _ in 1..turns { expect view.drive(:rex, choose(view, :rex)) == :in_the_clear }
   expect view.drive(:rex, choose(view, :rex)) == :parked(space)
+}
+
+test "on the last turn, a driver takes the space at hand, and doesn't hold out for a better one" {
+  (b10, d8) = (19, 37)
+  cars = [car(:you, 9, 1, :east), car(:rex, 0, 1, :north), car(:zoe, 10, 1, :east)]
+  var view = race_for([b10, d8], cars, turn: 40)
+  expect view.drive(:zoe, choose(view, :zoe)) == :parked(b10)
 }
 
 test "a bag that's dropped off makes the other shoppers likelier to leave" {
