@@ -101,6 +101,77 @@ test "on the last turn, a driver takes the space at hand, and doesn't hold out f
   expect view.drive(:zoe, choose(view, :zoe)) == :parked(b10)
 }
 
+// Puts a car wherever one could be on the roads, at any speed.
+fn View.add_at_random(edit self, driver: Driver, edit dice: random.Rng) {
+  loop {
+    at = Cell { x: dice.below(grid.width), y: dice.below(grid.height) }
+    is_at_a_space = grid.spaces.any(it => @lot.stalls[it] == :free and grid.mouth(it) == at)
+    if at.is_road() and not is_at_a_space and @lot.car_at(at) is none {
+      return @lot.admit(Car { driver, at, heading: at.arrows()[0], speed: dice.below(4) })
+    }
+  }
+}
+
+// The most that any moves could win for the only car on the roads. This tries them all.
+fn most_points_alone(view: View) -> Int {
+  free = grid.spaces.filter(space => view.lot.stalls[space] == :free)
+  empty_lot = race_for(free, [], view.turn).lot
+  var most = 0, seen = Set<Car>(), cars = copy view.lot.cars
+  for turn in view.turn..=40 {
+    var moved = List<Car>()
+    for option in cars.flat_map(it => empty_lot.options(it)) {
+      if option.trip.ending is :parked(space) {
+        most = max(most, score.points(turn, space))
+      } else if not seen.has(option.trip.car) {
+        _ = seen.add(option.trip.car)
+        moved.push(option.trip.car)
+      }
+    }
+
+    cars = moved
+  }
+
+  most
+}
+
+// What the computer wins for it.
+fn points_alone(take view: View, driver: Driver) -> Int {
+  for turn in view.turn..=40 {
+    view.turn = turn
+    if view.drive(driver, choose(view, driver)) is :parked(space) {
+      return score.points(turn, space)
+    }
+  }
+
+  0
+}
+
+test "a driver who is alone parks before the round ends, if any moves could" (
+  seed: Int,
+  driver: Driver,
+) {
+  var dice = random.new(seed)
+  for turn in 34..=40 {
+    var view = race_for(dice.sample(grid.spaces, 2), [], turn)
+    view.add_at_random(driver, edit dice)
+    expect (points_alone(view, driver) > 0) == (most_points_alone(view) > 0)
+  }
+}
+
+fn last_points(trip: traffic.Trip) -> Int {
+  if trip.ending is :parked(space) { score.points(40, space) } else { 0 }
+}
+
+test "on the last turn, each driver takes the best space that a move can reach" (seed: Int) {
+  var dice = random.new(seed), view = race_for(dice.sample(grid.spaces, 2), [], turn: 40)
+  for driver in Driver.all { view.add_at_random(driver, edit dice) }
+  for each_car in view.lot.cars {
+    driver = each_car.driver else panic("only drivers are left")
+    most = view.lot.options(each_car).map(option => last_points(option.trip)).max()
+    expect last_points(view.lot.preview(each_car, choose(view, driver))) == most
+  }
+}
+
 test "a bag that's dropped off makes the other shoppers likelier to leave" {
   expect scene([], :loading(0, 1)).chance_of_leaving() == 0.5
   expect scene([], :going_back(0)).chance_of_leaving() == 2.0 / 3.0
