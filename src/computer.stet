@@ -6,7 +6,7 @@ import ./round { View }
 import ./routes { Routes }
 import ./score
 import ./shoppers
-import ./traffic { Car, Driver, Lot, Move }
+import ./traffic { Car, Driver, Lot, Move, Speed }
 
 // How much a driver cares about costing the others a point, compared with winning one.
 pub table spite(driver: Driver) -> F64 {
@@ -54,26 +54,43 @@ fn certain_leads(lot: Lot) -> List<Lead> {
 }
 
 // A driver who is still looking, with their routes on empty roads and among the other drivers.
-data Racer { car: Car, open_roads: Routes, in_traffic: Routes }
+data Racer {
+  car: Car,
+  reach: Int,  // The most cells that they could cover before the round ends.
+  open_roads: Routes,
+  in_traffic: Routes,
+}
 
-fn racers(lot: Lot) -> List<Racer> {
+fn turns_after(turn: score.Turn) -> Size { score.last_turn - turn }
+
+fn cells_flat_out(speed: Speed, turns: Size) -> Int {
+  var cells = 0
+  for turn in 1..=turns { cells += min(speed + turn, traffic.top_speed) }
+  cells
+}
+
+fn racers(lot: Lot, turn: score.Turn) -> List<Racer> {
   cars = lot.cars.filter(car => car.driver is not none)
   cars.map(car => Racer {
     car,
+    reach: cells_flat_out(car.speed, turns_after(turn)),
     open_roads: Routes.from(car.at, []),
     in_traffic: Routes.from(car.at, cars.filter(other => other != car)),
   })
 }
 
-// How soon this driver could be first in line for the space.
-fn Racer.turns_to(self, prospect: Prospect) -> F64 {
+// How soon this driver could be first in line for the space. Returns none if it's out of reach.
+fn Racer.turns_to(self, prospect: Prospect) -> F64? {
   mouth = grid.mouth(prospect.space)
+  distance = @open_roads.to(mouth)
+  if distance > @reach { return none }
+
   cells_lost_speeding_up = [3, 1, 0, 0][@car.speed]
   var cells = @in_traffic.to(mouth) + cells_lost_speeding_up
 
   // One who gets there too early is honked past it, and has to come around again.
   stops_left = max(traffic.longest_stop - @car.turns_stopped, 0)
-  longest_crawl = stops_left + (traffic.longest_stop + 1) * (@open_roads.to(mouth) - 1)
+  longest_crawl = stops_left + (traffic.longest_stop + 1) * (distance - 1)
   if F64(longest_crawl + turns_to_pull_out) < prospect.wait { cells += cells_in_a_lap }
 
   F64(cells) / F64(traffic.top_speed)
@@ -82,14 +99,17 @@ fn Racer.turns_to(self, prospect: Prospect) -> F64 {
 // The chance of winning a lead's space, and the points for it multiplied by that chance.
 data Hope { chance: F64 = 0.0, points: F64 = 0.0 }
 
-// Shares out a lead among the racers. A head start counts for less when the space is far off in
-// time.
+// Shares out a lead among the racers who could win it before the round ends. A head start counts
+// for less when the space is far off in time.
 fn hopes(racers: [Racer], lead: Lead, turn: score.Turn) -> List<Hope> {
   var shares = List.filled(racers.size, Hope {})
   for prospect in lead {
+    if prospect.wait > F64(turns_after(turn)) { continue }
+
     times = racers.map(racer => racer.turns_to(prospect))
-    odds = times.map(time => (-time / (0.4 + 0.1 * prospect.wait)).exp())
-    for i, time in times {
+    odds = times.map(it => it.map(time => (-time / (0.4 + 0.1 * prospect.wait)).exp()) else 0.0)
+    for i in 0..racers.size {
+      time = times[i] else continue
       chance = prospect.chance * odds[i] / odds.sum()
       delay_cost = F64(score.cost_of_a_turn) * max(time, prospect.wait)
       shares[i].chance += chance
@@ -113,7 +133,7 @@ fn expected_points(hopes: [Hope]) -> F64 {
 
 // What the driver can expect from here on, less a share of what the others can.
 fn outlook(lot: Lot, leads: [Lead], turn: score.Turn, driver: Driver, spite: F64) -> F64 {
-  field = racers(lot)
+  field = racers(lot, turn)
   hopes_by_lead = leads.map(lead => hopes(field, lead, turn))
   var total = 0.0
   for i, racer in field {

@@ -101,6 +101,16 @@ test "on the last turn, a driver takes the space at hand, and doesn't hold out f
   expect view.drive(:zoe, choose(view, :zoe)) == :parked(b10)
 }
 
+test "a driver doesn't go for a better space that won't be clear until the round is over" {
+  (a10, c5) = (9, 24)
+  var view = race_for([a10], [car(:rex, 6, 1, :east)], turn: 38)
+  view.lot.start_engine(c5)
+  expect choose(view, :rex).turn == :south
+
+  view.turn = 39
+  expect points_alone(view, :rex) == score.points(40, a10)
+}
+
 // Puts a car wherever one could be on the roads, at any speed.
 fn View.add_at_random(edit self, driver: Driver, edit dice: random.Rng) {
   loop {
