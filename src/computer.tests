@@ -111,6 +111,20 @@ test "a driver doesn't go for a better space that won't be clear until the round
   expect points_alone(view, :rex) == score.points(40, a10)
 }
 
+test "a driver doesn't turn away from a space for a better one that lies just beyond it" {
+  (f6, e7) = (55, 46)
+  rex = Car { ..car(:rex, 6, 7, :east), speed: 0, turns_stopped: 2 }
+  var view = race_for([f6, e7], [car(:you, 12, 8, :south), rex, car(:zoe, 12, 7, :east)], 19)
+  expect view.drive(:rex, choose(view, :rex)) == :parked(f6)
+}
+
+test "a driver doesn't creep up to a space that they can't avoid, with nobody behind them" {
+  (d7, d1) = (36, 30)
+  var view = race_for([d7], [car(:you, 10, 4, :west), car(:rex, 0, 8, :north)], turn: 22)
+  view.shoppers = [Sighting { name: "Pam", stage: :loading(d1, 2) }]
+  expect view.drive(:you, choose(view, :you)) == :parked(d7)
+}
+
 // Puts a car wherever one could be on the roads, at any speed.
 fn View.add_at_random(edit self, driver: Driver, edit dice: random.Rng) {
   loop {
