@@ -136,16 +136,20 @@ fn View.add_at_random(edit self, driver: Driver, edit dice: random.Rng) {
   }
 }
 
-// The most that any moves could win for the only car on the roads. This tries them all.
-fn most_points_alone(view: View) -> Int {
+// The most that any moves could win, and all the cells that they could get to.
+data Search { most_points: Int = 0, cells: Set<Cell> = Set() }
+
+// Tries every way to drive the only car on the roads, until the round ends.
+fn search_alone(view: View) -> Search {
   free = grid.spaces.filter(space => view.lot.stalls[space] == :free)
   empty_lot = race_for(free, [], view.turn).lot
-  var most = 0, seen = Set<Car>(), cars = copy view.lot.cars
+  var search = Search {}, seen = Set<Car>(), cars = copy view.lot.cars
   for turn in view.turn..=40 {
     var moved = List<Car>()
     for option in cars.flat_map(it => empty_lot.options(it)) {
+      search.cells.extend(option.trip.path)
       if option.trip.ending is :parked(space) {
-        most = max(most, score.points(turn, space))
+        search.most_points = max(search.most_points, score.points(turn, space))
       } else if not seen.has(option.trip.car) {
         _ = seen.add(option.trip.car)
         moved.push(option.trip.car)
@@ -155,7 +159,7 @@ fn most_points_alone(view: View) -> Int {
     cars = moved
   }
 
-  most
+  search
 }
 
 // What the computer wins for it.
@@ -178,8 +182,36 @@ test "a driver who is alone parks before the round ends, if any moves could" (
   for turn in 34..=40 {
     var view = race_for(dice.sample(grid.spaces, 2), [], turn)
     view.add_at_random(driver, edit dice)
-    expect (points_alone(view, driver) > 0) == (most_points_alone(view) > 0)
+    expect (points_alone(view, driver) > 0) == (search_alone(view).most_points > 0)
   }
+}
+
+// The computer reckons in thirds of a turn, so it can misjudge two spaces by less than a turn's
+// cost.
+test "a driver who is alone wins nearly the most that any moves could" (seed: Int, driver: Driver) {
+  var dice = random.new(seed)
+  aisle_start = 20 * dice.below(4)
+  for choices in [grid.spaces, copy grid.spaces[aisle_start..aisle_start + 20]] {
+    var view = race_for(dice.sample(choices, 2), [], turn: 1 + dice.below(40))
+    view.add_at_random(driver, edit dice)
+    expect points_alone(view, driver) > search_alone(view).most_points - 3
+  }
+}
+
+test "a driver who is alone loses no time over a car that they can't get to" (
+  seed: Int,
+  driver: Driver,
+) {
+  var dice = random.new(seed)
+  var view = race_for(dice.sample(grid.spaces, 1), [], turn: 1 + dice.below(40))
+  view.add_at_random(driver, edit dice)
+  search = search_alone(view)
+  out_of_reach = grid.spaces.filter(
+    space => not search.cells.has(grid.mouth(space)) and view.lot.stalls[space] == :occupied
+  )
+  space = dice.choice(out_of_reach) else return
+  view.shoppers = [Sighting { name: "Amy", stage: :loading(space, 1) }]
+  expect points_alone(view, driver) == search.most_points
 }
 
 fn last_points(trip: traffic.Trip) -> Int {
