@@ -13,7 +13,7 @@ None.
 7. Parking sooner scores more, and so does parking nearer the door.
 8. No guess, in a hint or by a computer driver, gives a shopper any chance of a car that another has opened this round.
 9. Guesses use only what has already happened in plain sight, and a shopper's own car is never ruled out.
-10. No computer driver or hint holds out for a space that can't be entered before the round ends.
+10. No computer driver or hint holds out for a space that can't be entered before the round ends, or that lies beyond a free space where the driver would have to park.
 
 ## Other rules
 - Nobody may turn a space down. To hold out for a better one, take another route.

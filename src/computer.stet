@@ -6,7 +6,7 @@ import ./round { View }
 import ./routes { Routes }
 import ./score
 import ./shoppers
-import ./traffic { Car, Driver, Lot, Move, Speed }
+import ./traffic { Car, Driver, Lot, Move, Road, Speed }
 
 // How much a driver cares about costing the others a point, compared with winning one.
 pub table spite(driver: Driver) -> F64 {
@@ -71,22 +71,41 @@ fn cells_flat_out(speed: Speed, turns: Size) -> Int {
 
 fn racers(lot: Lot, turn: score.Turn) -> List<Racer> {
   cars = lot.cars.filter(car => car.driver is not none)
-  cars.map(car => Racer {
-    car,
-    reach: cells_flat_out(car.speed, turns_after(turn)),
-    open_roads: Routes.from(car.at, []),
-    in_traffic: Routes.from(car.at, cars.filter(other => other != car)),
+  cars.map(car => {
+    rivals = cars.filter(other => other != car)
+    stops = forced_stops(lot, car, rivals)
+    Racer {
+      car,
+      reach: cells_flat_out(car.speed, turns_after(turn)),
+      open_roads: Routes.from(car.at, [], stops),
+      in_traffic: Routes.from(car.at, rivals, stops),
+    }
   })
+}
+
+// Nobody may pass a free space. So a driver's road ends at each one, unless a rival is nearer to it
+// and can be expected to take it first.
+fn forced_stops(lot: Lot, car: Car, rivals: [Car]) -> List<Road> {
+  var stops = List<Road>()
+  for space in grid.spaces {
+    if lot.stalls[space] != :free { continue }
+    mouth = grid.mouth(space)
+    distance = routes.distance(car.at, mouth)
+    if rivals.all(rival => distance <= routes.distance(rival.at, mouth)) { stops.push(mouth) }
+  }
+
+  stops
 }
 
 // How soon this driver could be first in line for the space. Returns none if it's out of reach.
 fn Racer.turns_to(self, prospect: Prospect) -> F64? {
   mouth = grid.mouth(prospect.space)
-  distance = @open_roads.to(mouth)
+  distance = try @open_roads.to(mouth)
   if distance > @reach { return none }
 
   cells_lost_speeding_up = [3, 1, 0, 0][@car.speed]
-  var cells = @in_traffic.to(mouth) + cells_lost_speeding_up
+  route = @in_traffic.to(mouth) else panic("traffic closes no road")
+  var cells = route + cells_lost_speeding_up
 
   // One who gets there too early is honked past it, and has to come around again.
   stops_left = max(traffic.longest_stop - @car.turns_stopped, 0)

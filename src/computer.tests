@@ -89,7 +89,7 @@ test "a driver who is alone takes the quickest way to a free space, wherever it 
   view.vacate(space)
   view.lot.admit(car(:rex, 6, 5, :south))
 
-  turns = Routes.from(view.lot.cars[0].at, []).to(grid.mouth(space)).ceil_div(traffic.top_speed)
+  turns = routes.distance(view.lot.cars[0].at, grid.mouth(space)).ceil_div(traffic.top_speed)
   for _ in 1..turns { expect view.drive(:rex, choose(view, :rex)) == :in_the_clear }
   expect view.drive(:rex, choose(view, :rex)) == :parked(space)
 }
@@ -123,6 +123,13 @@ test "a driver doesn't creep up to a space that they can't avoid, with nobody be
   var view = race_for([d7], [car(:you, 10, 4, :west), car(:rex, 0, 8, :north)], turn: 22)
   view.shoppers = [Sighting { name: "Pam", stage: :loading(d1, 2) }]
   expect view.drive(:you, choose(view, :you)) == :parked(d7)
+}
+
+test "a driver expects to get past a free space only if a rival is nearer to it" {
+  (a6, a8) = (5, 7)
+  view = race_for([a6, a8], [car(:zoe, 4, 1, :east), car(:rex, 6, 1, :east)], turn: 20)
+  [zoe, rex] = racers(view.lot, view.turn) else panic("there are two")
+  expect zoe.open_roads.to(grid.mouth(a8)) == 5 and rex.open_roads.to(grid.mouth(a8)) is none
 }
 
 // Puts a car wherever one could be on the roads, at any speed.

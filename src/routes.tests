@@ -24,3 +24,11 @@ test "a blocker sends a driver the long way around if that's quicker than waitin
   expect Routes.from(corner, []).to(Cell { x: 5, y: 4 }) == 10
   expect Routes.from(corner, blockers).to(Cell { x: 5, y: 4 }) == 22
 }
+
+test "a route may end at a stop, but has to go around one to get beyond it" {
+  stop = Cell { x: 6, y: 2 }
+  routes = Routes.from(corner, [], [stop])
+  expect routes.to(stop) == 7
+  expect routes.to(Cell { x: 5, y: 4 }) == 22
+  expect routes.to(Cell { x: 6, y: 3 }) is none
+}
