@@ -122,6 +122,11 @@ pub fn Round.play(edit self, move: Move) -> List<Event> {
       and (trip.ending is :parked(_) or @lot.cars.has(trip.car))
   }
 
+  // That's the only time that a driver's car is driven. Any other is a shopper's, at speed 2.
+  claim before Lot.drive(now, index, made) {
+    is_driving_home(now.cars[index], made) or Lot.drive never called
+  }
+
   // The other drivers' cars stay just as they were.
   claim every car in old @lot.cars {
     if car.driver is some(other) and other != old @waiting[0] { @lot.cars.has(car) }
@@ -154,6 +159,7 @@ pub fn Round.play(edit self, move: Move) -> List<Event> {
 fn Round.finish_turn(edit self, edit events: List<Event>) {
   claim (old events).is_prefix_of(events)
   claim keeps_drivers(old @lot, @lot)
+  claim before Lot.drive(now, index, move) { is_driving_home(now.cars[index], move) }
 
   if @turn == score.last_turn { return }
 
@@ -180,12 +186,12 @@ spec fn keeps_drivers(before: Lot, after: Lot) -> Bool {
   }
 }
 
+spec fn is_driving_home(car: Car, move: Move) -> Bool { car.driver is none and move.speed == 2 }
+
 fn move_departing_cars(edit lot: Lot, edit events: List<Event>) {
   claim (old events).is_prefix_of(events)
   claim has_same_winners(old lot, lot) and keeps_drivers(old lot, lot)
-
-  // Only shoppers' cars are driven here, and at speed 2.
-  claim before Lot.drive(now, index, move) { now.cars[index].driver is none and move.speed == 2 }
+  claim before Lot.drive(now, index, move) { is_driving_home(now.cars[index], move) }
 
   // This goes backward because a car that leaves is removed from the list.
   for index in reverse 0..lot.cars.size {
