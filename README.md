@@ -1,6 +1,6 @@
 # Following the Shopper
 
-A parking-lot game for the terminal. The lot is full, and you and two computer drivers, Rex and Zoe, circle its one-way aisles. Four shoppers walk out to cars that only they know. Two drive off and two just drop off a bag, so one of you goes without. Read their footsteps, get into the right aisle first, and hold it.
+A parking-lot game for the terminal. The lot is full, and you and two computer drivers, Rex and Zoe, circle its one-way aisles. Four shoppers walk out to cars that only they know. Two drive off and two just drop off a bag, so at least one of you goes without. Read their footsteps, get into the right aisle first, and hold it.
 
     stet build
     tmp/main                        # a game of three rounds
@@ -35,7 +35,7 @@ Here Amy is loading the car in B9, and may or may not leave in it. Joy is still 
 - Every road is one way, and has no room to overtake. A slow car blocks all who are behind it.
 - You can brake at once, but gain only 1 speed a turn. After two turns at rest, you're honked onward.
 - You park in the first free space that you come alongside. Wait *behind* a car that's leaving: if you stop alongside it, it can't back out until you've gone past.
-- Parking scores 200, less 3 for each turn and 4 for each step from the door. A round ends when both spaces are taken, or after 40 turns. The highest total wins.
+- Parking scores 200, less 3 for each turn and 4 for each step from the door. A round ends when both spaces are taken, or after 40 turns, even if a slow shopper has yet to leave. The highest total wins.
 
 The computer drivers see just what you see. They update their odds on each car with every footstep, rule out the cars that other shoppers have opened this round, and weigh their own chances against yours. Rex cares more about spoiling yours than Zoe does.
 
@@ -45,17 +45,17 @@ Each proof covers every deal, move and position. None says that the program does
 | | Proved | Only tested |
 |-|-|-|
 | Driving | A car moves only along the arrows and only into empty cells, while the others stay where they are. So none overtakes, and no two share a cell. It takes the turn that it asks for if there is one, or else goes straight on if it can, and ends up facing the way that it last moved. | Where the arrows and spaces are, where cars start, and that every place you can reach is offered as a move. |
-| Speed | A car covers the distance asked for, up to one more than its speed, unless it's blocked, parks or leaves. That distance is its new speed. One that has stood for two turns moves on, unless another is directly ahead on the road that it chose. | That each driver gets one move a turn, in order, and when a round ends. |
+| Speed | A car covers the distance asked for, up to one more than its speed, unless it's blocked, parks or leaves. That distance is its new speed. A driver's car is driven just once in a move. A car that has stood for two turns moves on, unless another is directly ahead on the road that it chose, even at a fork whose other road is clear. | That each driver gets one move a turn, in order, and when a round ends. |
 | Parking | A driver who reaches a free space parks there, in the nearer to the door if there are two, and never passes one or stands at one. A space that's been won stays won, and is recorded once, for its winner, on that turn. | When a car backs out and frees its space. |
-| Shoppers | There are four, with different cars, and two drive off. They come out at the start and after turns 2, 6 and 10, walk a step a turn from the door to their car, and load for two turns. No move changes a shopper's car, errand or walk. Their cars are only ever driven at speed 2, and leave on reaching the exit. | That every car and errand is as likely, that steps mostly lead toward the car, and that the cars move each turn and find the exit. |
+| Shoppers | There are four, with different cars, and two mean to drive off. They come out at the start and after turns 2, 6 and 10, walk a step a turn from the door to their car, and load for two turns. No move changes a shopper's car, errand or walk. Their cars always aim for speed 2, and leave on reaching the exit. | That every car and errand is as likely, that steps mostly lead toward the car, and that the cars move each turn and find the exit. |
 | Secrets | Two rounds with the same moves, whose shoppers have so far done the same in plain sight, give drivers the same views and the same news. So neither gives away a step before it's taken, a car before it's opened, or an errand before the loading is done. | That `main`, which holds the seed and the round, prints nothing more and gives the computer drivers just the present view. |
 | Guesses | Once a shopper has opened a car, drivers know it for the rest of the round, and the odds on a walking shopper give that car no chance. | The odds on the other cars, that a shopper's own car is never ruled out, the hint's use of the odds, and the computer drivers' choice of moves. |
-| News | All that a round reports is put into words before your next move, or at the round's end, and no other news is. | That the round reports the right things, and that each is printed once, in order and in the right words. |
+| News | All that a round reports is put into words before your next move, or at the round's end, and no other news is. If the same thing happens twice, the proof may count one telling for both. | That the round reports the right things, and that each is printed as often as it happens, in order and in the right words. |
 | Scores | Parking sooner scores more, parking nearer the door scores more, and any parking beats none. The standings and the verdict are given each driver's points from all the rounds so far. | The figures 200, 3 and 4, the ranking, and who is said to win. |
 
 Reading commands and drawing the map are only tested too. The limits in package.stet let only `round` look at a shopper, and only `main` deal a round, play it or print. So the map, the words and the computer drivers know just what they're handed.
 
-Three slow models check much of the rest in drawn games. A referee with its own plan of the lot checks each move and its news (src/referee.tests), and a spectator checks each guess (src/spectator.tests). A script that's made from views and news alone checks every line of a game (src/main.tests).
+Four slow models check much of the rest in drawn games. A referee with its own plan of the lot checks each move and its news (src/referee.tests), and a spectator checks each guess (src/spectator.tests). A script that's made from views and news alone checks every line of a game (src/main.tests). A search of every move checks the points that a computer driver wins when it's alone in the lot (src/computer.tests). Among rivals its choices are estimates, and only a few positions, the last turn and its overall score are tested.
 
 These are checked as the game runs: a shopper leaves from a space that's still occupied, a driver who has parked doesn't move, and a guess leaves some car possible.
 
