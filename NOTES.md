@@ -1,7 +1,9 @@
 # Notes
 
 ## Open questions
-None.
+1. **May a driver wait at a fork by choosing the blocked road?** Today they may, with no honk, even if the other road is clear, and the computer does it too. With `--seed 14811`, a player who follows the hints stands for five turns and holds Rex up all that time. It keeps their place behind a departing car, but stretches "may stop only briefly". The alternative is to honk them down the clear road.
+2. **Should a round wait for a slow shopper?** Today it ends on turn 40 regardless, while the screen still says that someone will drive off. In nearly 1 round in 100 the second space never opens, as with `--seed 366`. The alternatives are to go on until it has, or to limit a walk's length.
+3. **How much may spite cost a computer driver?** Today it can put off parking if it reckons that staying on the road hurts its rivals, and it overrates that when they're far away. This is usually for a turn or two, but with `--seed 2785` and 0 on every turn, Rex circles for 14 turns and gives up 38 points. The alternative is always to take a space that's within one move, which would also end holding out for a better one.
 
 ## Rules that must always hold
 1. No car drives against an arrow.
@@ -28,5 +30,6 @@ None.
 - Asking for more speed than you can reach gives the most that you can. A direction that no fork offers during the move is ignored.
 - Your speed is the distance that you last covered, so being held up slows you down. Turns spent stuck count toward a honk.
 - A honked driver rolls one cell in the direction that they chose, and stays put if a car is there.
+- "No more cars will leave" doesn't count one whose reversing lights are already on.
 - Once you've parked, the rest of the round plays out at once. Equal totals tie.
-- A line that isn't a command costs no turn. The end of the input quits, with exit code 0.
+- A line that isn't a command costs no turn. Before a round, any line but `quit` starts it. The end of the input quits, with exit code 0.
