@@ -105,6 +105,38 @@ test "a car that was opened in one round can be anyone's in the next" with scena
   })
 }
 
+// A game of one round, for a player who types these words, one to a line.
+fn one_round(seed: Int, typed: Str) -> Text {
+  transcript("--seed {seed} --rounds 1", typed.replace(" ", "\n"))
+}
+
+test "a computer driver takes the space at hand when there's no better one" with scenarios {
+  (seed, news) = each(
+    (2785, "Rex parks in E6, 8 steps from the door, on turn 20: 108 points!"),
+    (970, "Rex parks in E8, 10 steps from the door, on turn 19: 103 points!"),
+    (390, "Rex parks in E1, 2 steps from the door, on turn 8: 168 points!"),
+  )
+  with_game(() => { expect one_round(seed, "0 ".repeat(40)).contains(news) })
+}
+
+test "a hint takes the space at hand when there's no better one" with scenarios {
+  with_game(() => {
+    moves = "2 2w 2 2 2s 1 2 3 3 3"
+    expect one_round(1489, "{moves} hint").contains("The computer would play 2e.")
+    expect one_round(1489, "{moves} 2e")
+      .contains("You park in E1, 2 steps from the door, on turn 11: 159 points!")
+  })
+}
+
+test "a hint holds out for a better space that's sure to open" with scenarios {
+  with_game(() => {
+    printed = one_round(213, "2 2w 1 2 1 0 1 2 3 0 1 1 1 0 1 0 0 1 2 2 hint")
+    (_, some(turn)) = printed.cut_text("turn 21 of 40") else panic("the round ended early")
+    expect turn.contains(" 3 (parks in A8)") and turn.contains("The computer would play ")
+    expect not turn.contains("The computer would play 3.")
+  })
+}
+
 test "each total is the sum of the points that were announced, in all rounds so far"
     with scenarios {
   with_game(() => {
