@@ -125,6 +125,13 @@ test "a driver doesn't creep up to a space that they can't avoid, with nobody be
   expect view.drive(:you, choose(view, :you)) == :parked(d7)
 }
 
+test "a driver parks when a space nearer the door would score no more, in whole turns" {
+  (d10, e4, c9, g5) = (39, 43, 28, 64)
+  (at_hand, other, y) = each((d10, e4, 2), (c9, g5, 4))
+  var view = race_for([at_hand, other], [car(:rex, 12, y, :south)], turn: 21)
+  expect view.drive(:rex, choose(view, :rex)) == :parked(at_hand)
+}
+
 test "a driver expects to get past a free space only if a rival is nearer to it" {
   (a6, a8) = (5, 7)
   view = race_for([a6, a8], [car(:zoe, 4, 1, :east), car(:rex, 6, 1, :east)], turn: 20)
@@ -232,6 +239,126 @@ test "on the last turn, each driver takes the best space that a move can reach" 
     driver = each_car.driver else panic("only drivers are left")
     most = view.lot.options(each_car).map(option => last_points(option.trip)).max()
     expect last_points(view.lot.preview(each_car, choose(view, driver))) == most
+  }
+}
+
+// The first turn that could show this car's reversing lights, for all that a driver can see.
+fn earliest_lights(view: View, space: Space) -> Int? {
+  if view.lot.stalls[space] is :free | :reversing { return view.turn }
+  if view.leavers_to_come() == 0 { return none }
+  turns = view.shoppers.filter_map(shopper => match shopper.stage {
+    :loading(parked, turns_left) if parked == space => some(turns_left)
+    :walking(trail) if not view.was_opened(space) and not trail.has(grid.cell_of(space)) =>
+      some(trail[trail.size - 1].steps_to(grid.cell_of(space)) + 2)
+    else => none
+  })
+
+  view.turn + try turns.min()
+}
+
+// Whether any moves could win more than these points at this space, with all the luck there is: it
+// opens as soon as it can, and the rivals keep out of the way and take any other free space.
+fn could_win_more(view: View, mine: Car, space: Space, points: Int) -> Bool {
+  lights = earliest_lights(view, space) else return false
+  is_alone = view.lot.cars.all(other => other == mine or other.driver is none)
+  free = grid.spaces.filter(it => view.lot.stalls[it] == :free and (it == space or is_alone))
+  departing = view.lot.cars.filter(other => other.driver is none)
+  var lots: List<Lot> = [race_for(free, [], view.turn).lot]
+  for each_car in [mine] + departing { lots[0].admit(each_car) }
+  for turn in view.turn..=40 {
+    if score.points(turn, space) <= points { break }
+    var moved = Map<List<Car>, Lot>()
+    for edit before in lots {
+      if turn == lights and before.stalls[space] == :occupied { before.start_engine(space) }
+      for option in before.options(before.cars[0]) {
+        if option.trip.ending == :parked(space) { return true }
+        if option.trip.ending is :parked(_) { continue }
+
+        var lot = copy before
+        _ = lot.drive(0, option.move)
+        for i in reverse 1..lot.cars.size { _ = lot.drive(i, Move { speed: 2, turn: :south }) }
+        if lot.stalls[space] == :reversing { _ = lot.back_out(space) }
+        moved.put(lot.cars, lot)
+      }
+    }
+
+    lots = moved.values()
+  }
+
+  false
+}
+
+// Checks a driver's choice against each space that they could take on this move.
+fn expect_nothing_thrown_away(view: View, driver: Driver, move: Move) {
+  mine = view.lot.cars.first_where(it => it.driver == driver) else panic("the driver has parked")
+  for option in view.lot.options(mine) {
+    :parked(at_hand) = option.trip.ending else continue
+    points = score.points(view.turn, at_hand)
+    if view.lot.preview(mine, move).ending is :parked(taken) {
+      expect score.points(view.turn, taken) >= points
+    } else {
+      expect grid.spaces.any(it => it != at_hand and could_win_more(view, mine, it, points))
+    }
+  }
+}
+
+test "in a round, nobody passes up a space unless another could score them more" (seed: Int) {
+  var rng = random.new(seed), game = Round.deal(edit rng, 0)
+  while game.next_driver() is some(driver) {
+    move = choose(game.view(), driver)
+    expect_nothing_thrown_away(game.view(), driver, move)
+    _ = game.play(move)
+  }
+}
+
+// The driver is within three cells of a free space. Another is free, opening or perhaps to open,
+// and up to two rivals are anywhere.
+fn near_a_space(driver: Driver, edit dice: random.Rng) -> View {
+  [near, other] = dice.sample(grid.spaces, 2) else panic("there are two")
+  var view = race_for([near], [], turn: 1 + dice.below(40))
+  match dice.below(4) {
+    0 => view.vacate(other)
+    1 => view.lot.start_engine(other)
+    2 => view.shoppers.push(Sighting { name: "Amy", stage: :loading(other, 1 + dice.below(2)) })
+    else => {
+      trail = List.filled_by(1 + dice.below(8), x => Cell { x, y: grid.door.y })
+      view.shoppers.push(Sighting { name: "Amy", stage: :walking(trail) })
+    }
+  }
+
+  // With a second shopper still to finish, the first may not drive off.
+  if view.shoppers.size == 1 and dice.below(2) == 0 {
+    view.shoppers.push(Sighting { name: "Joy", stage: :indoors })
+  }
+
+  loop {
+    var placed = copy view
+    placed.add_at_random(driver, edit dice)
+    if routes.distance(placed.lot.cars[0].at, grid.mouth(near)) > 3 { continue }
+    rivals = Driver.all.filter(it => it != driver)
+    for rival in rivals[..dice.below(3)] { placed.add_at_random(rival, edit dice) }
+    return placed
+  }
+}
+
+test "from anywhere, nobody passes up a space unless another could score them more" (
+  seed: Int,
+  driver: Driver,
+) {
+  var dice = random.new(seed)
+  for _ in 0..50 {
+    view = near_a_space(driver, edit dice)
+    expect_nothing_thrown_away(view, driver, choose(view, driver))
+  }
+}
+
+test "a driver who can park chooses the same, however spiteful" (seed: Int, driver: Driver) {
+  var dice = random.new(seed)
+  for _ in 0..10 {
+    view = near_a_space(driver, edit dice)
+    if view.lot.options(view.lot.cars[0]).any(option => option.trip.ending is :parked(_)) {
+      expect choose(view, driver) == best_move(view, driver, spite: 0.0)
+    }
   }
 }
 
