@@ -132,6 +132,14 @@ test "a driver parks when a space nearer the door would score no more, in whole 
   expect view.drive(:rex, choose(view, :rex)) == :parked(at_hand)
 }
 
+test "a driver parks when the car that's leaving a better space would make them too late for it" {
+  (b7, e4) = (16, 43)
+  var view = race_for([b7], [car(:rex, 5, 1, :east)], turn: 13)
+  view.lot.start_engine(e4)
+  expect not could_win_more(view, view.lot.cars[0], e4, score.points(13, b7))
+  expect view.drive(:rex, choose(view, :rex)) == :parked(b7)
+}
+
 test "a driver expects to get past a free space only if a rival is nearer to it" {
   (a6, a8) = (5, 7)
   view = race_for([a6, a8], [car(:zoe, 4, 1, :east), car(:rex, 6, 1, :east)], turn: 20)
