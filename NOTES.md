@@ -3,7 +3,6 @@
 ## Open questions
 1. **May a driver wait at a fork by choosing the blocked road?** Today they may, with no honk, even if the other road is clear, and the computer does it too. With `--seed 14811`, a player who follows the hints stands for five turns and holds Rex up all that time. It keeps their place behind a departing car, but stretches "may stop only briefly". The alternative is to honk them down the clear road.
 2. **Should a round wait for a slow shopper?** Today it ends on turn 40 regardless, while the screen still says that someone will drive off. In nearly 1 round in 100 the second space never opens, as with `--seed 366`. The alternatives are to go on until it has, or to limit a walk's length.
-3. **How much may spite cost a computer driver?** Today it can put off parking if it reckons that staying on the road hurts its rivals, and it overrates that when they're far away. This is usually for a turn or two, but with `--seed 2785` and 0 on every turn, Rex circles for 14 turns and gives up 38 points. The alternative is always to take a space that's within one move, which would also end holding out for a better one.
 
 ## Rules that must always hold
 1. No car drives against an arrow.
@@ -16,9 +15,11 @@
 8. No guess, in a hint or by a computer driver, gives a shopper any chance of a car that another has opened this round.
 9. Guesses use only what has already happened in plain sight, and a shopper's own car is never ruled out.
 10. No computer driver or hint holds out for a space that can't be entered before the round ends, or that lies beyond a free space where the driver would have to park.
+11. No computer driver or hint passes up a space that it can take on this move, unless another space could score more for that same driver.
 
 ## Other rules
 - Nobody may turn a space down. To hold out for a better one, take another route.
+- Spite never puts off parking. A computer driver, or the hint, that can park on this move takes the best space at hand, unless it expects more points of its own by holding out. That counts its chance of still getting the space at hand afterward. Equal points aren't a reason to wait, and nor is a space that it could only reach by passing a free one. Where it can't park on this move, spite counts as usual.
 - The drivers move one after another, and then the shoppers and their cars do. The order and the starting places rotate each round, so they even out over three. Every car starts at speed 1.
 - Shoppers come out at the start, and after turns 2, 6 and 10. Each has a different car, and every space is as likely.
 - A shopper takes a step a turn, mostly toward their car, through aisles and between cars alike. Shoppers and cars never block each other.

@@ -37,7 +37,7 @@ Here Amy is loading the car in B9, and may or may not leave in it. Joy is still 
 - You park in the first free space that you come alongside. Wait *behind* a car that's leaving: if you stop alongside it, it can't back out until you've gone past.
 - Parking scores 200, less 3 for each turn and 4 for each step from the door. A round ends when both spaces are taken, or after 40 turns, even if a slow shopper has yet to leave. The highest total wins.
 
-The computer drivers see just what you see. They update their odds on each car with every footstep, rule out the cars that other shoppers have opened this round, and weigh their own chances against yours. Rex cares more about spoiling yours than Zoe does.
+The computer drivers see just what you see. They update their odds on each car with every footstep, rule out the cars that other shoppers have opened this round, and weigh their own chances against yours. Rex cares more about spoiling yours than Zoe does. But spite never puts off parking: one who can park does so, unless they expect to score more at another space. The hint does the same.
 
 ## What's proved, and what's tested
 Each proof covers every deal, move and position. None says that the program doesn't crash.
@@ -55,7 +55,7 @@ Each proof covers every deal, move and position. None says that the program does
 
 Reading commands and drawing the map are only tested too. The limits in package.stet let only `round` look at a shopper, and only `main` deal a round, play it or print. So the map, the words and the computer drivers know just what they're handed.
 
-Four slow models check much of the rest in drawn games. A referee with its own plan of the lot checks each move and its news (src/referee.tests), and a spectator checks each guess (src/spectator.tests). A script that's made from views and news alone checks every line of a game (src/main.tests). A search of every move checks the points that a computer driver wins when it's alone in the lot (src/computer.tests). Among rivals its choices are estimates, and only a few positions, the last turn and its overall score are tested.
+Five slow models check much of the rest in drawn games. A referee with its own plan of the lot checks each move and its news (src/referee.tests), and a spectator checks each guess (src/spectator.tests). A script that's made from views and news alone checks every line of a game (src/main.tests). A search of every move checks the points that a computer driver wins when it's alone in the lot (src/computer.tests). Another checks that a driver, alone or not, passes up a space only if some moves could win more at another. Otherwise its choices among rivals are estimates, and only a few positions, the last turn and its overall score are tested.
 
 These are checked as the game runs: a shopper leaves from a space that's still occupied, a driver who has parked doesn't move, and a guess leaves some car possible.
 

@@ -1,5 +1,6 @@
 // The computer drivers. One tries each of its moves, estimates the points that every driver could
-// then expect, and picks the move that's best for itself and worst for the others.
+// then expect, and picks the move that's best for itself and worst for the others. One that could
+// park on this move thinks only of itself.
 import ./grid { Space }
 import ./guess
 import ./round { View }
@@ -15,8 +16,13 @@ pub table spite(driver: Driver) -> F64 {
   :you => 0.5
 }
 
-// A space that may open, and how many turns from now it could then be entered.
-data Prospect { space: Space, chance: F64, wait: F64 }
+// A space that may open.
+data Prospect {
+  space: Space,
+  chance: F64,
+  wait: F64,            // How many turns from now it could then be entered.
+  lights: Int? = none,  // The fewest turns until its car's lights come on, if they've yet to.
+}
 
 // One shopper's prospects, of which at most one comes true, or a space that's certain to open.
 type Lead = List<Prospect>
@@ -30,8 +36,10 @@ fn shopper_leads(view: View) -> List<Lead> {
   leaving = view.chance_of_leaving()
   view.shoppers.filter_map(shopper => match shopper.stage {
     :walking(trail) => some(walking_lead(view, trail, leaving))
-    :loading(space, turns_left) =>
-      some([Prospect { space, chance: leaving, wait: F64(turns_left + turns_to_pull_out) }])
+    :loading(space, turns_left) => {
+      wait = F64(turns_left + turns_to_pull_out)
+      some([Prospect { space, chance: leaving, wait, lights: turns_left }])
+    }
     :indoors | :starting_engine(_) | :going_back(_) | :gone(_) => none
   })
 }
@@ -39,9 +47,10 @@ fn shopper_leads(view: View) -> List<Lead> {
 fn walking_lead(view: View, trail: [grid.Cell], leaving: F64) -> Lead {
   chances = guess.chances(view, trail)
   grid.spaces.map(space => {
-    walk = turns_per_step * F64(trail[trail.size - 1].steps_to(grid.cell_of(space)))
-    wait = walk + F64(shoppers.loading_turns + turns_to_pull_out)
-    Prospect { space, chance: leaving * chances[space], wait }
+    steps = trail[trail.size - 1].steps_to(grid.cell_of(space))
+    wait = turns_per_step * F64(steps) + F64(shoppers.loading_turns + turns_to_pull_out)
+    lights = steps + shoppers.loading_turns
+    Prospect { space, chance: leaving * chances[space], wait, lights }
   })
 }
 
@@ -163,17 +172,58 @@ fn outlook(lot: Lot, leads: [Lead], turn: score.Turn, driver: Driver, spite: F64
   total
 }
 
+// Whether a driver who has had this turn's move could still win more than these points at the
+// prospect, if the others kept out of the way. It tries every move, because the estimates above
+// count parts of a turn and leave out shoppers' cars, and so can see a gain where there's none.
+fn could_beat(points: Int, prospect: Prospect, lot: Lot, turn: score.Turn, driver: Driver) -> Bool {
+  var lots: List<Lot> = [lot.without_rivals_of(driver)], news = List<round.Event>()
+  for later in turn + 1..=score.last_turn {
+    if prospect.chance == 0.0 or score.points(later, prospect.space) <= points { break }
+
+    var moved = Map<(List<Car>, traffic.Stall), Lot>()
+    for edit before in lots {
+      round.move_departing_cars(edit before, edit news)
+      if prospect.lights == later - turn { before.start_engine(prospect.space) }
+      index = before.find(driver) else panic("a lot where the driver has parked isn't kept")
+      for option in before.options(before.cars[index]) {
+        var after = copy before
+        match after.drive(index, option.move).ending {
+          :parked(space) => if space == prospect.space { return true }
+          :in_the_clear | :held_up(_) | :left_the_lot =>
+            moved.put((after.cars, after.stalls[prospect.space]), after)
+        }
+      }
+    }
+
+    lots = moved.values()
+  }
+
+  false
+}
+
+fn points_won(trip: traffic.Trip, turn: score.Turn) -> Int {
+  if trip.ending is :parked(space) { score.points(turn, space) } else { 0 }
+}
+
 fn best_move(view: View, driver: Driver, spite: F64) -> Move {
   index = view.lot.find(driver) else panic("a driver who has parked doesn't move")
   options = view.lot.options(view.lot.cars[index])
+  at_hand = options.map(option => points_won(option.trip, view.turn)).max() else 0
   from_shoppers = shopper_leads(view)
   best = options.find_max_by(option => {
     var lot = copy view.lot
-    trip = lot.drive(index, option.move)
-    won = if trip.ending is :parked(space) { score.points(view.turn, space) } else { 0 }
+    won = points_won(lot.drive(index, option.move), view.turn)
+    if won > 0 { return F64(won) }
+
     var leads = certain_leads(lot)
     leads.extend(from_shoppers)
-    F64(won) + outlook(lot, leads, view.turn, driver, spite)
+    if at_hand == 0 { return outlook(lot, leads, view.turn, driver, spite) }
+
+    // Spite never puts off parking. Only a better space for this driver does.
+    expected = outlook(lot, leads, view.turn, driver, spite: 0.0)
+    is_worth_the_wait = expected > F64(at_hand)
+      and leads.any(lead => lead.any(it => could_beat(at_hand, it, lot, view.turn, driver)))
+    if is_worth_the_wait { expected } else { 0.0 }
   })
 
   options[best else panic("a car always has an option")].move

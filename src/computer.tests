@@ -136,8 +136,19 @@ test "a driver parks when the car that's leaving a better space would make them 
   (b7, e4) = (16, 43)
   var view = race_for([b7], [car(:rex, 5, 1, :east)], turn: 13)
   view.lot.start_engine(e4)
-  expect not could_win_more(view, view.lot.cars[0], e4, score.points(13, b7))
+  expect not could_win_more(view, :rex, e4, score.points(13, b7))
   expect view.drive(:rex, choose(view, :rex)) == :parked(b7)
+}
+
+test "a driver holds out for a much better space that's free or sure to open" {
+  (a8, d4) = (7, 33)
+  stage = each(Stage.gone(d4), :starting_engine(d4), :loading(d4, 2))
+  free: List<Space> = if stage is :gone(_) { [a8, d4] } else { [a8] }
+  var view = race_for(free, [car(:rex, 6, 1, :east), car(:you, 5, 1, :east)], turn: 21)
+  if stage is :starting_engine(_) { view.lot.start_engine(d4) }
+  view.shoppers = [Sighting { name: "Pam", stage }]
+  expect view.lot.preview(view.lot.cars[0], Move { speed: 3 }).ending == :parked(a8)
+  expect view.drive(:rex, choose(view, :rex)) == :in_the_clear
 }
 
 test "a driver expects to get past a free space only if a rival is nearer to it" {
@@ -265,17 +276,13 @@ fn earliest_lights(view: View, space: Space) -> Int? {
 }
 
 // Whether any moves could win more than these points at this space, with all the luck there is: it
-// opens as soon as it can, and the rivals keep out of the way and take any other free space.
-fn could_win_more(view: View, mine: Car, space: Space, points: Int) -> Bool {
+// opens as soon as it can, and the rivals keep out of the way.
+fn could_win_more(view: View, driver: Driver, space: Space, points: Int) -> Bool {
   lights = earliest_lights(view, space) else return false
-  is_alone = view.lot.cars.all(other => other == mine or other.driver is none)
-  free = grid.spaces.filter(it => view.lot.stalls[it] == :free and (it == space or is_alone))
-  departing = view.lot.cars.filter(other => other.driver is none)
-  var lots: List<Lot> = [race_for(free, [], view.turn).lot]
-  for each_car in [mine] + departing { lots[0].admit(each_car) }
+  var lots: List<Lot> = [view.lot.without_rivals_of(driver)]
   for turn in view.turn..=40 {
     if score.points(turn, space) <= points { break }
-    var moved = Map<List<Car>, Lot>()
+    var moved = Map<(List<Car>, traffic.Stall), Lot>()
     for edit before in lots {
       if turn == lights and before.stalls[space] == :occupied { before.start_engine(space) }
       for option in before.options(before.cars[0]) {
@@ -285,8 +292,11 @@ fn could_win_more(view: View, mine: Car, space: Space, points: Int) -> Bool {
         var lot = copy before
         _ = lot.drive(0, option.move)
         for i in reverse 1..lot.cars.size { _ = lot.drive(i, Move { speed: 2, turn: :south }) }
-        if lot.stalls[space] == :reversing { _ = lot.back_out(space) }
-        moved.put(lot.cars, lot)
+        for it in grid.spaces {
+          if lot.stalls[it] == :reversing { _ = lot.back_out(it) }
+        }
+
+        moved.put((lot.cars, lot.stalls[space]), lot)
       }
     }
 
@@ -305,7 +315,7 @@ fn expect_nothing_thrown_away(view: View, driver: Driver, move: Move) {
     if view.lot.preview(mine, move).ending is :parked(taken) {
       expect score.points(view.turn, taken) >= points
     } else {
-      expect grid.spaces.any(it => it != at_hand and could_win_more(view, mine, it, points))
+      expect grid.spaces.any(it => it != at_hand and could_win_more(view, driver, it, points))
     }
   }
 }
@@ -358,6 +368,25 @@ test "from anywhere, nobody passes up a space unless another could score them mo
     view = near_a_space(driver, edit dice)
     expect_nothing_thrown_away(view, driver, choose(view, driver))
   }
+}
+
+test "a driver who is alone sees a way to more points just when there is one" (seed: Int) {
+  var dice = random.new(seed), view = near_a_space(:rex, edit dice)
+  view.lot = view.lot.without_rivals_of(:rex)
+  mine = view.lot.cars[0]
+  prospects = (certain_leads(view.lot) + shopper_leads(view)).flat_map(lead => lead)
+  prospect = dice.choice(prospects.filter(it => it.chance > 0.0)) else panic("a space is free")
+  points = score.points(view.turn, prospect.space) - dice.below(45)
+  sees_a_way = view.lot.options(mine).any(option => {
+    var lot = copy view.lot
+    if lot.drive(0, option.move).ending is :parked(space) {
+      return space == prospect.space and score.points(view.turn, space) > points
+    }
+
+    could_beat(points, prospect, lot, view.turn, :rex)
+  })
+
+  expect sees_a_way == could_win_more(view, :rex, prospect.space, points)
 }
 
 test "a driver who can park chooses the same, however spiteful" (seed: Int, driver: Driver) {

@@ -188,7 +188,7 @@ spec fn keeps_drivers(before: Lot, after: Lot) -> Bool {
 
 spec fn is_driving_home(car: Car, move: Move) -> Bool { car.driver is none and move.speed == 2 }
 
-fn move_departing_cars(edit lot: Lot, edit events: List<Event>) {
+pub fn move_departing_cars(edit lot: Lot, edit events: List<Event>) {
   claim (old events).is_prefix_of(events)
   claim has_same_winners(old lot, lot) and keeps_drivers(old lot, lot)
   claim before Lot.drive(now, index, move) { is_driving_home(now.cars[index], move) }
