@@ -137,6 +137,15 @@ test "a hint holds out for a better space that's sure to open" with scenarios {
   })
 }
 
+test "news that happens three times is told three times" with scenarios {
+  with_game(() => {
+    printed = one_round(1109, "0 ".repeat(40))
+    (_, some(closing)) = printed.cut_text("== Round 1 of 1 is over ==") else panic("it isn't over")
+    expect closing.contains("You park in G9, 14 steps from the door, on turn 30:")
+    expect closing.count("* The car in F8 can't back out, with another alongside.\n") == 3
+  })
+}
+
 test "each total is the sum of the points that were announced, in all rounds so far"
     with scenarios {
   with_game(() => {
