@@ -16,6 +16,7 @@
 9. Guesses use only what has already happened in plain sight, and a shopper's own car is never ruled out.
 10. No computer driver or hint holds out for a space that can't be entered before the round ends, or that lies beyond a free space where the driver would have to park.
 11. No computer driver or hint passes up a space that it can take on this move, unless another space could score more for that same driver.
+12. I'm told each piece of news as many times as it happens.
 
 ## Other rules
 - Nobody may turn a space down. To hold out for a better one, take another route.

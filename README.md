@@ -50,7 +50,7 @@ Each proof covers every deal, move and position. None says that the program does
 | Shoppers | There are four, with different cars, and two mean to drive off. They come out at the start and after turns 2, 6 and 10, walk a step a turn from the door to their car, and load for two turns. No move changes a shopper's car, errand or walk. Their cars always aim for speed 2, and leave on reaching the exit. | That every car and errand is as likely, that steps mostly lead toward the car, and that the cars move each turn and find the exit. |
 | Secrets | Two rounds with the same moves, whose shoppers have so far done the same in plain sight, give drivers the same views and the same news. So neither gives away a step before it's taken, a car before it's opened, or an errand before the loading is done. | That `main`, which holds the seed and the round, prints nothing more and gives the computer drivers just the present view. |
 | Guesses | Once a shopper has opened a car, drivers know it for the rest of the round, and the odds on a walking shopper give that car no chance. | The odds on the other cars, that a shopper's own car is never ruled out, the hint's use of the odds, and the computer drivers' choice of moves. |
-| News | All that a round reports is put into words before your next move, or at the round's end, and no other news is. If the same thing happens twice, the proof may count one telling for both. | That the round reports the right things, and that each is printed as often as it happens, in order and in the right words. |
+| News | All that a round reports is put into words before your next move, or at the round's end, in order and as often as it happens, and no other news is. | That the round reports the right things, that the words are right, and that they're then printed. |
 | Scores | Parking sooner scores more, parking nearer the door scores more, and any parking beats none. The standings and the verdict are given each driver's points from all the rounds so far. | The figures 200, 3 and 4, the ranking, and who is said to win. |
 
 Reading commands and drawing the map are only tested too. The limits in package.stet let only `round` look at a shopper, and only `main` deal a round, play it or print. So the map, the words and the computer drivers know just what they're handed.

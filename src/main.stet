@@ -23,9 +23,14 @@ Options is cli.Cli { seed as "--seed N", rounds as "--rounds N" }
 // The player typed quit, or the input ended.
 type Quit {}
 
+// The news that has been put into words so far, in order.
+spec fn told() -> [Text?] { words.news.calls.map(call => call.result) }
+
+spec fn in_words(events: [Event]) -> [Text?] { events.map(event => some(words.news(event))) }
+
 fn show(heading: Str, view: View, options: [traffic.Option], news: [Event]) {
-  claim every event in news { words.news(event) called }
   claim before words.news(event) { news.has(event) }
+  claim told() == in_words(news)
 
   Console.print("\n== {heading} ==")
   for line in screen.map(view, options) { Console.print(line) }
@@ -61,12 +66,11 @@ fn player_move(edit input: io.Reader, title: Str, view: View, news: [Event]) -> 
   ask_move(edit input, view, car)
 }
 
-// Whether all that has happened in the round has been put into words.
-spec fn has_told_everything() -> Bool {
-  after Round.play(_, _) returned events {
-    every event in events { words.news(event) called }
-  }
-}
+// All that has happened in the round so far, in order.
+spec fn happened() -> [Event] { Round.play.calls.flat_map(call => call.result else []) }
+
+// Whether each of those has been put into words, in order and as often as it happened.
+spec fn has_told_everything() -> Bool { told() == in_words(happened()) }
 
 // Returns who parked where.
 fn play_round(edit input: io.Reader, title: Str, edit game: Round) -> List<Parking> {
@@ -83,10 +87,7 @@ fn play_round(edit input: io.Reader, title: Str, edit game: Round) -> List<Parki
 
   var news = List<Event>()  // What has happened since the player last saw the lot.
   while game.next_driver() is some(driver) {
-    invariant after Round.play(_, _) returned events {
-      every event in events { news.has(event) or words.news(event) called }
-    }
-
+    invariant told() + in_words(news) == in_words(happened())
     invariant every event in news {
       any Round.play(_, _) returned events { events.has(event) }
     }

@@ -267,6 +267,10 @@ test "a game follows the script for a player who types everything" with scenario
   with_game(() => expect_the_script(each(1..=3), habits))
 }
 
+test "a game follows the script when the same news comes again and again" with scenarios {
+  with_game(() => expect_the_script(1109, [:move(Move { speed: 0 })]))
+}
+
 test "the seed, which would give every car away, is told only at the end" with scenarios {
   with_game(() => {
     printed = transcript("", "hint\n3\n3\n")
