@@ -1,8 +1,7 @@
 # Notes
 
 ## Open questions
-1. **May a driver wait at a fork by choosing the blocked road?** Today they may, with no honk, even if the other road is clear, and the computer does it too. With `--seed 14811`, a player who follows the hints stands for five turns and holds Rex up all that time. It keeps their place behind a departing car, but stretches "may stop only briefly". The alternative is to honk them down the clear road.
-2. **Should a round wait for a slow shopper?** Today it ends on turn 40 regardless, while the screen still says that someone will drive off. In nearly 1 round in 100 the second space never opens, as with `--seed 366`. The alternatives are to go on until it has, or to limit a walk's length.
+None.
 
 ## Rules that must always hold
 1. No car drives against an arrow.
@@ -21,17 +20,19 @@
 ## Other rules
 - Nobody may turn a space down. To hold out for a better one, take another route.
 - Spite never puts off parking. A computer driver, or the hint, that can park on this move takes the best space at hand, unless it expects more points of its own by holding out. That counts its chance of still getting the space at hand afterward. Equal points aren't a reason to wait, and nor is a space that it could only reach by passing a free one. Where it can't park on this move, spite counts as usual.
+- A driver may queue at a fork behind a car on the road that they chose, with no honk, even if the other road is clear. That's how one stays first in line.
+- A round ends after turn 40 even if a shopper has yet to leave. So the line under the drivers says how many "mean to drive off", and never that they will.
 - The drivers move one after another, and then the shoppers and their cars do. The order and the starting places rotate each round, so they even out over three. Every car starts at speed 1.
 - Shoppers come out at the start, and after turns 2, 6 and 10. Each has a different car, and every space is as likely.
 - A shopper takes a step a turn, mostly toward their car, through aisles and between cars alike. Shoppers and cars never block each other.
 - A shopper opens the trunk on first reaching their car, and loads for two turns. One who only left a bag then disappears from the map.
 - An opened car is ruled out for the other shoppers from the turn that shows its trunk opening until the round ends, even if only a bag was left. The remaining cars keep their proportions, and add up to 100%.
-- One walking shopper's footsteps don't affect the guess about another. For a shopper who hasn't taken a step, the hint gives no odds and says "it could be any".
+- One walking shopper's footsteps don't affect the guess about another. For a shopper who hasn't taken a step, the hint gives no odds and says "it could be any", or "it could be any that hasn't been opened" once any car has been opened this round.
 - A car backs out a turn after its lights come on, or as soon after that as the aisle is clear. It then drives to the exit at speed 2, under the same rules as everyone, going south at each fork. Of two such cars, the last to back out moves first, and both move before another backs out.
 - Of two free spaces that face each other, a driver gets the one nearer the door.
 - Asking for more speed than you can reach gives the most that you can. A direction that no fork offers during the move is ignored.
 - Your speed is the distance that you last covered, so being held up slows you down. Turns spent stuck count toward a honk.
 - A honked driver rolls one cell in the direction that they chose, and stays put if a car is there.
 - "No more cars will leave" doesn't count one whose reversing lights are already on.
-- Once you've parked, the rest of the round plays out at once. Equal totals tie.
-- A line that isn't a command costs no turn. Before a round, any line but `quit` starts it. The end of the input quits, with exit code 0.
+- Once you've parked, the rest of the round plays out at once. Equal totals tie, and a tie of all three reads "You, Rex and Zoe".
+- A line that isn't a command costs no turn. Before a round, `help` prints the rules and asks again, and any other line but `quit` starts it. Wherever a line is read, `?` means `help` and `q` means `quit`, and capitals don't matter. The end of the input quits, with exit code 0.
