@@ -1,6 +1,6 @@
 # Following the Shopper
 
-A parking-lot game for the terminal. The lot is full, and you and two computer drivers, Rex and Zoe, circle its one-way aisles. Four shoppers walk out to cars that only they know. Two drive off and two just drop off a bag, so at least one of you goes without. Read their footsteps, get into the right aisle first, and hold it.
+A parking-lot game for the terminal. The lot is full, and you and two computer drivers, Rex and Zoe, circle its one-way aisles. Four shoppers walk out to cars that only they know. Two mean to drive off and two just drop off a bag, so at least one of you goes without. Read their footsteps, get into the right aisle first, and hold it.
 
     stet build
     tmp/main                        # a game of three rounds

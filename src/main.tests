@@ -41,7 +41,7 @@ test "help and mistakes cost no turn" with scenarios {
 test "a hint costs no turn, and knows nothing of a shopper who hasn't taken a step" with scenarios {
   with_game(() => {
     printed = transcript("--seed {each(1..=3)}", "hint\n")
-    expect printed.contains("2 of the 4 shoppers still to finish will drive off.")
+    expect printed.contains("2 of the 4 shoppers still to finish mean to drive off.")
     expect printed.contains("Amy's car: it could be any\nThe computer would play ")
     expect not printed.contains("turn 2 of 40")
   })
@@ -144,6 +144,21 @@ test "news that happens three times is told three times" with scenarios {
     expect closing.contains("You park in G9, 14 steps from the door, on turn 30:")
     expect closing.count("* The car in F8 can't back out, with another alongside.\n") == 3
   })
+}
+
+// What's printed on one turn of a round, for a player who types `hint` and then 0 on every turn.
+fn turn_with_hints(seed: Int, turn: Size) -> Text {
+  screens = one_round(seed, "hint 0 ".repeat(turn)).split_text("\n== ").map(it => "{it}")
+  screens[turn]
+}
+
+test "the screen says how many shoppers mean to drive off" with scenarios {
+  (turn, line) = each(
+    (1, "2 of the 4 shoppers still to finish mean to drive off."),
+    (5, "1 of the 3 shoppers still to finish means to drive off."),
+    (13, "The one shopper still to finish means to drive off."),
+  )
+  with_game(() => { expect turn_with_hints(390, turn).contains("\n{line}\n") })
 }
 
 test "each total is the sum of the points that were announced, in all rounds so far"

@@ -84,10 +84,15 @@ pub fn drivers(view: View) -> Text {
     .join("    ")
 }
 
-// A line with the odds that the next shopper drives off.
+// A line with the odds that the next shopper drives off. It promises nothing, since the round may
+// end first.
 pub fn odds(view: View) -> Text {
-  if view.leavers_to_come() == 0 { return "No more cars will leave." }
-  "{view.leavers_to_come()} of the {view.undecided().with_noun("shopper", "shoppers")} still to finish will drive off."
+  leavers = view.leavers_to_come()
+  if leavers == 0 { return "No more cars will leave." }
+  if view.undecided() == 1 { return "The one shopper still to finish means to drive off." }
+
+  verb = if leavers == 1 { "means" } else { "mean" }
+  "{leavers} of the {view.undecided()} shoppers still to finish {verb} to drive off."
 }
 
 fn percent(chance: F64) -> Text { "{(100.0 * chance).to_fixed(0)}%" }

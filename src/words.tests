@@ -46,12 +46,20 @@ test "the lines below the map say what each driver is doing, and which move woul
     == ["You are left circling, with no points.", "Zoe is left circling, with no points."]
 }
 
-test "the odds say how many more will drive off" {
+fn odds_line(have_left: Size, undecided: Size) -> Text {
   var lot = Lot.full()
-  free_up(edit lot, 0)
-  view = View { turn: 9, lot, shoppers: List.filled(3, Sighting { name: "Kit", stage: :indoors }) }
-  expect odds(view) == "1 of the 3 shoppers still to finish will drive off."
-  expect odds(late_in_a_round()) == "No more cars will leave."
+  for space in grid.spaces[..have_left] { free_up(edit lot, space) }
+  kit = Sighting { name: "Kit", stage: :indoors }
+  odds(View { turn: 9, lot, shoppers: List.filled(undecided, kit) })
+}
+
+test odds_line {
+  0, 4 => "2 of the 4 shoppers still to finish mean to drive off."
+  0, 2 => "2 of the 2 shoppers still to finish mean to drive off."
+  1, 3 => "1 of the 3 shoppers still to finish means to drive off."
+  1, 1 => "The one shopper still to finish means to drive off."
+  2, 1 => "No more cars will leave."
+  2, 0 => "No more cars will leave."
 }
 
 test "a hint's advice can be typed as it stands" {
