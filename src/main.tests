@@ -161,6 +161,14 @@ test "the screen says how many shoppers mean to drive off" with scenarios {
   with_game(() => { expect turn_with_hints(390, turn).contains("\n{line}\n") })
 }
 
+test "a hint for a shopper who hasn't taken a step allows for an opened car" with scenarios {
+  with_game(() => {
+    expect turn_with_hints(390, 1).contains("\nAmy's car: it could be any\n")
+    expect turn_with_hints(390, 3)
+      .contains("\nJoy's car: it could be any that hasn't been opened\n")
+  })
+}
+
 test "each total is the sum of the points that were announced, in all rounds so far"
     with scenarios {
   with_game(() => {

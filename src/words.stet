@@ -98,7 +98,15 @@ pub fn odds(view: View) -> Text {
 fn percent(chance: F64) -> Text { "{(100.0 * chance).to_fixed(0)}%" }
 
 fn likeliest_cars(view: View, trail: [Cell]) -> Text {
-  if trail.size == 1 { return "it could be any" }
+  if trail.size == 1 {
+    has_opened_any = view.shoppers.any(shopper => shopper.stage.opened_car() is not none)
+    return if has_opened_any {
+      "it could be any that hasn't been opened"
+    } else {
+      "it could be any"
+    }
+  }
+
   chances = guess.chances(view, trail)
   ranked = grid.spaces.sorted_by(space => -chances[space])
   ranked[..5].map(space => "{space_name(space)} {percent(chances[space])}").join(", ")

@@ -100,7 +100,14 @@ test "on every turn, a hint names each walker's five likeliest cars, at the righ
     for i, walker in walkers {
       listed = lines[i].strip_prefix("{walker.name}'s car: ") else panic("a line is out of order")
       if walker.trail.size == 1 {
-        expect listed == "it could be any"
+        // Before a step, only an opened car has no chance.
+        expect listed
+          == if walker.odds.has(0.0) {
+            "it could be any that hasn't been opened"
+          } else {
+            "it could be any"
+          }
+
         continue
       }
 
