@@ -169,6 +169,13 @@ test "a hint for a shopper who hasn't taken a step allows for an opened car" wit
   })
 }
 
+test "all three tie if nobody parks" with scenarios {
+  with_game(() => {
+    expect one_round(766, "1 ".repeat(40))
+      .contains("Scores: You 0, Rex 0, Zoe 0\nIt's a tie: You, Rex and Zoe.\n")
+  })
+}
+
 test "each total is the sum of the points that were announced, in all rounds so far"
     with scenarios {
   with_game(() => {

@@ -151,5 +151,7 @@ pub fn standings(totals: Totals) -> Text {
 pub fn verdict(totals: Totals) -> Text {
   leaders = Driver.all.filter(driver => totals.all(points => points <= totals[Int(driver)]))
   if leaders is [winner] { return "{does(winner, "win", "wins")}!" }
-  "It's a tie: {leaders.map(driver => driver.title).join(" and ")}."
+
+  names = leaders.map(driver => driver.title)
+  "It's a tie: {names[..names.size - 1].join(", ")} and {names[names.size - 1]}."
 }

@@ -78,6 +78,8 @@ test "the most points wins, and equal points tie" {
   expect verdict([5, 0, 9]) == "Zoe wins!"
   expect verdict([9, 0, 5]) == "You win!"
   expect verdict([9, 9, 5]) == "It's a tie: You and Rex."
+  expect verdict([5, 9, 9]) == "It's a tie: Rex and Zoe."
+  expect verdict([9, 9, 9]) == "It's a tie: You, Rex and Zoe."
 }
 
 test "a car at a bend is said to be going the way that the road turns" {
