@@ -53,9 +53,15 @@ fn ask_move(edit input: io.Reader, view: View, car: Car) -> Move {
 }
 
 fn pause(edit input: io.Reader, prompt: Str) {
-  Console.print(prompt)
-  line = input.read_line() else fail Quit {}
-  if command.parse(line) == :quit { fail Quit {} }
+  loop {
+    Console.print(prompt)
+    line = input.read_line() else fail Quit {}
+    match command.parse(line) {
+      some(:help) => Console.print(words.instructions())
+      some(:quit) => fail Quit {}
+      else => return
+    }
+  }
 }
 
 fn player_move(edit input: io.Reader, title: Str, view: View, news: [Event]) -> Move {

@@ -319,3 +319,30 @@ test "the player can quit before a round starts" with scenarios {
     )
   })
 }
+
+test "help before a round prints the rules and asks again" with scenarios {
+  with_game(() => {
+    asking = "{words.instructions()}\n\nPress Enter to start round 1.\n"
+    ending = "You give up and drive home.\nTo meet the same shoppers again, pass --seed 5.\n"
+    expect run_command("--seed 5 --rounds 1", input: "help\nhelp\nquit\n")
+      == CommandResult { exit_code: 0, stdout: "{asking.repeat(3)}{ending}" }
+  })
+}
+
+test "help before a later round changes nothing else" with scenarios {
+  with_game(() => {
+    first_round = "0\n".repeat(one_round(2, "0 ".repeat(40)).count("Your move?"))
+    prompt = "Press Enter to start round 2.\n"
+    plain = transcript("--seed 2", "{first_round}\n2\n")
+    expect plain.contains("== Round 2 of 3, turn 2 of 40 ==")
+    expect transcript("--seed 2", "{first_round}help\n\n2\n")
+      == plain.replace(prompt, "{prompt}{words.instructions()}\n\n{prompt}")
+  })
+}
+
+test "any other line starts a round" with scenarios {
+  with_game(() => {
+    result = run_command("--seed 5", input: "{each("hint", "3s", "help me")}\n")
+    expect result.stdout == transcript("--seed 5", "")
+  })
+}
