@@ -26,6 +26,8 @@ pub fn keeps_secrets(take round: Round, take others: List<Shopper>, move: Move) 
   twin_view = twin.view()
 
   proof look_alike(round.shoppers, twin.shoppers, round.turn - 1, round.turn - 1)
+
+  // If the move ended a turn, the first view and the news also rest on the turn before.
   proof look_alike(round.shoppers, twin.shoppers, round.turn - 1, round.turn - 2)
   proof_only(
     if all_have_done_the_same(round.shoppers, twin.shoppers, round.turn - 1) {
