@@ -16,11 +16,14 @@ None.
 10. No computer driver or hint holds out for a space that can't be entered before the round ends, or that lies beyond a free space where the driver would have to park.
 11. No computer driver or hint passes up a space that it can take on this move, unless another space could score more for that same driver.
 12. I'm told each piece of news as many times as it happens.
+13. No car enters an aisle while it's closed, whoever closed it.
+14. A cone never traps a car or lets it sit and wait, and is gone after five turns at most.
+15. No driver sets more than one cone a round, and each cone costs its owner exactly 10 points.
 
 ## Other rules
 - Nobody may turn a space down. To hold out for a better one, take another route.
 - Spite never puts off parking. A computer driver, or the hint, that can park on this move takes the best space at hand, unless it expects more points of its own by holding out. That counts its chance of still getting the space at hand afterward. Equal points aren't a reason to wait, and nor is a space that it could only reach by passing a free one. Where it can't park on this move, spite counts as usual.
-- A driver may queue at a fork behind a car on the road that they chose, with no honk, even if the other road is clear. That's how one stays first in line.
+- A driver may queue at a fork behind a car on the road that they chose, with no honk, even if the other road is clear. That's how one stays first in line. A closed aisle can't be chosen, so a car inside one is nobody's reason to stand at its fork.
 - A round ends after turn 40 even if a shopper has yet to leave. So the line under the drivers says how many "mean to drive off", and never that they will.
 - The drivers move one after another, and then the shoppers and their cars do. The order and the starting places rotate each round, so they even out over three. Every car starts at speed 1.
 - Shoppers come out at the start, and after turns 2, 6 and 10. Each has a different car, and every space is as likely.
@@ -36,3 +39,13 @@ None.
 - "No more cars will leave" doesn't count one whose reversing lights are already on.
 - Once you've parked, the rest of the round plays out at once. Equal totals tie, and a tie of all three reads "You, Rex and Zoe".
 - A line that isn't a command costs no turn. Before a round, `help` prints the rules and asks again, and any other line but `quit` starts it. Wherever a line is read, `?` means `help` and `q` means `quit`, and capitals don't matter. The end of the input quits, with exit code 0.
+
+### Cones
+- A cone that's set on turn 1 lasts through turn 5, and never past turn 40. It's lifted as its last turn ends, before shoppers' cars move, and stays up if its owner parks. Cones that are lifted together are announced oldest first.
+- Cones end with the round, with no news, so the round's closing map shows none. Unused ones aren't saved.
+- A car that's parked in a closed aisle is already inside it, so it backs out as usual.
+- A refused cone costs nothing. The reason is the first that fits: the line doesn't name exactly one space, the driver's cone is used, the aisle doesn't begin at a fork, or it's already closed.
+- `cone` is a word of its own, and a space is spelled as the game prints it. So `coneD8` isn't a command, and `cone D08` names no space.
+- The points announced for parking, and "left circling, with no points", leave out the cost of a cone. It shows under "Scores:", where a total may be below zero.
+- A computer driver sets a cone just before its move, if it expects to gain more than the 10 points, spite included. It does so only while a car is being loaded or has its reversing lights on, or a space is free, and never when it could park on that move. The hint does the same, and names the aisle by its first space, as in `cone C6`.
+- `--no-cones` plays the game as it was before cones, line for line, and there `cone D8` isn't a command. A seed deals the same shoppers either way.
