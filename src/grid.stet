@@ -115,3 +115,35 @@ pub fn row_letter(space: Space) -> Str {
 pub fn column_number(space: Space) -> Int { space % spaces_per_row + 1 }
 
 pub fn space_name(space: Space) -> Text { "{row_letter(space)}{column_number(space)}" }
+
+// The aisles that begin at a fork, which are those that a cone can close. The fork's other road is
+// never an aisle, so there's always a way past.
+pub table Aisle | title: Str | fork: Cell           | way_in: Heading | way_past: Heading {
+  ab_east       | "A/B 6-10" | Cell { x: 6, y: 1 }  | :east           | :south
+  cd_west       | "C/D 1-5"  | Cell { x: 6, y: 4 }  | :west           | :south
+  cd_east       | "C/D 6-10" | Cell { x: 12, y: 4 } | :west           | :south
+  ef_west       | "E/F 1-5"  | Cell { x: 0, y: 7 }  | :east           | :north
+  ef_east       | "E/F 6-10" | Cell { x: 6, y: 7 }  | :east           | :south
+}
+
+// Whether this is one of the aisle's five road cells. It mustn't use the table's columns, or one
+// slip would change both.
+pub spec fn is_inside(aisle: Aisle, cell: Cell) -> Bool {
+  match aisle {
+    :ab_east => cell.y == 1 and 7 <= cell.x <= 11
+    :cd_west => cell.y == 4 and 1 <= cell.x <= 5
+    :cd_east => cell.y == 4 and 7 <= cell.x <= 11
+    :ef_west => cell.y == 7 and 1 <= cell.x <= 5
+    :ef_east => cell.y == 7 and 7 <= cell.x <= 11
+  }
+}
+
+// Returns none if the space's aisle doesn't begin at a fork.
+pub fn aisle_of(space: Space) -> Aisle? {
+  claim every aisle: Aisle { (result == aisle) == is_inside(aisle, mouth(space)) }
+
+  road = mouth(space)
+  try Aisle.all.first_where(aisle => {
+    road.y == aisle.fork.y and 1 <= (road.x - aisle.fork.x) * aisle.way_in.dx <= 5
+  })
+}

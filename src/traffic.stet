@@ -1,5 +1,6 @@
 // The rules of the road, and all that a driver can see of the cars and spaces.
-import ./grid { Cell, Heading, Space }
+import ./grid { Aisle, Cell, Heading, Space }
+import ./score { Turn }
 
 pub const top_speed = 3
 
@@ -40,7 +41,14 @@ pub type Ending = in_the_clear | held_up(by: Driver?) | parked(Space) | left_the
 // One turn's driving. The path begins where the car stood, and `car` is how it ends up.
 pub data Trip { path: List<Cell>, car: Car, ending: Ending }
 
-pub type Lot { pub readonly cars: List<Car>, pub readonly stalls: [Stall; grid.space_count] }
+// A driver's cone, which closes the way into an aisle until the end of its last turn.
+pub data Cone { driver: Driver, aisle: Aisle, last_turn: Turn }
+
+pub type Lot {
+  pub readonly cars: List<Car>,
+  pub readonly stalls: [Stall; grid.space_count],
+  pub readonly cones: List<Cone> = [],  // Those that are standing, oldest first.
+}
   // No two cars share a cell.
   claim every i in 0..@cars.size {
     every j in 0..i { @cars[i].at != @cars[j].at }
@@ -74,12 +82,12 @@ pub fn Lot.full() -> Lot { Lot { cars: [], stalls: [:occupied; grid.space_count]
 
 // The lot as it would be with no other driver on its roads.
 pub fn Lot.without_rivals_of(self, driver: Driver) -> Lot {
-  claim result.stalls == @stalls
+  claim result.stalls == @stalls and result.cones == @cones
   claim every car: Car {
     result.cars.has(car) == (@cars.has(car) and (car.driver is none or car.driver == driver))
   }
 
-  Lot { cars: @cars.filter(car => car.driver is none or car.driver == driver), stalls: @stalls }
+  Lot { ..self, cars: @cars.filter(car => car.driver is none or car.driver == driver) }
 }
 
 pub fn Lot.car_at(self, cell: Cell) -> Car? {
@@ -115,6 +123,40 @@ pub fn Lot.admit(edit self, car: Car) {
   @cars.push(car)
 }
 
+pub fn Lot.set_cone(edit self, cone: Cone) {
+  claim self == Lot { ..old self, cones: @cones } and @cones == old @cones + [cone]
+
+  @cones.push(cone)
+}
+
+// Takes away the cones that last no longer than this turn.
+pub fn Lot.lift_cones(edit self, turn: Turn) {
+  claim self == Lot { ..old self, cones: @cones }
+  claim @cones == (old @cones).filter(cone => cone.last_turn > turn)
+
+  @cones.retain(cone => cone.last_turn > turn)
+}
+
+// The cone that has taken away this arrow, if one has.
+pub fn Lot.cone_on(self, cell: Cell, heading: Heading) -> Cone? {
+  try @cones.first_where(cone => cone.aisle.fork == cell and cone.aisle.way_in == heading)
+}
+
+// Whether a step between these cells would enter an aisle that's closed.
+spec fn enters_closed_aisle(lot: Lot, from: Cell, to: Cell) -> Bool {
+  any cone in lot.cones {
+    grid.is_inside(cone.aisle, to) and not grid.is_inside(cone.aisle, from)
+  }
+}
+
+// The direction in which a car leaves this cell. At a closed aisle, that's the fork's other road.
+pub fn Lot.steer(self, at: Road, heading: Heading, turn: Heading?) -> Heading {
+  claim at.has_arrow(result)
+
+  way = at.steer(heading, turn)
+  @cone_on(at, way)?.aisle.way_past else way
+}
+
 // The space that a driver wins, or the way out that a shopper takes, on reaching this cell.
 fn Lot.arrival(self, driver: Driver?, cell: Cell) -> Ending {
   if driver is none {
@@ -136,6 +178,8 @@ spec fn is_lawful(lot: Lot, car: Car, trip: Trip) -> Bool {
     and (every i in 1..path.size {
       every other in lot.cars { other.at != path[i] }
     })
+    // No step enters a closed aisle, whoever closed it.
+    and (every i in 1..path.size { not enters_closed_aisle(lot, path[i - 1], path[i]) })
     // A driver passes no free space, and parks just if the trip ends at one.
     and (car.driver is none
       or every i in 1..path.size - 1 { not has_free_space(lot.stalls, path[i]) })
@@ -189,11 +233,20 @@ spec fn facing(car: Car, path: [Cell], steps: Int) -> Heading {
   if 1 <= steps < path.size { direction(path[steps - 1], path[steps]) } else { car.heading }
 }
 
-// Whether this step takes the turn that was asked for if there is one here, and otherwise goes
-// straight on if it can.
-spec fn is_chosen_step(from: Cell, heading: Heading, move: Move, to: Cell) -> Bool {
-  if move.turn is some(wanted) and from.has_arrow(wanted) { return direction(from, to) == wanted }
-  not from.has_arrow(heading) or direction(from, to) == heading
+// Whether there's an arrow that way, and it doesn't lead into a closed aisle.
+spec fn is_open(lot: Lot, from: Cell, heading: Heading) -> Bool {
+  from.has_arrow(heading) and not enters_closed_aisle(lot, from, from.ahead(heading))
+}
+
+// Whether this step takes the turn that was asked for if it's open here, and otherwise goes
+// straight on if it can. The way into a closed aisle is never the chosen one.
+spec fn is_chosen_step(lot: Lot, from: Cell, heading: Heading, move: Move, to: Cell) -> Bool {
+  if enters_closed_aisle(lot, from, to) { return false }
+  if move.turn is some(wanted) and is_open(lot, from, wanted) {
+    return direction(from, to) == wanted
+  }
+
+  not is_open(lot, from, heading) or direction(from, to) == heading
 }
 
 // Whether the trip goes the way that was asked, and leaves the car facing the way that it last
@@ -201,14 +254,14 @@ spec fn is_chosen_step(from: Cell, heading: Heading, move: Move, to: Cell) -> Bo
 spec fn steers_as_asked(lot: Lot, car: Car, move: Move, trip: Trip) -> Bool {
   path = trip.path
   (every i in 1..path.size {
-    is_chosen_step(path[i - 1], facing(car, path, i - 1), move, path[i])
+    is_chosen_step(lot, path[i - 1], facing(car, path, i - 1), move, path[i])
   })
     and trip.car.heading == facing(car, path, path.size - 1)
     and if trip.ending is :held_up(blocker) {
       any other in lot.cars {
         other.driver == blocker
           and grid.follows_arrow(trip.car.at, other.at)
-          and is_chosen_step(trip.car.at, trip.car.heading, move, other.at)
+          and is_chosen_step(lot, trip.car.at, trip.car.heading, move, other.at)
       }
     } else {
       true
@@ -226,10 +279,10 @@ pub fn Lot.preview(self, car: Car, move: Move) -> Trip {
   while path.size <= car.allowed_speed(move.speed) and ending == :in_the_clear {
     // A car that's held up still faces its blocker. Without this, the proof needs a second search.
     invariant if ending is :held_up(_) {
-      @car_at(at.ahead(at.steer(heading, move.turn))) is not none
+      @car_at(at.ahead(@steer(at, heading, move.turn))) is not none
     }
 
-    way = at.steer(heading, move.turn)
+    way = @steer(at, heading, move.turn)
     next = at.ahead(way)
     if @car_at(next) is some(other) {
       ending = :held_up(other.driver)
@@ -275,6 +328,7 @@ pub fn Lot.drive(edit self, index: Int, move: Move) -> Trip {
   claim keeps_pace(old self, old @cars[index], move, result)
   claim steers_as_asked(old self, old @cars[index], move, result)
   claim leaves_by_the_exit(old @cars[index], result)
+  claim @cones == old @cones
 
   // No car jumps ahead, or goes further than it was asked to unless it's honked a single cell.
   claim result.path.size - 1 <= min(old @cars[index].speed + 1, 3)
@@ -311,7 +365,7 @@ pub fn Lot.drive(edit self, index: Int, move: Move) -> Trip {
 // Turns on a parked car's reversing lights.
 pub fn Lot.start_engine(edit self, space: Space) {
   require @stalls[space] == :occupied
-  claim @cars == old @cars
+  claim @cars == old @cars and @cones == old @cones
   claim every other in 0..grid.space_count {
     @stalls[other] == if other == space { :reversing } else { (old @stalls)[other] }
   }
@@ -323,6 +377,7 @@ pub fn Lot.start_engine(edit self, space: Space) {
 pub fn Lot.back_out(edit self, space: Space) -> Bool {
   require @stalls[space] == :reversing
   claim result == every car in old @cars { car.at != grid.mouth(space) }
+  claim @cones == old @cones
   claim @cars.size >= old @cars.size and @cars[..old @cars.size] == old @cars
   claim @cars.size == old @cars.size + if result { 1 } else { 0 }
   claim if result {

@@ -115,3 +115,53 @@ test "anywhere on the roads, the options have each place that some move gets to,
     }
   }
 }
+
+fn Lot.close(edit self, aisle: Aisle, last_turn: Turn = 5) {
+  @set_cone(Cone { driver: :you, aisle, last_turn })
+}
+
+test "a car takes the other road at a closed aisle, however it came and whatever it asks for" {
+  aisle = each(Aisle.all)
+  car = Car { driver: each(Driver.all), at: aisle.fork, heading: each(Heading.all) }
+  var lot = lot_with([car])
+  lot.close(aisle)
+  for move in every_move().filter(it => it.speed > 0) {
+    expect lot.preview(car, move).path[1] == aisle.fork.ahead(aisle.way_past)
+  }
+
+  expect lot.options(car).all(option => option.move.turn is none)
+}
+
+test "neither a cone nor a car behind it is an excuse for standing still" {
+  var lot = lot_with([in_first_aisle(:you, 6), in_first_aisle(:rex, 7)])
+  lot.close(:ab_east)
+  for y in [1, 1, 2] { expect lot.move(:you, 0, :east).car.at == Cell { x: 6, y } }
+}
+
+test "in a closed aisle, a car backs out, and a driver who is inside drives on and parks" {
+  a8 = 7
+  var lot = lot_with([in_first_aisle(:you, 7)])
+  lot.close(:ab_east)
+  lot.vacate(a8)
+  expect lot.move(:you, 3).ending == :parked(a8)
+}
+
+test "a cone is lifted after its last turn, and the others stay" {
+  var lot = lot_with([in_first_aisle(:you, 5)])
+  lot.close(:ab_east, last_turn: 5)
+  lot.close(:ef_west, last_turn: 6)
+  lot.lift_cones(4)
+  expect lot.preview(lot.cars[0], Move { speed: 2 }).car.at == Cell { x: 6, y: 2 }
+
+  lot.lift_cones(5)
+  expect lot.preview(lot.cars[0], Move { speed: 2 }).car.at == Cell { x: 7, y: 1 }
+  expect lot.cones.map(cone => cone.aisle) == [:ef_west]
+}
+
+test "with every aisle closed, a car still drives from anywhere to the door" {
+  at = each(roads())
+  var lot = lot_with([Car { driver: :you, at, heading: at.arrows()[0] }])
+  for aisle in Aisle.all { lot.close(aisle) }
+  visited = List.filled_by(42, _ => lot.move(:you, 1).car.at)
+  expect visited.has(grid.door)
+}
