@@ -325,7 +325,7 @@ test "in a round, nobody passes up a space unless another could score them more"
   while game.next_driver() is some(driver) {
     move = choose(game.view(), driver)
     expect_nothing_thrown_away(game.view(), driver, move)
-    _ = game.play(move)
+    _ = game.play(:drive(move))
   }
 }
 
@@ -454,7 +454,8 @@ fn points_for(style: Style, rounds: Size) -> Int {
     var game = Round.deal(edit rng, number)
     while game.next_driver() is some(driver) {
       view = game.view()
-      _ = game.play(if driver == :you { style.move(view, edit dice) } else { choose(view, driver) })
+      move = if driver == :you { style.move(view, edit dice) } else { choose(view, driver) }
+      _ = game.play(:drive(move))
     }
 
     points += game.parkings.sum(parking => if parking.driver == :you {

@@ -100,9 +100,9 @@ fn play_round(edit input: io.Reader, title: Str, edit game: Round) -> List<Parki
 
     view = game.view()
     if driver == :you {
-      news = game.play(player_move(edit input, title, view, news))
+      news = game.play(:drive(player_move(edit input, title, view, news)))
     } else {
-      news.append(game.play(computer.choose(view, driver)))
+      news.append(game.play(:drive(computer.choose(view, driver))))
     }
   }
 

@@ -244,14 +244,14 @@ fn Script.play(edit self, title: Str, edit game: Round, habits: [Typed]) {
   while game.next_driver() is some(driver) {
     view = game.view()
     if driver != :you {
-      untold.append(game.play(computer.choose(view, driver)))
+      untold.append(game.play(:drive(computer.choose(view, driver))))
       continue
     }
 
     car = view.lot.cars.first_where(it => it.driver == :you) else panic("the player has parked")
     @show("{title}, turn {view.turn} of 40", screen.map(view, view.lot.options(car)), edit untold)
     @printed.extend([words.drivers(view), words.odds(view)])
-    untold.append(game.play(@ask(view, car, habits)))
+    untold.append(game.play(:drive(@ask(view, car, habits))))
   }
 
   @show("{title} is over", screen.map(game.view(), []), edit untold)

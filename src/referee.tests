@@ -1,9 +1,9 @@
 // A slow model of a round, for tests. It's written from README.md and NOTES.md, and has its own
 // plan of the lot and its own numbers. It shares the game's types, but mustn't call its rules.
-import ./grid { Cell, Heading, Space }
-import ./round { Event, Parking }
+import ./grid { Aisle, Cell, Heading, Space }
+import ./round { Action, Event, Parking }
 import ./shoppers { Shopper, Stage }
-import ./traffic { Car, Driver, Move, Stall }
+import ./traffic { Car, Cone, Driver, Move, Stall }
 
 // Each road cell has the initials of the ways that a car may leave it, and each space its number.
 const plan = """
@@ -35,6 +35,15 @@ fn ways_out(cell: Cell) -> List<Heading> {
 
 fn aisle_beside(space: Space) -> Cell {
   Cell { x: places[space].x, y: [1, 1, 4, 4, 7, 7, 10, 10][space / 10] }
+}
+
+// The first space that a car passes as it enters the aisle.
+table first_space(aisle: Aisle) -> Space {
+  :ab_east => 5
+  :cd_west => 24
+  :cd_east => 29
+  :ef_west => 40
+  :ef_east => 45
 }
 
 fn steps_from_door(space: Space) -> Int { places[space].x + (places[space].y - 5).abs() }
@@ -74,7 +83,9 @@ pub type Referee {
   pub readonly stalls: [Stall; 80] = [:occupied; 80],
   pub readonly parkings: List<Parking> = [],
   pub readonly turn: Int = 1,
-  moved: List<Driver> = [],  // Those who have had their move this turn.
+  moved: List<Driver> = [],                // Those who have had their move this turn.
+  pub readonly cones: List<Cone> = [],     // Those that are standing.
+  pub readonly payers: List<Driver> = [],  // A driver is listed for each cone that they've set.
 }
 
 // Rounds are numbered from 0.
@@ -100,12 +111,32 @@ pub fn Referee.errands_to_come(self) -> List<Bool> {
   @errands.filter(errand => errand.opens + 2 >= @turn).map(errand => errand.is_leaving)
 }
 
+pub fn Referee.allows_cone(self, driver: Driver, aisle: Aisle) -> Bool {
+  not @payers.has(driver) and not @cones.any(cone => cone.aisle == aisle)
+}
+
 // Returns the news.
-pub fn Referee.play(edit self, move: Move) -> List<Event> {
+pub fn Referee.play(edit self, action: Action) -> List<Event> {
   driver = @next_driver() else panic("the round is over")
+  match action {
+    :drive(move) => @make_move(driver, move)
+    :close(aisle) => {
+      cone = Cone { driver, aisle, last_turn: if @turn > 36 { 40 } else { @turn + 4 } }
+      @cones.push(cone)
+      @payers.push(driver)
+      [:closed(cone)]
+    }
+  }
+}
+
+fn Referee.make_move(edit self, driver: Driver, move: Move) -> List<Event> {
   @moved.push(driver)
   var news = @drive(@cars.find_where(car => car.driver == driver) else panic("no car"), move)
   if @next_driver() is none and @parkings.size < 2 and @turn < 40 {
+    while @cones.first() is some(oldest) and oldest.last_turn == @turn {
+      news.push(:reopened(@cones.remove(0).aisle))
+    }
+
     @drive_shoppers_home()
     news.append(@back_out())
     news.append(@run_errands())
@@ -113,6 +144,7 @@ pub fn Referee.play(edit self, move: Move) -> List<Event> {
     @moved.clear()
   }
 
+  if @next_driver() is none { @cones.clear() }
   news
 }
 
@@ -125,7 +157,8 @@ fn Referee.drive(edit self, index: Int, move: Move) -> List<Event> {
 
   car.speed = 0
   for _ in 0..cells {
-    ways = ways_out(car.at)
+    closed = @cones.map(cone => aisle_beside(first_space(cone.aisle)))
+    ways = ways_out(car.at).filter(it => not closed.has(step(car.at, it)))
     way = ways.first_where(it => move.turn == it)
       else ways.first_where(it => it == car.heading)
       else ways[0]

@@ -2,10 +2,10 @@
 part secrecy
 
 import random
-import ./grid { Cell, Heading, Space }
+import ./grid { Aisle, Cell, Heading, Space }
 import ./score { Turn }
 import ./shoppers { Shopper, Sighting, Stage }
-import ./traffic { Car, Driver, Lot, Move }
+import ./traffic { Car, Cone, Driver, Lot, Move }
 
 // Where the drivers start, in the order that they move.
 const starts: List<(Cell, Heading)> = [
@@ -21,6 +21,9 @@ pub data Parking { driver: Driver, space: Space, turn: Turn }
 
 pub fn Parking.points(self) -> Int { score.points(@turn, @space) }
 
+// What a driver can do on their turn. One who sets a cone still has their move to make.
+pub type Action = drive(Move) | close(Aisle)
+
 pub type Event =
   | honked(Driver)
   | held_up(Driver, by: Driver?)
@@ -31,9 +34,25 @@ pub type Event =
   | went_back(shopper: Text, Space)
   | backed_out(Space)
   | boxed_in(Space)
+  | closed(Cone)
+  | reopened(Aisle)
 
 // All that a driver knows. The screen and the computer drivers are given this, and never a Round.
-pub data View { turn: Turn, lot: Lot, shoppers: List<Sighting> }
+pub data View {
+  turn: Turn,
+  lot: Lot,
+  shoppers: List<Sighting>,
+  has_cones: Bool = false,  // Whether this game is played with them.
+  cones_used_by: List<Driver> = [],
+}
+
+pub fn View.has_cone_in_hand(self, driver: Driver) -> Bool {
+  @has_cones and not @cones_used_by.has(driver)
+}
+
+pub fn View.may_close(self, driver: Driver, aisle: Aisle) -> Bool {
+  @has_cone_in_hand(driver) and @lot.cones.all(cone => cone.aisle != aisle)
+}
 
 // Whether a shopper has opened this car at any time in the round so far.
 pub fn View.was_opened(self, car: Space) -> Bool {
@@ -62,7 +81,16 @@ pub type Round {
   // Those who have yet to move this turn. It's empty once the round is over.
   waiting: List<Driver>,
   pub readonly parkings: List<Parking> = [],
+  has_cones: Bool,
+  pub readonly cones: List<Cone> = [],  // All that have been set, including those since lifted.
 }
+  // No driver sets more than one cone.
+  claim every i in 0..@cones.size {
+    every j in 0..i { @cones[i].driver != @cones[j].driver }
+  }
+  // A cone stands until its last turn ends, or the round does.
+  claim @lot.cones
+    == if @waiting.is_empty() { [] } else { @cones.filter(cone => cone.last_turn >= @turn) }
   // Points are given for just the spaces that were won, to their winners, and once for each.
   claim every parking in @parkings { @lot.stalls[parking.space] == :taken(parking.driver) }
   claim every space in 0..grid.space_count {
@@ -75,13 +103,13 @@ pub type Round {
   }
 
 // The drivers change places from one round to the next, so that each has every start in turn.
-pub fn Round.deal(edit rng: random.Rng, number: Size) -> Round {
+pub fn Round.deal(edit rng: random.Rng, number: Size, has_cones: Bool = true) -> Round {
   order = List.filled_by(starts.size, seat => Driver.all[(seat + number) % starts.size])
   var lot = Lot.full()
 
   // allow(slow-guard): the check runs three times a round.
   for seat, (at, heading) in starts { lot.admit(Car { driver: order[seat], at, heading }) }
-  Round { lot, shoppers: shoppers.deal(edit rng), order, waiting: order }
+  Round { lot, shoppers: shoppers.deal(edit rng), order, waiting: order, has_cones }
 }
 
 // Returns none once the round is over.
@@ -94,7 +122,13 @@ pub fn Round.view(self) -> View {
   claim result.shoppers.size == @shoppers.size
   claim every i, shopper in @shoppers { result.shoppers[i].stage == shopper.stage(@turn - 1) }
 
-  View { turn: @turn, lot: @lot, shoppers: sightings(@shoppers, @turn - 1) }
+  View {
+    turn: @turn,
+    lot: @lot,
+    shoppers: sightings(@shoppers, @turn - 1),
+    has_cones: @has_cones,
+    cones_used_by: @cones.map(cone => cone.driver),
+  }
 }
 
 // What the shoppers are doing once this many turns have been played.
@@ -102,9 +136,10 @@ fn sightings(everyone: [Shopper], turn: Int) -> List<Sighting> {
   everyone.map(shopper => Sighting { name: shopper.name, stage: shopper.stage(turn) })
 }
 
-// Makes the next driver's move, and finishes the turn if that was its last.
-pub fn Round.play(edit self, move: Move) -> List<Event> {
+// Sets the next driver's cone, or makes their move and finishes the turn if that was its last.
+pub fn Round.play(edit self, action: Action) -> List<Event> {
   require @next_driver() is not none
+  require if action is :close(aisle) { @view().may_close(@waiting[0], aisle) }
 
   // Whatever the drivers do, every shopper keeps their car, their errand and their walk.
   claim @shoppers == old @shoppers
@@ -116,10 +151,12 @@ pub fn Round.play(edit self, move: Move) -> List<Event> {
   }
 
   // This driver's car makes the move that was asked for, by the rules of the road.
-  claim any Lot.drive(_, _, made) returned trip {
-    made == move
-      and trip.car.driver == old @waiting[0]
-      and (trip.ending is :parked(_) or @lot.cars.has(trip.car))
+  claim if action is :drive(move) {
+    any Lot.drive(_, _, made) returned trip {
+      made == move
+        and trip.car.driver == old @waiting[0]
+        and (trip.ending is :parked(_) or @lot.cars.has(trip.car))
+    }
   }
 
   // That's the only time that a driver's car is driven. Any other is a shopper's, at speed 2.
@@ -132,6 +169,31 @@ pub fn Round.play(edit self, move: Move) -> List<Event> {
     if car.driver is some(other) and other != old @waiting[0] { @lot.cars.has(car) }
   }
 
+  // A cone is this driver's, lasts five turns but not past turn 40, and is the only news. Nothing
+  // else changes, so it costs no turn.
+  claim if action is :close(aisle) {
+    cone = Cone { driver: old @waiting[0], aisle, last_turn: min(old @turn + 4, 40) }
+    @cones == old @cones + [cone]
+      and result == [:closed(cone)]
+      and @lot.cars == old @lot.cars
+      and @lot.stalls == old @lot.stalls
+      and self == Round { ..old self, lot: @lot, cones: @cones }
+  } else {
+    @cones == old @cones
+  }
+
+  match action {
+    :drive(move) => @drive(move)
+    :close(aisle) => {
+      cone = Cone.new(@waiting[0], aisle, @turn)
+      @cones.push(cone)
+      @lot.set_cone(cone)
+      [:closed(cone)]
+    }
+  }
+}
+
+fn Round.drive(edit self, move: Move) -> List<Event> {
   driver = @waiting.remove(0)
   index = @lot.find(driver) else panic("a driver who has parked doesn't move")
   var events = List<Event>()
@@ -153,6 +215,9 @@ pub fn Round.play(edit self, move: Move) -> List<Event> {
     @finish_turn(edit events)
   }
 
+  // Cones end with the round, with no news.
+  if @waiting.is_empty() { @lot.lift_cones(score.last_turn) }
+
   events
 }
 
@@ -163,6 +228,11 @@ fn Round.finish_turn(edit self, edit events: List<Event>) {
 
   if @turn == score.last_turn { return }
 
+  for cone in @lot.cones {
+    if cone.last_turn == @turn { events.push(:reopened(cone.aisle)) }
+  }
+
+  @lot.lift_cones(@turn)
   move_departing_cars(edit @lot, edit events)
   before = sightings(@shoppers, @turn - 1)
   move_shoppers(before, sightings(@shoppers, @turn), edit @lot, edit events)
@@ -191,6 +261,7 @@ spec fn is_driving_home(car: Car, move: Move) -> Bool { car.driver is none and m
 pub fn move_departing_cars(edit lot: Lot, edit events: List<Event>) {
   claim (old events).is_prefix_of(events)
   claim has_same_winners(old lot, lot) and keeps_drivers(old lot, lot)
+  claim lot.cones == old lot.cones
   claim before Lot.drive(now, index, move) { is_driving_home(now.cars[index], move) }
 
   // This goes backward because a car that leaves is removed from the list.
@@ -207,7 +278,7 @@ pub fn move_departing_cars(edit lot: Lot, edit events: List<Event>) {
 // This takes sightings, and not Shoppers, so that the news can't look ahead.
 fn move_shoppers(before: [Sighting], now: [Sighting], edit lot: Lot, edit events: List<Event>) {
   claim (old events).is_prefix_of(events)
-  claim has_same_winners(old lot, lot) and lot.cars == old lot.cars
+  claim has_same_winners(old lot, lot) and lot.cars == old lot.cars and lot.cones == old lot.cones
 
   for i, shopper in now {
     move_shopper(shopper, before[i].stage, edit lot, edit events)

@@ -11,7 +11,7 @@ fn play_out(edit round: Round, moves: [Move]) -> (List<View>, List<Event>) {
   while round.next_driver() is not none {
     move = if moves.is_empty() { Move { speed: 0 } } else { moves[views.size % moves.size] }
     views.push(round.view())
-    events.append(round.play(move))
+    events.append(round.play(:drive(move)))
   }
 
   (views, events)
@@ -71,7 +71,7 @@ test "shoppers do the same whatever the drivers do" (
 
 test "drivers who never touch the pedal are honked along, a cell in every three turns" {
   var round = dealt(1), events = List<Event>()
-  for _ in 0..3 * 6 { events.append(round.play(Move { speed: 0 })) }
+  for _ in 0..3 * 6 { events.append(round.play(:drive(Move { speed: 0 }))) }
   expect events.count(event => event == :honked(:you)) == 2
   expect round.lot.cars[0].at == Cell { x: 12, y: 4 }
 }
@@ -94,24 +94,31 @@ test "shoppers' cars drive home at speed 2, and the last to back out moves first
   }
 }
 
-// Plays a round beside the referee's, comparing them after each move, and returns the news.
-fn play_refereed(seed: Int, number: Size, next_move: fn(Int) -> Move) -> List<Event> {
+// Plays a round beside the referee's, comparing them after each action, and returns the news. A
+// cone that isn't allowed is skipped.
+fn play_refereed(seed: Int, number: Size, next_action: fn(Int) -> Action) -> List<Event> {
   var round = dealt(seed, number), all_news = List<Event>(), played = 0
   var model = Referee.new(round.shoppers, number)
-  while model.next_driver() is not none {
-    expect round.next_driver() == model.next_driver()
-    move = next_move(played)
-    news = round.play(move)
-    expect news == model.play(move)
+  while model.next_driver() is some(driver) {
+    expect round.next_driver() == driver
+    action = next_action(played)
+    played += 1
+    if action is :close(aisle) {
+      expect round.view().may_close(driver, aisle) == model.allows_cone(driver, aisle)
+      if not model.allows_cone(driver, aisle) { continue }
+    }
+
+    news = round.play(action)
+    expect news == model.play(action)
 
     view = round.view()
     expect view.turn == model.turn
     expect view.lot.cars == model.cars and view.lot.stalls == model.stalls
     expect round.parkings == model.parkings
+    expect view.lot.cones == model.cones and round.cones.map(cone => cone.driver) == model.payers
     expect view.undecided() == model.errands_to_come().size
     expect view.leavers_to_come() == model.errands_to_come().count(is_leaving => is_leaving)
     all_news.append(news)
-    played += 1
   }
 
   expect round.next_driver() is none
@@ -123,17 +130,18 @@ test "after every move, the news, the cars and the spaces are as the referee has
   seed: Int,
   number: u8,
   first: Move,
-  others: List<Move>,
+  others: List<Action>,
 ) {
-  moves = [first] + others
-  _ = play_refereed(seed, number, played => moves[played % moves.size])
+  actions = [Action.drive(first)] + others
+  _ = play_refereed(seed, number, played => actions[played % actions.size])
 }
 
 test "the referee agrees in rounds that between them have every kind of news" {
   var dice = random.new(1), news = List<Event>()
   for seed in 0..300 {
     news.append(play_refereed(seed, seed, _ => {
-      Move { speed: dice.below(4), turn: dice.choice(Heading.all) }
+      if dice.below(40) == 0 { return :close(Aisle.all[dice.below(5)]) }
+      :drive(Move { speed: dice.below(4), turn: dice.choice(Heading.all) })
     }))
   }
 
@@ -143,4 +151,45 @@ test "the referee agrees in rounds that between them have every kind of news" {
   expect news.any(it => it is :went_back(_, _)) and news.any(it => it is :started_engine(_, _))
   expect news.any(it => it is :backed_out(_))
   expect news.any(it => it is :parked(parking) and parking.turn == 40)
+  expect news.any(it => it is :closed(cone) and cone.last_turn == 40)
+  expect news.any(it => it is :reopened(_))
+}
+
+// Has every driver stand as still as they may, until this turn begins or the round ends.
+fn Round.idle_until(edit self, turn: Int) -> List<Event> {
+  var news = List<Event>()
+  while @turn < turn and @next_driver() is not none {
+    news.append(@play(:drive(Move { speed: 0 })))
+  }
+
+  news
+}
+
+test "once a cone is lifted, another driver may close that aisle, and its owner may close none" {
+  var round = dealt(12)
+  _ = round.play(:close(:cd_east))
+  _ = round.idle_until(5)
+  expect not round.view().may_close(:rex, :cd_east) and round.view().may_close(:rex, :cd_west)
+  expect round.idle_until(6).has(:reopened(:cd_east))
+  expect round.view().may_close(:rex, :cd_east)
+  expect Aisle.all.all(aisle => not round.view().may_close(:you, aisle))
+}
+
+test "a late cone ends with the round, with no news" {
+  var round = dealt(766)
+  _ = round.idle_until(each(36..=40))
+  expect round.play(:close(:ef_west))
+    == [:closed(Cone { driver: :you, aisle: :ef_west, last_turn: 40 })]
+  expect not round.idle_until(41).has(:reopened(:ef_west))
+  expect round.turn == 40 and round.lot.cones.is_empty()
+}
+
+test "in a round without cones, the shoppers are the same and nobody may close an aisle" (
+  seed: Int,
+  driver: Driver,
+  aisle: Aisle,
+) {
+  var rng = random.new(seed)
+  round = Round.deal(edit rng, 0, has_cones: false)
+  expect round.shoppers == dealt(seed).shoppers and not round.view().may_close(driver, aisle)
 }

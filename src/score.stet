@@ -6,6 +6,7 @@ pub type Turn = Int where 1 <= it <= last_turn
 pub const full_marks = 200
 pub const cost_of_a_turn = 3
 pub const cost_of_a_step = 4
+pub const cost_of_a_cone = 10
 
 pub fn points(turn: Turn, space: Space) -> Int {
   // Even the worst space on the last turn beats not parking at all.

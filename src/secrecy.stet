@@ -3,25 +3,35 @@
 part of round
 
 // Nothing but the shoppers depends on the deal, so a secret can't be kept anywhere else.
-pub fn deals_alike(edit rng: random.Rng, edit other_rng: random.Rng, number: Size) -> Bool {
+pub fn deals_alike(
+  edit rng: random.Rng,
+  edit other_rng: random.Rng,
+  number: Size,
+  has_cones: Bool,
+) -> Bool {
   claim result
 
-  round = Round.deal(edit rng, number)
-  twin = Round.deal(edit other_rng, number)
+  round = Round.deal(edit rng, number, has_cones)
+  twin = Round.deal(edit other_rng, number, has_cones)
   twin == Round { ..round, shoppers: twin.shoppers }
 }
 
-// Makes the same move in both. If their shoppers have then done the same in plain sight, the news
-// and the views are the same, and the two are still twins for the next move.
-pub fn keeps_secrets(take round: Round, take others: List<Shopper>, move: Move) -> ProofOnly<Bool> {
+// Plays the same action in both. If their shoppers have then done the same in plain sight, the news
+// and the views are the same, and the two are still twins for the next action.
+pub fn keeps_secrets(
+  take round: Round,
+  take others: List<Shopper>,
+  action: Action,
+) -> ProofOnly<Bool> {
   require round.next_driver() is not none, others.size == round.shoppers.size
+  require if action is :close(aisle) { round.view().may_close(round.waiting[0], aisle) }
   claim result
 
   var twin = Round { ..round, shoppers: others }
   view_before = round.view()
   twin_view_before = twin.view()
-  news = round.play(move)
-  twin_news = twin.play(move)
+  news = round.play(action)
+  twin_news = twin.play(action)
   view = round.view()
   twin_view = twin.view()
 

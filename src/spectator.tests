@@ -61,7 +61,7 @@ pub fn watch(seed: Int, moves: [Move], check: fn(View, [Walker])) {
     }
 
     move = if moves.is_empty() { Move { speed: 0 } } else { moves[played % moves.size] }
-    for event in game.play(move) {
+    for event in game.play(:drive(move)) {
       if event is :opened_trunk(_, car) { opened.push(car) }
     }
 

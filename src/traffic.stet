@@ -7,6 +7,9 @@ pub const top_speed = 3
 // How many turns in a row a car may stand still before it's honked onward.
 pub const longest_stop = 2
 
+// How many turns a cone lasts, counting the one on which it's set.
+pub const cone_turns = 5
+
 pub type Speed = Int where 0 <= it <= top_speed  // In cells per turn.
 pub type Road = Cell where it.is_road()
 
@@ -43,6 +46,10 @@ pub data Trip { path: List<Cell>, car: Car, ending: Ending }
 
 // A driver's cone, which closes the way into an aisle until the end of its last turn.
 pub data Cone { driver: Driver, aisle: Aisle, last_turn: Turn }
+
+pub fn Cone.new(driver: Driver, aisle: Aisle, set_on: Turn) -> Cone {
+  Cone { driver, aisle, last_turn: min(set_on + cone_turns - 1, score.last_turn) }
+}
 
 pub type Lot {
   pub readonly cars: List<Car>,

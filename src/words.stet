@@ -59,6 +59,11 @@ pub fn news(event: Event) -> Text {
       "{name} only left a bag at {space_name(space)}, and goes back inside."
     :backed_out(space) => "A car backs out, and {space_name(space)} is free!"
     :boxed_in(space) => "The car in {space_name(space)} can't back out, with another alongside."
+    :closed(cone) => {
+      payment = "{does(cone.driver, "pay", "pays")} {score.cost_of_a_cone} points"
+      "{payment} to close {cone.aisle.title} until the end of turn {cone.last_turn}."
+    }
+    :reopened(aisle) => "{aisle.title} is open again."
   }
 }
 

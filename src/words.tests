@@ -1,13 +1,17 @@
 import ./round { Parking }
 import ./shoppers { Sighting }
 import ./spectator
-import ./traffic { Lot }
+import ./traffic { Cone, Lot }
 
 test "the news agrees with its subject" {
   expect news(:held_up(:you, :rex)) == "You are stuck behind Rex."
   expect news(:held_up(:zoe, :you)) == "Zoe is stuck behind you."
   expect news(:parked(Parking { driver: :rex, space: 30, turn: 10 }))
     == "Rex parks in D1, 1 step from the door, on turn 10: 166 points!"
+  expect news(:closed(Cone { driver: :you, aisle: :cd_east, last_turn: 5 }))
+    == "You pay 10 points to close C/D 6-10 until the end of turn 5."
+  expect news(:closed(Cone { driver: :rex, aisle: :ef_west, last_turn: 40 }))
+    == "Rex pays 10 points to close E/F 1-5 until the end of turn 40."
 }
 
 test news {
@@ -19,6 +23,7 @@ test news {
   :went_back("Kit", 12)      => "Kit only left a bag at B3, and goes back inside."
   :backed_out(41)            => "A car backs out, and E2 is free!"
   :boxed_in(58)              => "The car in F9 can't back out, with another alongside."
+  :reopened(:ab_east)        => "A/B 6-10 is open again."
 }
 
 fn free_up(edit lot: Lot, space: grid.Space) {
