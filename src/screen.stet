@@ -38,7 +38,9 @@ fn background(view: View, cell: Cell) -> Text {
   passed = view.shoppers.filter(shopper => shopper.stage is :walking(trail) and trail.has(cell))
   footprints = passed.last_items(2).map(shopper => shopper.name[..1].lower_ascii()).join("")
   if cell.is_road() {
-    return " {cell.arrows().map(heading => heading.arrow).join("")}{footprints}"
+    arrows =
+      cell.arrows().map(way => if view.lot.cone_on(cell, way) is none { way.arrow } else { "x" })
+    return " {arrows.join("")}{footprints}"
   }
 
   if grid.space_at(cell) is none { return " {footprints}" }

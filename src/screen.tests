@@ -1,6 +1,6 @@
 import ./shoppers { Stage }
 import ./spectator
-import ./traffic { Car, Driver, Lot }
+import ./traffic { Car, Cone, Driver, Lot }
 
 fn busy_lot() -> View {
   var lot = Lot.full()
@@ -55,6 +55,21 @@ test "a shopper who leaves a bag disappears, and their car looks like any other 
   expect drawn(Lot.full(), [:loading(18, 2)], b9) == "???@A"
   expect drawn(Lot.full(), [:going_back(18)], b9) == "@Amy"
   expect drawn(Lot.full(), [:gone(18)], b9) == "[#]"
+}
+
+test "the arrow into a closed aisle is drawn as x, and no other is" {
+  (aisle, arrows) = each(
+    (grid.Aisle.ab_east, "xv"),
+    (:cd_west, "vx"),
+    (:cd_east, "vx"),
+    (:ef_west, "^x"),
+    (:ef_east, "xv"),
+  )
+  var view = View { turn: 1, lot: Lot.full(), shoppers: [] }
+  view.lot.set_cone(Cone { driver: :rex, aisle, last_turn: 5 })
+  lines = map(view, [])
+  expect text_in(lines, aisle.fork) == arrows
+  expect lines.join("\n").replace("exit", "").count("x") == 1
 }
 
 test "a crowd fits in its cell, and doesn't hide a car" {

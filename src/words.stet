@@ -5,7 +5,7 @@ import ./round { Event, View }
 import ./score
 import ./screen
 import ./shoppers
-import ./traffic { Car, Driver, Move, Option }
+import ./traffic { Car, Driver, Lot, Move, Option }
 
 pub fn instructions() -> Text {
   """
@@ -67,10 +67,10 @@ pub fn news(event: Event) -> Text {
   }
 }
 
-fn pace(car: Car) -> Text {
-  // At a bend this is the way that the car goes next, and not the way that it came.
+fn pace(lot: Lot, car: Car) -> Text {
+  // At a bend or a cone this is the way that the car goes next, and not the way that it came.
   if car.speed > 0 {
-    return "{car.at.steer(car.heading, none).name} at {car.speed}"
+    return "{lot.steer(car.at, car.heading, none).name} at {car.speed}"
   }
 
   if car.must_move() { "must move on" } else { "stopped" }
@@ -81,7 +81,7 @@ pub fn drivers(view: View) -> Text {
   Driver.all
     .map(driver => {
       if view.lot.find(driver) is some(index) {
-        return "{driver.title}: {pace(view.lot.cars[index])}"
+        return "{driver.title}: {pace(view.lot, view.lot.cars[index])}"
       }
 
       "{driver.title}: parked"

@@ -1,7 +1,7 @@
 import ./round { Parking }
 import ./shoppers { Sighting }
 import ./spectator
-import ./traffic { Cone, Lot }
+import ./traffic { Cone }
 
 test "the news agrees with its subject" {
   expect news(:held_up(:you, :rex)) == "You are stuck behind Rex."
@@ -88,7 +88,17 @@ test "the most points wins, and equal points tie" {
 }
 
 test "a car at a bend is said to be going the way that the road turns" {
-  expect pace(Car { driver: :you, at: Cell { x: 12, y: 1 }, heading: :east }) == "south at 1"
+  car = Car { driver: :you, at: Cell { x: 12, y: 1 }, heading: :east }
+  expect pace(Lot.full(), car) == "south at 1"
+}
+
+test "a car that faces a closed aisle is said to be going the other way" {
+  var lot = Lot.full()
+  car = Car { driver: :you, at: Cell { x: 6, y: 4 }, heading: :west }
+  expect pace(lot, car) == "west at 1"
+
+  lot.set_cone(Cone { driver: :zoe, aisle: :cd_west, last_turn: 5 })
+  expect pace(lot, car) == "south at 1"
 }
 
 test "a hint ranks the cars that the footsteps point to" {
