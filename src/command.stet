@@ -1,12 +1,20 @@
 // Reads the lines that the player types.
-import ./grid { Heading }
+import ./grid { Heading, Space }
 import ./traffic { Move, Speed }
 
-pub type Command = drive(Move) | keep_going | hint | help | quit
+pub type Command =
+  | drive(Move)
+  | keep_going
+  | cone(Space?)  // This holds none unless the line names exactly one space.
+  | hint
+  | help
+  | quit
 
 // Returns none for a line that isn't a command.
 pub fn parse(line: [u8]) -> Command? {
-  text = (try line.utf8()).trim().lower_ascii()
+  text = line.utf8_lossy().trim().lower_ascii()
+  if text.words().first() == "cone" { return :cone(parse_space(text.trim_prefix("cone").trim())) }
+
   match text {
     "" => :keep_going
     "hint" => :hint
@@ -22,4 +30,8 @@ fn parse_move(text: Str) -> Move? {
   word = text[1..].trim()
   if word.is_empty() { return Move { speed } }
   Move { speed, turn: try Heading.all.first_where(way => word == way.letter or word == way.name) }
+}
+
+fn parse_space(name: Str) -> Space? {
+  try grid.spaces.first_where(space => name.equals_no_case_ascii(grid.space_name(space)))
 }

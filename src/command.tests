@@ -12,8 +12,31 @@ test "case and blanks don't matter, and a direction may be spelled out" {
   expect parse(" HINT") == :hint
 }
 
+test "a cone can name any space, in either case" {
+  space = each(grid.spaces)
+  expect parse("cone {grid.space_name(space)}") == :cone(space)
+  expect parse(" CONE\t {grid.space_name(space).lower_ascii()} ") == :cone(space)
+}
+
+test "a cone that doesn't name exactly one space names none" {
+  expect parse(
+    each(
+      "cone",
+      "cone I3",
+      "cone D11",
+      "cone D0",
+      "cone D08",
+      "cone D 8",
+      "cone D8 E3",
+      "cone é",
+      "cone cone D8",
+    )
+  ) == :cone(none)
+  expect parse(concat(["cone ", [255]])) == :cone(none)
+}
+
 test "anything else is refused" {
-  expect parse(each("4", "-1", "11", "s", "2x", "2 s s", "é", "2é")) is none
+  expect parse(each("4", "-1", "11", "s", "2x", "2 s s", "é", "2é", "cones", "coneD8")) is none
   expect parse([255]) is none
 }
 

@@ -4,10 +4,10 @@ import io
 import random
 import ./command
 import ./computer
-import ./round { Event, Parking, Round, View }
+import ./round { Action, Event, Parking, Round, View }
 import ./score
 import ./screen
-import ./traffic { Car, Driver, Move }
+import ./traffic { Car, Cone, Driver, Move }
 import ./words { Totals }
 
 type Rounds = Int where it >= 1, "must be at least 1"
@@ -16,6 +16,7 @@ type Rounds = Int where it >= 1, "must be at least 1"
 data Options {
   seed: Int?,          // deal the same shoppers as another game with this seed
   rounds: Rounds = 3,  // how many rounds to play
+  no_cones: Bool,      // play without cones
 }
 
 Options is cli.Cli { seed as "--seed N", rounds as "--rounds N" }
@@ -37,37 +38,46 @@ fn show(heading: Str, view: View, options: [traffic.Option], news: [Event]) {
   for event in news { Console.print("* {words.news(event)}") }
 }
 
-fn ask_move(edit input: io.Reader, view: View, car: Car) -> Move {
+fn ask_move(edit input: io.Reader, view: View, car: Car) -> Action {
   loop {
     Console.print(words.prompt(view.lot.options(car)))
     line = input.read_line() else fail Quit {}
     match command.parse(line) {
-      some(:drive(move)) => return move
-      some(:keep_going) => return Move { speed: car.speed }
+      some(:drive(move)) => return :drive(move)
+      some(:keep_going) => return :drive(Move { speed: car.speed })
+      some(:cone(space)) if view.has_cones => {
+        aisle = view.aisle_to_close(:you, space) catch reason {
+          Console.print(words.refusal(reason))
+          continue
+        }
+
+        return :close(aisle)
+      }
       some(:hint) => Console.print(words.hint(view, computer.choose(view, :you)))
-      some(:help) => Console.print(words.instructions())
+      some(:help) => Console.print(words.instructions(view.has_cones))
       some(:quit) => fail Quit {}
-      none => Console.print(words.not_understood)
+      some(:cone(_)) | none => Console.print(words.not_understood)
     }
   }
 }
 
-fn pause(edit input: io.Reader, prompt: Str) {
+fn pause(edit input: io.Reader, prompt: Str, has_cones: Bool) {
   loop {
     Console.print(prompt)
     line = input.read_line() else fail Quit {}
     match command.parse(line) {
-      some(:help) => Console.print(words.instructions())
+      some(:help) => Console.print(words.instructions(has_cones))
       some(:quit) => fail Quit {}
       else => return
     }
   }
 }
 
-fn player_move(edit input: io.Reader, title: Str, view: View, news: [Event]) -> Move {
+fn player_move(edit input: io.Reader, title: Str, view: View, news: [Event]) -> Action {
   car = view.lot.cars[view.lot.find(:you) else panic("a driver who has parked doesn't move")]
   show("{title}, turn {view.turn} of {score.last_turn}", view, view.lot.options(car), news)
   Console.print(words.drivers(view))
+  for line in words.cones(view) { Console.print(line) }
   Console.print(words.odds(view))
   ask_move(edit input, view, car)
 }
@@ -78,9 +88,13 @@ spec fn happened() -> [Event] { Round.play.calls.flat_map(call => call.result el
 // Whether each of those has been put into words, in order and as often as it happened.
 spec fn has_told_everything() -> Bool { told() == in_words(happened()) }
 
-// Returns who parked where.
-fn play_round(edit input: io.Reader, title: Str, edit game: Round) -> List<Parking> {
-  claim if succeeds { result == game.parkings and game.next_driver() is none }
+// Who parked where in a round, and who set a cone.
+data Outcome { parkings: List<Parking>, cones: List<Cone> }
+
+fn play_round(edit input: io.Reader, title: Str, edit game: Round) -> Outcome {
+  claim if succeeds {
+    result.parkings == game.parkings and result.cones == game.cones and game.next_driver() is none
+  }
 
   // The player hears all the news before choosing a move, and by the end of the round.
   claim before ask_move(_, _, _) { has_told_everything() }
@@ -100,7 +114,7 @@ fn play_round(edit input: io.Reader, title: Str, edit game: Round) -> List<Parki
 
     view = game.view()
     if driver == :you {
-      news = game.play(:drive(player_move(edit input, title, view, news)))
+      news = game.play(player_move(edit input, title, view, news))
     } else {
       news.append(game.play(:drive(computer.choose(view, driver))))
     }
@@ -108,45 +122,53 @@ fn play_round(edit input: io.Reader, title: Str, edit game: Round) -> List<Parki
 
   show("{title} is over", game.view(), [], news)
   for line in words.still_circling(game.view()) { Console.print(line) }
-  game.parkings
+  Outcome { parkings: game.parkings, cones: game.cones }
 }
 
-spec fn points_of(driver: Driver, parkings: [Parking]) -> Int {
-  parkings.sum(parking => if parking.driver == driver {
+// The points for the driver's parking, less 10 for each of their cones.
+spec fn points_of(driver: Driver, outcome: Outcome) -> Int {
+  won = outcome.parkings.sum(parking => if parking.driver == driver {
     score.points(parking.turn, parking.space)
   } else {
     0
   })
+
+  won - 10 * outcome.cones.count(cone => cone.driver == driver)
 }
 
 // Whether each driver's total is the sum of their points in every round that's been played.
 spec fn adds_up(totals: Totals) -> Bool {
   every driver: Driver {
-    totals[Int(driver)] == play_round.calls.sum(call => points_of(driver, call.result else []))
+    totals[Int(driver)] == play_round.calls.sum(call => if call.result is some(outcome) {
+      points_of(driver, outcome)
+    } else {
+      0
+    })
   }
 }
 
-fn add_points(edit totals: Totals, parkings: [Parking]) {
+fn add_points(edit totals: Totals, outcome: Outcome) {
   claim every driver: Driver {
-    totals[Int(driver)] == (old totals)[Int(driver)] + points_of(driver, parkings)
+    totals[Int(driver)] == (old totals)[Int(driver)] + points_of(driver, outcome)
   }
 
-  for parking in parkings { totals[Int(parking.driver)] += parking.points() }
+  for parking in outcome.parkings { totals[Int(parking.driver)] += parking.points() }
+  for cone in outcome.cones { totals[Int(cone.driver)] -= score.cost_of_a_cone }
 }
 
-fn play_game(edit input: io.Reader, seed: Int, rounds: Rounds) {
+fn play_game(edit input: io.Reader, seed: Int, rounds: Rounds, has_cones: Bool) {
   claim before words.standings(totals) { adds_up(totals) }
   claim before words.verdict(totals) { adds_up(totals) and play_round.calls.size == rounds }
 
-  Console.print(words.instructions())
+  Console.print(words.instructions(has_cones))
   var rng = random.new(seed), totals: Totals = [0, 0, 0]
   for number in 0..rounds {
     invariant adds_up(totals) and play_round.calls.size == number
 
-    pause(edit input, "\nPress Enter to start round {number + 1}.")
-    var game = Round.deal(edit rng, number)
-    parkings = play_round(edit input, "Round {number + 1} of {rounds}", edit game)
-    add_points(edit totals, parkings)
+    pause(edit input, "\nPress Enter to start round {number + 1}.", has_cones)
+    var game = Round.deal(edit rng, number, has_cones)
+    outcome = play_round(edit input, "Round {number + 1} of {rounds}", edit game)
+    add_points(edit totals, outcome)
     Console.print(words.standings(totals))
   }
 
@@ -157,7 +179,7 @@ fn main() -> u8 {
   options = cli.read<Options>("shopper") catch e { return cli.report(e) }
   seed = options.seed else Random.below(1_000_000)
   var input = io.stdin()
-  play_game(edit input, seed, options.rounds) catch e {
+  play_game(edit input, seed, options.rounds, has_cones: not options.no_cones) catch e {
     match e {
       Quit(_) => Console.print("You give up and drive home.")
       io.Error(reason) => return io.report(1, "shopper: {reason}")

@@ -1,5 +1,6 @@
 // These tests run the real main on a simulated machine.
 import server/scenarios { CommandResult, run_command }
+import ./grid
 import ./referee
 
 fn with_game(scene: fn()) { scenarios.run(main, autostart: false, scene) }
@@ -176,7 +177,7 @@ test "all three tie if nobody parks" with scenarios {
   })
 }
 
-test "each total is the sum of the points that were announced, in all rounds so far"
+test "each total is the sum of the points that were announced or paid, in all rounds so far"
     with scenarios {
   with_game(() => {
     printed = transcript("--seed {each(1..=4)} --rounds 4", "3w\n".repeat(170))
@@ -185,6 +186,11 @@ test "each total is the sum of the points that were announced, in all rounds so 
       if line.words().list() is ["*", name, .., points, "points!"] {
         driver = Driver.all.first_where(it => it.title == name) else panic("no such driver")
         totals[Int(driver)] += points.to_int() else panic("not a number")
+      }
+
+      if line.words().list() is ["*", name, "pay" | "pays", "10", "points", ..] {
+        driver = Driver.all.first_where(it => it.title == name) else panic("no such driver")
+        totals[Int(driver)] -= 10
       }
 
       if line.starts_with("Scores: ") {
@@ -199,12 +205,13 @@ test "each total is the sum of the points that were announced, in all rounds so 
 }
 
 // What the player can type, short of quitting.
-type Typed = move(Move) | enter | hint | help | mistake
+type Typed = move(Move) | enter | cone(grid.Space) | hint | help | mistake
 
 fn Typed.line(self) -> Text {
   match self {
     :move(move) => screen.move_name(move)
     :enter => ""
+    :cone(space) => "cone {grid.space_name(space)}"
     :hint => "hint"
     :help => "help"
     :mistake => "left"
@@ -224,17 +231,25 @@ fn Script.show(edit self, heading: Str, map: [Text], edit untold: List<Event>) {
 }
 
 // The player goes through their habits again and again, so one of those has to be a move.
-fn Script.ask(edit self, view: View, car: Car, habits: [Typed]) -> Move {
+fn Script.ask(edit self, view: View, car: Car, habits: [Typed]) -> Action {
   loop {
     typed = habits[@typed.size % habits.size]
     @printed.push(words.prompt(view.lot.options(car)))
     @typed.push(typed.line())
     match typed {
-      :move(move) => return move
-      :enter => return Move { speed: car.speed }
+      :move(move) => return :drive(move)
+      :enter => return :drive(Move { speed: car.speed })
+      :cone(space) if view.has_cones => {
+        aisle = view.aisle_to_close(:you, space) catch reason {
+          @printed.push(words.refusal(reason))
+          continue
+        }
+
+        return :close(aisle)
+      }
       :hint => @printed.push(words.hint(view, computer.choose(view, :you)))
-      :help => @printed.push(words.instructions())
-      :mistake => @printed.push(words.not_understood)
+      :help => @printed.push(words.instructions(view.has_cones))
+      :cone(_) | :mistake => @printed.push(words.not_understood)
     }
   }
 }
@@ -250,23 +265,24 @@ fn Script.play(edit self, title: Str, edit game: Round, habits: [Typed]) {
 
     car = view.lot.cars.first_where(it => it.driver == :you) else panic("the player has parked")
     @show("{title}, turn {view.turn} of 40", screen.map(view, view.lot.options(car)), edit untold)
-    @printed.extend([words.drivers(view), words.odds(view)])
-    untold.append(game.play(:drive(@ask(view, car, habits))))
+    @printed.extend([words.drivers(view)] + words.cones(view) + [words.odds(view)])
+    untold.append(game.play(@ask(view, car, habits)))
   }
 
   @show("{title} is over", screen.map(game.view(), []), edit untold)
   @printed.extend(words.still_circling(game.view()))
 }
 
-fn script_of_a_game(seed: Int, habits: [Typed]) -> Script {
-  var script = Script { printed: [words.instructions()] }
+fn script_of_a_game(seed: Int, habits: [Typed], has_cones: Bool) -> Script {
+  var script = Script { printed: [words.instructions(has_cones)] }
   var rng = random.new(seed), totals: Totals = [0, 0, 0]
   for number in 1..=3 {
     script.printed.extend(["", "Press Enter to start round {number}."])
     script.typed.push("")
-    var game = Round.deal(edit rng, number - 1)
+    var game = Round.deal(edit rng, number - 1, has_cones)
     script.play("Round {number} of 3", edit game, habits)
     for parking in game.parkings { totals[Int(parking.driver)] += referee.points(parking) }
+    for cone in game.cones { totals[Int(cone.driver)] -= 10 }
     script.printed.push(words.standings(totals))
   }
 
@@ -275,9 +291,10 @@ fn script_of_a_game(seed: Int, habits: [Typed]) -> Script {
   script
 }
 
-fn expect_the_script(seed: Int, habits: [Typed]) {
-  script = script_of_a_game(seed, habits)
-  result = run_command("--seed={seed}", input: "{script.typed.join("\n")}\n")
+fn expect_the_script(seed: Int, habits: [Typed], has_cones: Bool = true) {
+  script = script_of_a_game(seed, habits, has_cones)
+  flag = if has_cones { "" } else { " --no-cones" }
+  result = run_command("--seed={seed}{flag}", input: "{script.typed.join("\n")}\n")
   expect result == CommandResult { exit_code: 0, stdout: "{script.printed.join("\n")}\n" }
 }
 
@@ -287,14 +304,22 @@ test "a game prints each view, and each piece of news once and in order, and not
   seed: Int,
   habits: Habits,
   move: Move,
+  has_cones: Bool,
 ) with scenarios {
   set_time_limit(120s)
-  with_game(() => expect_the_script(seed, habits + [:move(move)]))
+  with_game(() => expect_the_script(seed, habits + [:move(move)], has_cones))
 }
 
 test "a game follows the script for a player who types everything" with scenarios {
-  habits: List<Typed> = [:hint, :move(Move { speed: 3, turn: :west }), :mistake, :enter, :help]
-  with_game(() => expect_the_script(each(1..=3), habits))
+  habits: List<Typed> = [
+    :hint,
+    :move(Move { speed: 3, turn: :west }),
+    :mistake,
+    :enter,
+    :help,
+    :cone(37),
+  ]
+  with_game(() => expect_the_script(each(1..=3), habits, each(true, false)))
 }
 
 test "a game follows the script when the same news comes again and again" with scenarios {
@@ -322,7 +347,7 @@ test "the player can quit before a round starts" with scenarios {
 
 test "help before a round prints the rules and asks again" with scenarios {
   with_game(() => {
-    asking = "{words.instructions()}\n\nPress Enter to start round 1.\n"
+    asking = "{words.instructions(has_cones: true)}\n\nPress Enter to start round 1.\n"
     ending = "You give up and drive home.\nTo meet the same shoppers again, pass --seed 5.\n"
     expect run_command("--seed 5 --rounds 1", input: "help\nhelp\nquit\n")
       == CommandResult { exit_code: 0, stdout: "{asking.repeat(3)}{ending}" }
@@ -336,7 +361,7 @@ test "help before a later round changes nothing else" with scenarios {
     plain = transcript("--seed 2", "{first_round}\n2\n")
     expect plain.contains("== Round 2 of 3, turn 2 of 40 ==")
     expect transcript("--seed 2", "{first_round}help\n\n2\n")
-      == plain.replace(prompt, "{prompt}{words.instructions()}\n\n{prompt}")
+      == plain.replace(prompt, "{prompt}{words.instructions(has_cones: true)}\n\n{prompt}")
   })
 }
 
@@ -344,5 +369,107 @@ test "any other line starts a round" with scenarios {
   with_game(() => {
     result = run_command("--seed 5", input: "{each("hint", "3s", "help me")}\n")
     expect result.stdout == transcript("--seed 5", "")
+  })
+}
+
+// Each screen that's drawn, up to the next, for a player who types these lines with seed 12.
+fn screens_for(lines: [Str]) -> List<Text> {
+  transcript("--seed 12", "{lines.join("\n")}\n").split_text("\n== ").map(it => "{it}").split_off(1)
+}
+
+fn news_on(shown: Str) -> List<Text> {
+  shown.lines().filter_map(line => line.strip_prefix("* ").map(it => "{it}"))
+}
+
+// What the map draws in this cell.
+fn drawn_at(shown: Str, x: grid.X, y: grid.Y) -> Text {
+  shown.lines()[y + 2].pad_end(80)[7 + 5 * x..12 + 5 * x].trim()
+}
+
+test "a cone costs no turn, and closes the aisle to its owner too" with scenarios {
+  with_game(() => {
+    [_, again, second, third] = screens_for(["cone D8", "2", "2w"]) else panic("there are four")
+    expect again.starts_with("Round 1 of 3, turn 1 of 40 ==")
+    expect news_on(again) == ["You pay 10 points to close C/D 6-10 until the end of turn 5."]
+    expect again.contains("Zoe: north at 1\nCones in hand: Rex, Zoe\nClosed: C/D 6-10 to turn 5\n")
+    expect drawn_at(second, 12, 4) == "YOU" and second.contains("Your move? 0, 1, 2, 3\n")
+    expect drawn_at(third, 12, 6) == "YOU" and drawn_at(third, 12, 4) == "vx"
+    expect third.contains("You: south at 2")
+  })
+}
+
+test "a driver can wait a cone out" with scenarios {
+  with_game(() => {
+    [.., fifth, sixth] = screens_for(["cone D8", "1", "0", "0", "1", "0"]) else panic("too few")
+    expect fifth.contains("turn 5 of 40") and fifth.contains("\nClosed: C/D 6-10 to turn 5\n")
+    expect fifth.contains("Your move? 0, 1, 2\n")
+    expect news_on(sixth).has("C/D 6-10 is open again.") and not sixth.contains("Closed:")
+    expect sixth.contains("Your move? 0, 1, 1w\n")
+  })
+}
+
+test "a driver who waits at a cone is honked past it" with scenarios {
+  with_game(() => {
+    [.., fourth, fifth] = screens_for(["cone D8", "2", "0", "0", "0w"]) else panic("too few")
+    expect fourth.contains("turn 4 of 40") and fourth.contains("Your move? 1\n")
+    expect news_on(fifth).has("HONK! You have stood still too long.")
+    expect drawn_at(fifth, 12, 5) == "YOU" and fifth.contains("You: south at 1")
+  })
+}
+
+test "a driver who was going straight on into a closed aisle takes the other road" with scenarios {
+  with_game(() => {
+    [.., again, _, fifth] = screens_for(["2", "3w", "cone C2", "2", "2"]) else panic("too few")
+    expect news_on(again) == ["You pay 10 points to close C/D 1-5 until the end of turn 7."]
+    expect fifth.contains("turn 5 of 40") and fifth.contains("You: south at 2")
+    expect drawn_at(fifth, 6, 5) == "YOU"
+  })
+}
+
+test "a driver who is already inside a closed aisle drives on" with scenarios {
+  with_game(() => {
+    [.., fourth] = screens_for(["2", "3w", "cone D8", "2"]) else panic("too few")
+    expect fourth.contains("turn 4 of 40") and fourth.contains("You: west at 2")
+    expect drawn_at(fourth, 7, 4) == "YOU"
+  })
+}
+
+test "a cone that's refused costs nothing, and gets the first reason that fits" with scenarios {
+  with_game(() => {
+    no_space = ["cone", "cone I3", "cone D11", "cone D8 E3"]
+    typed =
+      no_space[..] + ["cone A2", "cone H7", "CONE e7", "cone D8", "cone E7", "cone A2", "cone"]
+    [first, again] = screens_for(typed) else panic("only the cone that's set draws a screen")
+    asks = "Your move? 0, 1, 2\n"
+    name_one = "Name a space in the aisle to close, as in cone D8.\n{asks}"
+    no_fork = "Only an aisle that begins at a fork can be closed.\n{asks}"
+    used = "You've used your cone this round.\n{asks}"
+    expect first.ends_with("drive off.\n{asks}{name_one.repeat(4)}{no_fork.repeat(2)}")
+    expect again.contains("turn 1 of 40") and again.contains("\nClosed: E/F 6-10 to turn 5\n")
+    expect again.contains("drive off.\n{asks}{used.repeat(3)}{name_one}You give up")
+  })
+}
+
+test "a cone comes off the total, and the next round starts with every cone in hand"
+    with scenarios {
+  with_game(() => {
+    screens = screens_for(["cone D8"] + List.filled(41, "0"))
+    last = screens.find_where(it => it.starts_with("Round 1 of 3 is over")) else panic("it isn't")
+    parking =
+      screens[..=last].flat_map(it => news_on(it)).first_where(it => it.starts_with("You park"))
+    won = parking?.words().filter_map(word => word.to_int()).last() else 0
+    expect screens[last].replace("\n", ",").contains(" You {won - 10},")
+
+    next = screens[last + 1]
+    expect next.starts_with("Round 2 of 3, turn 1 of 40") and not next.contains("Closed:")
+    expect next.contains("\nCones in hand: You, Rex, Zoe\n")
+  })
+}
+
+test "with --no-cones, cone isn't a command, and nothing mentions cones" with scenarios {
+  with_game(() => {
+    printed = transcript("--no-cones --seed 12", "cone D8\ncone\nhelp\n{"hint\n0\n".repeat(130)}")
+    expect printed.count(words.not_understood) == 2 and printed.count("Scores: ") == 3
+    expect not printed.lower_ascii().contains("cone") and not printed.contains("Closed")
   })
 }

@@ -54,6 +54,19 @@ pub fn View.may_close(self, driver: Driver, aisle: Aisle) -> Bool {
   @has_cone_in_hand(driver) and @lot.cones.all(cone => cone.aisle != aisle)
 }
 
+pub type Refusal = no_space | cone_used | no_fork | already_closed(Aisle)
+
+// The aisle that a driver closes by naming this space. Fails with the first reason why they can't.
+pub fn View.aisle_to_close(self, driver: Driver, named: Space?) -> Aisle {
+  claim if succeeds { @may_close(driver, result) }
+
+  space = named else fail Refusal.no_space
+  if not @has_cone_in_hand(driver) { fail Refusal.cone_used }
+  aisle = grid.aisle_of(space) else fail Refusal.no_fork
+  if not @may_close(driver, aisle) { fail Refusal.already_closed(aisle) }
+  aisle
+}
+
 // Whether a shopper has opened this car at any time in the round so far.
 pub fn View.was_opened(self, car: Space) -> Bool {
   @shoppers.any(shopper => shopper.stage.opened_car() == car)

@@ -175,6 +175,13 @@ test "once a cone is lifted, another driver may close that aisle, and its owner 
   expect Aisle.all.all(aisle => not round.view().may_close(:you, aisle))
 }
 
+test "an aisle that a rival has closed is refused, by any of its spaces" {
+  var round = dealt(12, 1)
+  _ = round.play(:close(:cd_east))
+  expect round.view().aisle_to_close(:you, each(25, 39)) fails :already_closed(:cd_east)
+  expect round.view().aisle_to_close(:you, 24) == :cd_west
+}
+
 test "a late cone ends with the round, with no news" {
   var round = dealt(766)
   _ = round.idle_until(each(36..=40))

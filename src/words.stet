@@ -1,13 +1,17 @@
 // All that the game says, apart from the map.
 import ./grid { Cell, space_name }
 import ./guess
-import ./round { Event, View }
+import ./round { Event, Refusal, View }
 import ./score
 import ./screen
 import ./shoppers
 import ./traffic { Car, Driver, Lot, Move, Option }
 
-pub fn instructions() -> Text {
+pub fn instructions(has_cones: Bool) -> Text {
+  if has_cones { "{basic_rules()}\n\n{cone_rules()}" } else { basic_rules() }
+}
+
+fn basic_rules() -> Text {
   """
     FOLLOWING THE SHOPPER
 
@@ -28,6 +32,16 @@ pub fn instructions() -> Text {
 
     Map   [#] parked   ??? being loaded   !!! backing out   [ ] free
           @Amy or @A, a shopper   a, her footprints   car, a shopper driving home
+    """
+}
+
+fn cone_rules() -> Text {
+  """
+    Each driver has one cone a round, to send a rival the long way around. Type
+    cone D8 to close the way into the aisle that holds D8, if it begins at a fork.
+    That costs {score.cost_of_a_cone} points but no turn, and lasts {traffic.cone_turns} turns, counting this one. The
+    map draws the closed arrow as x. Every car takes the fork's other road, even
+    yours, but those already in the aisle drive on.
     """
 }
 
@@ -89,6 +103,19 @@ pub fn drivers(view: View) -> Text {
     .join("    ")
 }
 
+// A line with who still has a cone, and another with the closed aisles if there are any.
+pub fn cones(view: View) -> List<Text> {
+  if not view.has_cones { return [] }
+
+  holders =
+    Driver.all.filter(driver => view.lot.find(driver) is not none and view.has_cone_in_hand(driver))
+  names: Text = if holders.is_empty() { "none" } else { holders.map(it => it.title).join(", ") }
+  var lines: List<Text> = ["Cones in hand: {names}"]
+  closed = view.lot.cones.map(cone => "{cone.aisle.title} to turn {cone.last_turn}")
+  if not closed.is_empty() { lines.push("Closed: {closed.join(", ")}") }
+  lines
+}
+
 // A line with the odds that the next shopper drives off. It promises nothing, since the round may
 // end first.
 pub fn odds(view: View) -> Text {
@@ -144,6 +171,15 @@ pub fn prompt(options: [Option]) -> Text { "Your move? {options.map(offer).join(
 
 pub const not_understood =
   "Type a speed from 0 to 3, with n, e, s or w to turn, as in 2s. Or type help."
+
+pub fn refusal(reason: Refusal) -> Text {
+  match reason {
+    :no_space => "Name a space in the aisle to close, as in cone D8."
+    :cone_used => "You've used your cone this round."
+    :no_fork => "Only an aisle that begins at a fork can be closed."
+    :already_closed(aisle) => "{aisle.title} is already closed."
+  }
+}
 
 // Each driver's points, in the order of `Driver.all`.
 pub type Totals = [Int; 3]

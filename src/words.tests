@@ -26,6 +26,8 @@ test news {
   :reopened(:ab_east)        => "A/B 6-10 is open again."
 }
 
+expect refusal(:already_closed(:cd_east)) == "C/D 6-10 is already closed."
+
 fn free_up(edit lot: Lot, space: grid.Space) {
   lot.start_engine(space)
   expect lot.back_out(space)
@@ -51,6 +53,16 @@ test "the lines below the map say what each driver is doing, and which move woul
     == ["You are left circling, with no points.", "Zoe is left circling, with no points."]
 }
 
+test "the cone lines name the circling drivers who have theirs, and the closed aisles, oldest first" {
+  var view = View { ..late_in_a_round(), has_cones: true }
+  expect cones(view) == ["Cones in hand: You, Zoe"]
+
+  view.cones_used_by = [:zoe, :you]
+  view.lot.set_cone(Cone { driver: :zoe, aisle: :ef_west, last_turn: 21 })
+  view.lot.set_cone(Cone { driver: :you, aisle: :cd_east, last_turn: 24 })
+  expect cones(view) == ["Cones in hand: none", "Closed: E/F 1-5 to turn 21, C/D 6-10 to turn 24"]
+}
+
 fn odds_line(have_left: Size, undecided: Size) -> Text {
   var lot = Lot.full()
   for space in grid.spaces[..have_left] { free_up(edit lot, space) }
@@ -72,10 +84,12 @@ test "a hint's advice can be typed as it stands" {
 }
 
 test "the instructions give the rules' numbers" {
-  text = instructions().words().list().join(" ")
+  text = instructions(has_cones: true).words().list().join(" ")
   expect text.contains("Each round, 4 shoppers walk out to their cars. Only 2 drive off")
   expect text.contains("After 2 turns at rest") and text.contains("Type 0 to 3 your speed")
   expect text.contains("200 points, less 3 for each turn and 4 for each step from the door")
+  expect text.contains("cone D8")
+    and text.contains("costs 10 points but no turn, and lasts 5 turns")
 }
 
 test "the most points wins, and equal points tie" {
