@@ -4,7 +4,7 @@
 import ./grid { Space }
 import ./guess
 import ./round { View }
-import ./routes { Routes }
+import ./routes { Closure, Routes }
 import ./score
 import ./shoppers
 import ./traffic { Car, Driver, Lot, Move, Road, Speed }
@@ -80,27 +80,30 @@ fn cells_flat_out(speed: Speed, turns: Size) -> Int {
 
 fn racers(lot: Lot, turn: score.Turn) -> List<Racer> {
   cars = lot.cars.filter(car => car.driver is not none)
+  closures = lot.cones.map(cone => Closure { aisle: cone.aisle, turns: cone.last_turn - turn })
   cars.map(car => {
     rivals = cars.filter(other => other != car)
-    stops = forced_stops(lot, car, rivals)
+    stops = forced_stops(lot, car, rivals, closures)
     Racer {
       car,
       reach: cells_flat_out(car.speed, turns_after(turn)),
-      open_roads: Routes.from(car.at, [], stops),
-      in_traffic: Routes.from(car.at, rivals, stops),
+      open_roads: Routes.from(car, [], stops, closures),
+      in_traffic: Routes.from(car, rivals, stops, closures),
     }
   })
 }
 
 // Nobody may pass a free space. So a driver's road ends at each one, unless a rival is nearer to it
 // and can be expected to take it first.
-fn forced_stops(lot: Lot, car: Car, rivals: [Car]) -> List<Road> {
+fn forced_stops(lot: Lot, car: Car, rivals: [Car], closures: [Closure]) -> List<Road> {
   var stops = List<Road>()
   for space in grid.spaces {
     if lot.stalls[space] != :free { continue }
     mouth = grid.mouth(space)
-    distance = routes.distance(car.at, mouth)
-    if rivals.all(rival => distance <= routes.distance(rival.at, mouth)) { stops.push(mouth) }
+    distance = routes.distance(car, mouth, closures)
+    if rivals.all(rival => distance <= routes.distance(rival, mouth, closures)) {
+      stops.push(mouth)
+    }
   }
 
   stops
@@ -109,16 +112,15 @@ fn forced_stops(lot: Lot, car: Car, rivals: [Car]) -> List<Road> {
 // How soon this driver could be first in line for the space. Returns none if it's out of reach.
 fn Racer.turns_to(self, prospect: Prospect) -> F64? {
   mouth = grid.mouth(prospect.space)
-  distance = try @open_roads.to(mouth)
-  if distance > @reach { return none }
+  direct = try @open_roads.to(mouth)
+  if direct.length() > @reach { return none }
 
-  cells_lost_speeding_up = [3, 1, 0, 0][@car.speed]
   route = @in_traffic.to(mouth) else panic("traffic closes no road")
-  var cells = route + cells_lost_speeding_up
+  var cells = route.length() + routes.cells_lost_speeding_up(@car.speed)
 
   // One who gets there too early is honked past it, and has to come around again.
   stops_left = max(traffic.longest_stop - @car.turns_stopped, 0)
-  longest_crawl = stops_left + (traffic.longest_stop + 1) * (distance - 1)
+  longest_crawl = stops_left + (traffic.longest_stop + 1) * (direct.cells - 1)
   if F64(longest_crawl + turns_to_pull_out) < prospect.wait { cells += cells_in_a_lap }
 
   F64(cells) / F64(traffic.top_speed)
@@ -182,6 +184,7 @@ fn could_beat(points: Int, prospect: Prospect, lot: Lot, turn: score.Turn, drive
 
     var moved = Map<(List<Car>, traffic.Stall), Lot>()
     for edit before in lots {
+      before.lift_cones(later - 1)
       round.move_departing_cars(edit before, edit news)
       if prospect.lights == later - turn { before.start_engine(prospect.space) }
       index = before.find(driver) else panic("a lot where the driver has parked isn't kept")

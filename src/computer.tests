@@ -1,8 +1,9 @@
 import random
-import ./grid { Cell, Heading }
+import ./grid { Aisle, Cell, Heading }
 import ./round { Round }
 import ./shoppers { Sighting, Stage }
 import ./spectator
+import ./traffic { Cone }
 
 fn car(driver: Driver, x: grid.X, y: grid.Y, heading: Heading) -> Car {
   Car { driver, at: Cell { x, y }, heading, speed: 2 }
@@ -89,7 +90,7 @@ test "a driver who is alone takes the quickest way to a free space, wherever it 
   view.vacate(space)
   view.lot.admit(car(:rex, 6, 5, :south))
 
-  turns = routes.distance(view.lot.cars[0].at, grid.mouth(space)).ceil_div(traffic.top_speed)
+  turns = routes.distance(view.lot.cars[0], grid.mouth(space)).ceil_div(traffic.top_speed)
   for _ in 1..turns { expect view.drive(:rex, choose(view, :rex)) == :in_the_clear }
   expect view.drive(:rex, choose(view, :rex)) == :parked(space)
 }
@@ -155,7 +156,25 @@ test "a driver expects to get past a free space only if a rival is nearer to it"
   (a6, a8) = (5, 7)
   view = race_for([a6, a8], [car(:zoe, 4, 1, :east), car(:rex, 6, 1, :east)], turn: 20)
   [zoe, rex] = racers(view.lot, view.turn) else panic("there are two")
-  expect zoe.open_roads.to(grid.mouth(a8)) == 5 and rex.open_roads.to(grid.mouth(a8)) is none
+  expect zoe.open_roads.to(grid.mouth(a8))?.length() == 5
+    and rex.open_roads.to(grid.mouth(a8)) is none
+}
+
+test "a driver waits a cone out if they can, and goes around if they can't" {
+  a7 = 6
+  (x, parks_on) = each((3, 15), (6, 16))  // The way around is 20 cells, or 7 turns.
+  var view = race_for([a7], [car(:rex, x, 1, :east)], turn: 10)
+  view.lot.set_cone(Cone { driver: :you, aisle: :ab_east, last_turn: 14 })
+  expect points_alone(view, :rex) == score.points(parks_on, a7)
+}
+
+test "a driver doesn't hold out for a better space in an aisle that's closed to the end" {
+  (a10, c5) = (9, 24)
+  var view = race_for([a10, c5], [car(:rex, 6, 1, :east)], turn: 37)
+  expect points_alone(view, :rex) == score.points(38, c5)
+
+  view.lot.set_cone(Cone { driver: :you, aisle: :cd_west, last_turn: 40 })
+  expect points_alone(view, :rex) == score.points(38, a10)
 }
 
 // Puts a car wherever one could be on the roads, at any speed.
@@ -169,15 +188,27 @@ fn View.add_at_random(edit self, driver: Driver, edit dice: random.Rng) {
   }
 }
 
+// Closes this many aisles, each for one to five turns.
+fn View.close_at_random(edit self, count: Size, edit dice: random.Rng) {
+  for aisle in dice.sample(Aisle.all, count) {
+    @lot.set_cone(Cone { driver: :you, aisle, last_turn: min(@turn + dice.below(5), 40) })
+  }
+}
+
+type ConeCount = Int where 0 <= it <= 3
+
 // The most that any moves could win, and all the cells that they could get to.
 data Search { most_points: Int = 0, cells: Set<Cell> = Set() }
 
 // Tries every way to drive the only car on the roads, until the round ends.
 fn search_alone(view: View) -> Search {
   free = grid.spaces.filter(space => view.lot.stalls[space] == :free)
-  empty_lot = race_for(free, [], view.turn).lot
   var search = Search {}, seen = Set<Car>(), cars = copy view.lot.cars
+  var empty_lot = race_for(free, [], view.turn).lot
+  for cone in view.lot.cones { empty_lot.set_cone(cone) }
   for turn in view.turn..=40 {
+    // While there's a cone, it may pay to be somewhere later.
+    if not empty_lot.cones.is_empty() { seen.clear() }
     var moved = List<Car>()
     for option in cars.flat_map(it => empty_lot.options(it)) {
       search.cells.extend(option.trip.path)
@@ -190,6 +221,7 @@ fn search_alone(view: View) -> Search {
     }
 
     cars = moved
+    empty_lot.lift_cones(turn)
   }
 
   search
@@ -202,6 +234,8 @@ fn points_alone(take view: View, driver: Driver) -> Int {
     if view.drive(driver, choose(view, driver)) is :parked(space) {
       return score.points(turn, space)
     }
+
+    view.lot.lift_cones(turn)
   }
 
   0
@@ -210,23 +244,30 @@ fn points_alone(take view: View, driver: Driver) -> Int {
 test "a driver who is alone parks before the round ends, if any moves could" (
   seed: Int,
   driver: Driver,
+  cones: ConeCount,
 ) {
   var dice = random.new(seed)
   for turn in 34..=40 {
     var view = race_for(dice.sample(grid.spaces, 2), [], turn)
     view.add_at_random(driver, edit dice)
+    view.close_at_random(cones, edit dice)
     expect (points_alone(view, driver) > 0) == (search_alone(view).most_points > 0)
   }
 }
 
 // The computer reckons in thirds of a turn, so it can misjudge two spaces by less than a turn's
 // cost.
-test "a driver who is alone wins nearly the most that any moves could" (seed: Int, driver: Driver) {
+test "a driver who is alone wins nearly the most that any moves could" (
+  seed: Int,
+  driver: Driver,
+  cones: ConeCount,
+) {
   var dice = random.new(seed)
   aisle_start = 20 * dice.below(4)
   for choices in [grid.spaces, copy grid.spaces[aisle_start..aisle_start + 20]] {
     var view = race_for(dice.sample(choices, 2), [], turn: 1 + dice.below(40))
     view.add_at_random(driver, edit dice)
+    view.close_at_random(cones, edit dice)
     expect points_alone(view, driver) > search_alone(view).most_points - 3
   }
 }
@@ -234,10 +275,12 @@ test "a driver who is alone wins nearly the most that any moves could" (seed: In
 test "a driver who is alone loses no time over a car that they can't get to" (
   seed: Int,
   driver: Driver,
+  cones: ConeCount,
 ) {
   var dice = random.new(seed)
   var view = race_for(dice.sample(grid.spaces, 1), [], turn: 1 + dice.below(40))
   view.add_at_random(driver, edit dice)
+  view.close_at_random(cones, edit dice)
   search = search_alone(view)
   out_of_reach = grid.spaces.filter(
     space => not search.cells.has(grid.mouth(space)) and view.lot.stalls[space] == :occupied
@@ -291,6 +334,7 @@ fn could_win_more(view: View, driver: Driver, space: Space, points: Int) -> Bool
 
         var lot = copy before
         _ = lot.drive(0, option.move)
+        lot.lift_cones(turn)
         for i in reverse 1..lot.cars.size { _ = lot.drive(i, Move { speed: 2, turn: :south }) }
         for it in grid.spaces {
           if lot.stalls[it] == :reversing { _ = lot.back_out(it) }
@@ -330,7 +374,7 @@ test "in a round, nobody passes up a space unless another could score them more"
 }
 
 // The driver is within three cells of a free space. Another is free, opening or perhaps to open,
-// and up to two rivals are anywhere.
+// and up to two rivals are anywhere. Half the time, some aisles are closed.
 fn near_a_space(driver: Driver, edit dice: random.Rng) -> View {
   [near, other] = dice.sample(grid.spaces, 2) else panic("there are two")
   var view = race_for([near], [], turn: 1 + dice.below(40))
@@ -352,9 +396,10 @@ fn near_a_space(driver: Driver, edit dice: random.Rng) -> View {
   loop {
     var placed = copy view
     placed.add_at_random(driver, edit dice)
-    if routes.distance(placed.lot.cars[0].at, grid.mouth(near)) > 3 { continue }
+    if routes.distance(placed.lot.cars[0], grid.mouth(near)) > 3 { continue }
     rivals = Driver.all.filter(it => it != driver)
     for rival in rivals[..dice.below(3)] { placed.add_at_random(rival, edit dice) }
+    if dice.below(2) == 0 { placed.close_at_random(1 + dice.below(3), edit dice) }
     return placed
   }
 }

@@ -126,6 +126,11 @@ pub table Aisle | title: Str | fork: Cell           | way_in: Heading | way_past
   ef_east       | "E/F 6-10" | Cell { x: 6, y: 7 }  | :east           | :south
 }
 
+// Whether the aisle begins with the arrow that leaves this cell in that direction.
+pub fn Aisle.begins(self, cell: Cell, heading: Heading) -> Bool {
+  @fork == cell and @way_in == heading
+}
+
 // Whether this is one of the aisle's five road cells. It mustn't use the table's columns, or one
 // slip would change both.
 pub spec fn is_inside(aisle: Aisle, cell: Cell) -> Bool {

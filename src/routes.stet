@@ -1,37 +1,81 @@
 // How far it is to drive from one place to another, following the arrows.
-import ./grid { Heading }
-import ./traffic { Car, Road }
+import ./grid { Aisle, Heading }
+import ./traffic { Car, Road, Speed }
+
+// An aisle that's closed for this many of a car's coming moves.
+pub data Closure { aisle: Aisle, turns: Size }
+
+// A drive and its waits. A wait is counted as the cells that it would cover at top speed.
+pub data Route { cells: Int = 0, at_cones: Int = 0, in_traffic: Int = 0 }
+
+pub fn Route.length(self) -> Int { @cells + @at_cones + @in_traffic }
 
 // The shortest drive to each road cell. For the cell where it starts, that's a whole lap.
-pub type Routes { cells_to: [[Int?; grid.width]; grid.height] }
+pub type Routes { best: [[Route?; grid.width]; grid.height] }
 
-// Counts the wait behind each of the blockers as extra cells, so the best route may go around. A
+// Counts the waits behind the blockers and at the closures, so the best route may go around. A
 // route may end at one of the stops, but never passes one.
-pub fn Routes.from(start: Road, blockers: [Car], stops: [Road] = []) -> Routes {
-  var cells_to: [[Int?; grid.width]; grid.height] = [[none; grid.width]; grid.height]
-  var queue = Deque<(Road, Int)>()
-  queue.push_back((start, 0))
+pub fn Routes.from(
+  car: Car,
+  blockers: [Car],
+  stops: [Road] = [],
+  closures: [Closure] = [],
+) -> Routes {
+  var best: [[Route?; grid.width]; grid.height] = [[none; grid.width]; grid.height]
+  var queue = Deque<(Road, Route)>()
+  queue.push_back((car.at, Route {}))
   while queue.pop_front() is some((cell, so_far)) {
     for heading in Heading.all {
       if not cell.has_arrow(heading) { continue }
       next = cell.ahead(heading)
-      length =
-        so_far + 1 + blockers.sum(car => if car.at == next { cells_lost_behind(car) } else { 0 })
-      if cells_to[next.y][next.x] is some(best) and best <= length { continue }
-      cells_to[next.y][next.x] = length
-      if not stops.has(next) { queue.push_back((next, length)) }
+      var route = Route { ..so_far, cells: so_far.cells + 1 }
+      route.in_traffic += blockers.sum(it => if it.at == next { cells_lost_behind(it) } else { 0 })
+      if closures.first_where(it => it.aisle.begins(cell, heading)) is some(closure) {
+        // The wait behind other cars is left out, since a queue at a cone keeps its order.
+        wait = cells_lost_at_cone(car, so_far.cells + so_far.at_cones, closure.turns) else continue
+        route.at_cones += wait
+      }
+
+      is_beaten = best[next.y][next.x] is some(other) and other.length() <= route.length()
+      if not is_beaten { best[next.y][next.x] = route }
+
+      // A car that's honked past a closed aisle may come around to its fork again.
+      goes_on = not is_beaten or closures.any(it => it.aisle.fork == next)
+      if goes_on and not stops.has(next) { queue.push_back((next, route)) }
     }
   }
 
-  Routes { cells_to }
+  Routes { best }
 }
 
 // Returns none if every way there passes a stop.
-pub fn Routes.to(self, cell: Road) -> Int? { @cells_to[cell.y][cell.x] }
+pub fn Routes.to(self, cell: Road) -> Route? { @best[cell.y][cell.x] }
 
-// The shortest drive with nothing in the way.
-pub fn distance(from: Road, to: Road) -> Int {
-  Routes.from(from, []).to(to) else panic("every road can be reached from every other")
+// The length of the shortest drive with no other car in the way.
+pub fn distance(car: Car, to: Road, closures: [Closure] = []) -> Int {
+  route = Routes.from(car, [], [], closures).to(to)
+  route?.length() else panic("every road can be reached from every other")
+}
+
+pub fn cells_lost_speeding_up(speed: Speed) -> Int { [3, 1, 0, 0][speed] }
+
+// What it costs a car not to pass a fork, this far ahead, for that many turns. Returns none if it
+// would be honked past.
+fn cells_lost_at_cone(car: Car, distance: Int, turns: Size) -> Int? {
+  if turns == 0 { return 0 }
+
+  var least: Int? = none
+  for speed in 0..=traffic.top_speed {
+    if speed > distance or car.allowed_speed(speed) != speed { continue }
+    turns_stopped = if speed == 0 { car.turns_stopped + 1 } else { 0 }
+    later = cells_lost_at_cone(Car { ..car, speed, turns_stopped }, distance - speed, turns - 1)
+      else continue
+    slowing = cells_lost_speeding_up(speed) - cells_lost_speeding_up(car.speed)
+    lost = traffic.top_speed - speed + slowing + later
+    least = min(least else lost, lost)
+  }
+
+  least
 }
 
 // The slower a car is going, the longer it's likely to be in the way.

@@ -146,7 +146,7 @@ pub fn Lot.lift_cones(edit self, turn: Turn) {
 
 // The cone that has taken away this arrow, if one has.
 pub fn Lot.cone_on(self, cell: Cell, heading: Heading) -> Cone? {
-  try @cones.first_where(cone => cone.aisle.fork == cell and cone.aisle.way_in == heading)
+  try @cones.first_where(cone => cone.aisle.begins(cell, heading))
 }
 
 // Whether a step between these cells would enter an aisle that's closed.
