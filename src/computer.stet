@@ -1,13 +1,14 @@
 // The computer drivers. One tries each of its moves, estimates the points that every driver could
 // then expect, and picks the move that's best for itself and worst for the others. One that could
-// park on this move thinks only of itself.
-import ./grid { Space }
+// park on this move thinks only of itself. It weighs a cone the same way, by the best move after
+// it.
+import ./grid { Aisle, Space }
 import ./guess
-import ./round { View }
+import ./round { Action, View }
 import ./routes { Closure, Routes }
 import ./score
 import ./shoppers
-import ./traffic { Car, Driver, Lot, Move, Road, Speed }
+import ./traffic { Car, Cone, Driver, Lot, Move, Road, Speed }
 
 // How much a driver cares about costing the others a point, compared with winning one.
 pub table spite(driver: Driver) -> F64 {
@@ -232,4 +233,59 @@ fn best_move(view: View, driver: Driver, spite: F64) -> Move {
   options[best else panic("a car always has an option")].move
 }
 
-pub fn choose(view: View, driver: Driver) -> Move { best_move(view, driver, spite(driver)) }
+fn choose(view: View, driver: Driver) -> Move { best_move(view, driver, spite(driver)) }
+
+// Whether a car is being loaded or backing out, or a space is free.
+fn has_space_in_sight(view: View) -> Bool {
+  view.shoppers.any(shopper => shopper.stage is :loading(_, _))
+    or view.lot.stalls.any(stall => stall is :reversing | :free)
+}
+
+// The outlook after the best move, for a driver who can't park on it.
+fn best_outlook(lot: Lot, index: Int, leads: [Lead], turn: score.Turn, driver: Driver) -> F64 {
+  outlooks = lot.options(lot.cars[index]).map(option => {
+    var after = copy lot
+    _ = after.drive(index, option.move)
+    outlook(after, leads, turn, driver, spite(driver))
+  })
+
+  outlooks.max_by(it => it) else panic("a car always has an option")
+}
+
+// Returns none unless a cone is expected to gain more than it costs.
+fn aisle_worth_closing(view: View, driver: Driver) -> Aisle? {
+  if not view.has_cone_in_hand(driver) or not has_space_in_sight(view) { return none }
+
+  index = view.lot.find(driver) else panic("a driver who has parked doesn't move")
+  options = view.lot.options(view.lot.cars[index])
+  if options.any(option => option.trip.ending is :parked(_)) { return none }
+
+  leads = certain_leads(view.lot) + shopper_leads(view)
+  var best: Aisle? = none
+  var to_beat = best_outlook(view.lot, index, leads, view.turn, driver) + F64(score.cost_of_a_cone)
+  for aisle in Aisle.all {
+    if not view.may_close(driver, aisle) { continue }
+
+    var lot = copy view.lot
+    lot.set_cone(Cone.new(driver, aisle, view.turn))
+    expected = best_outlook(lot, index, leads, view.turn, driver)
+    if expected > to_beat {
+      best = aisle
+      to_beat = expected
+    }
+  }
+
+  best
+}
+
+pub fn decide(view: View, driver: Driver) -> Action {
+  // A cone is never one that would be refused, and waits until there's a space in sight.
+  claim if result is :close(aisle) { view.may_close(driver, aisle) }
+  claim if result is :close(_) {
+    (any shopper in view.shoppers { shopper.stage is :loading(_, _) })
+      or any stall in view.lot.stalls { stall is :reversing | :free }
+  }
+
+  if aisle_worth_closing(view, driver) is some(aisle) { return :close(aisle) }
+  :drive(choose(view, driver))
+}

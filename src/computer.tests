@@ -3,7 +3,6 @@ import ./grid { Aisle, Cell, Heading }
 import ./round { Round }
 import ./shoppers { Sighting, Stage }
 import ./spectator
-import ./traffic { Cone }
 
 fn car(driver: Driver, x: grid.X, y: grid.Y, heading: Heading) -> Car {
   Car { driver, at: Cell { x, y }, heading, speed: 2 }
@@ -367,9 +366,9 @@ fn expect_nothing_thrown_away(view: View, driver: Driver, move: Move) {
 test "in a round, nobody passes up a space unless another could score them more" (seed: Int) {
   var rng = random.new(seed), game = Round.deal(edit rng, 0)
   while game.next_driver() is some(driver) {
-    move = choose(game.view(), driver)
-    expect_nothing_thrown_away(game.view(), driver, move)
-    _ = game.play(:drive(move))
+    action = decide(game.view(), driver)
+    if action is :drive(move) { expect_nothing_thrown_away(game.view(), driver, move) }
+    _ = game.play(action)
   }
 }
 
@@ -441,6 +440,51 @@ test "a driver who can park chooses the same, however spiteful" (seed: Int, driv
     if view.lot.options(view.lot.cars[0]).any(option => option.trip.ending is :parked(_)) {
       expect choose(view, driver) == best_move(view, driver, spite: 0.0)
     }
+  }
+}
+
+// C2 is free. The rival is at the fork before it, and the driver is a little further away.
+fn second_in_the_race(driver: Driver, rival: Driver) -> View {
+  view = race_for([21], [car(driver, 12, 4, :west), car(rival, 6, 4, :south)], turn: 12)
+  View { ..view, has_cones: true }
+}
+
+test "a driver sends the leader the long way around, and wins the space" {
+  (driver, rival) = each((Driver.rex, Driver.you), (:zoe, :rex), (:you, :zoe))
+  var view = second_in_the_race(driver, rival)
+  expect decide(view, driver) == :close(:cd_west)
+
+  view.lot.set_cone(Cone.new(driver, :cd_west, view.turn))
+  while view.drive(driver, choose(view, driver)) != :parked(21) {
+    expect view.drive(rival, choose(view, rival)) != :parked(21)
+    view.lot.lift_cones(view.turn)
+    view.turn += 1
+  }
+}
+
+test "a driver sets no cone that they don't have" {
+  view = second_in_the_race(:rex, :you)
+  expect decide(View { ..view, cones_used_by: [:rex] }, :rex) is :drive(_)
+  expect decide(View { ..view, has_cones: false }, :rex) is :drive(_)
+}
+
+test "Rex sets a cone just to spoil the player's chance, where Zoe keeps her 10 points" {
+  // Only the player can get to C5 in time. Spoiling those 55 points is worth 19 to Rex, and under
+  // 6 to Zoe.
+  (driver, sets_it) = each((Driver.rex, true), (Driver.zoe, false))
+  view = race_for([24], [car(:you, 6, 4, :west), car(driver, 12, 9, :south)], turn: 38)
+  expect (decide(View { ..view, has_cones: true }, driver) == :close(:cd_west)) == sets_it
+}
+
+test "a driver who is alone, or could park on this move, sets no cone" (seed: Int, driver: Driver) {
+  var dice = random.new(seed)
+  for _ in 0..10 {
+    view = View { ..near_a_space(driver, edit dice), has_cones: true }
+    can_park = view.lot.options(view.lot.cars[0]).any(option => option.trip.ending is :parked(_))
+    if can_park { expect decide(view, driver) == :drive(choose(view, driver)) }
+
+    alone = View { ..view, lot: view.lot.without_rivals_of(driver) }
+    expect decide(alone, driver) is :drive(_)
   }
 }
 

@@ -39,6 +39,8 @@ fn show(heading: Str, view: View, options: [traffic.Option], news: [Event]) {
 }
 
 fn ask_move(edit input: io.Reader, view: View, car: Car) -> Action {
+  claim if succeeds and result is :close(aisle) { view.may_close(:you, aisle) }
+
   loop {
     Console.print(words.prompt(view.lot.options(car)))
     line = input.read_line() else fail Quit {}
@@ -53,7 +55,7 @@ fn ask_move(edit input: io.Reader, view: View, car: Car) -> Action {
 
         return :close(aisle)
       }
-      some(:hint) => Console.print(words.hint(view, computer.choose(view, :you)))
+      some(:hint) => Console.print(words.hint(view, computer.decide(view, :you)))
       some(:help) => Console.print(words.instructions(view.has_cones))
       some(:quit) => fail Quit {}
       some(:cone(_)) | none => Console.print(words.not_understood)
@@ -116,7 +118,7 @@ fn play_round(edit input: io.Reader, title: Str, edit game: Round) -> Outcome {
     if driver == :you {
       news = game.play(player_move(edit input, title, view, news))
     } else {
-      news.append(game.play(:drive(computer.choose(view, driver))))
+      news.append(game.play(computer.decide(view, driver)))
     }
   }
 

@@ -111,27 +111,32 @@ fn one_round(seed: Int, typed: Str) -> Text {
   transcript("--seed {seed} --rounds 1", typed.replace(" ", "\n"))
 }
 
+// The same without cones, for positions that a rival's cone would keep the round from reaching.
+fn plain_round(seed: Int, typed: Str) -> Text {
+  transcript("--no-cones --seed {seed} --rounds 1", typed.replace(" ", "\n"))
+}
+
 test "a computer driver takes the space at hand when there's no better one" with scenarios {
   (seed, news) = each(
     (2785, "Rex parks in E6, 8 steps from the door, on turn 20: 108 points!"),
     (970, "Rex parks in E8, 10 steps from the door, on turn 19: 103 points!"),
     (390, "Rex parks in E1, 2 steps from the door, on turn 8: 168 points!"),
   )
-  with_game(() => { expect one_round(seed, "0 ".repeat(40)).contains(news) })
+  with_game(() => { expect plain_round(seed, "0 ".repeat(40)).contains(news) })
 }
 
 test "a hint takes the space at hand when there's no better one" with scenarios {
   with_game(() => {
     moves = "2 2w 2 2 2s 1 2 3 3 3"
-    expect one_round(1489, "{moves} hint").contains("The computer would play 2e.")
-    expect one_round(1489, "{moves} 2e")
+    expect plain_round(1489, "{moves} hint").contains("The computer would play 2e.")
+    expect plain_round(1489, "{moves} 2e")
       .contains("You park in E1, 2 steps from the door, on turn 11: 159 points!")
   })
 }
 
 test "a hint holds out for a better space that's sure to open" with scenarios {
   with_game(() => {
-    printed = one_round(213, "2 2w 1 2 1 0 1 2 3 0 1 1 1 0 1 0 0 1 2 2 hint")
+    printed = plain_round(213, "2 2w 1 2 1 0 1 2 3 0 1 1 1 0 1 0 0 1 2 2 hint")
     (_, some(turn)) = printed.cut_text("turn 21 of 40") else panic("the round ended early")
     expect turn.contains(" 3 (parks in A8)") and turn.contains("The computer would play ")
     expect not turn.contains("The computer would play 3.")
@@ -140,7 +145,7 @@ test "a hint holds out for a better space that's sure to open" with scenarios {
 
 test "news that happens three times is told three times" with scenarios {
   with_game(() => {
-    printed = one_round(1109, "0 ".repeat(40))
+    printed = plain_round(1109, "0 ".repeat(40))
     (_, some(closing)) = printed.cut_text("== Round 1 of 1 is over ==") else panic("it isn't over")
     expect closing.contains("You park in G9, 14 steps from the door, on turn 30:")
     expect closing.count("* The car in F8 can't back out, with another alongside.\n") == 3
@@ -172,7 +177,7 @@ test "a hint for a shopper who hasn't taken a step allows for an opened car" wit
 
 test "all three tie if nobody parks" with scenarios {
   with_game(() => {
-    expect one_round(766, "1 ".repeat(40))
+    expect plain_round(766, "1 ".repeat(40))
       .contains("Scores: You 0, Rex 0, Zoe 0\nIt's a tie: You, Rex and Zoe.\n")
   })
 }
@@ -247,7 +252,7 @@ fn Script.ask(edit self, view: View, car: Car, habits: [Typed]) -> Action {
 
         return :close(aisle)
       }
-      :hint => @printed.push(words.hint(view, computer.choose(view, :you)))
+      :hint => @printed.push(words.hint(view, computer.decide(view, :you)))
       :help => @printed.push(words.instructions(view.has_cones))
       :cone(_) | :mistake => @printed.push(words.not_understood)
     }
@@ -259,7 +264,7 @@ fn Script.play(edit self, title: Str, edit game: Round, habits: [Typed]) {
   while game.next_driver() is some(driver) {
     view = game.view()
     if driver != :you {
-      untold.append(game.play(:drive(computer.choose(view, driver))))
+      untold.append(game.play(computer.decide(view, driver)))
       continue
     }
 
@@ -323,7 +328,7 @@ test "a game follows the script for a player who types everything" with scenario
 }
 
 test "a game follows the script when the same news comes again and again" with scenarios {
-  with_game(() => expect_the_script(1109, [:move(Move { speed: 0 })]))
+  with_game(() => expect_the_script(1109, [:move(Move { speed: 0 })], has_cones: false))
 }
 
 test "the seed, which would give every car away, is told only at the end" with scenarios {
@@ -447,6 +452,16 @@ test "a cone that's refused costs nothing, and gets the first reason that fits" 
     expect first.ends_with("drive off.\n{asks}{name_one.repeat(4)}{no_fork.repeat(2)}")
     expect again.contains("turn 1 of 40") and again.contains("\nClosed: E/F 6-10 to turn 5\n")
     expect again.contains("drive off.\n{asks}{used.repeat(3)}{name_one}You give up")
+  })
+}
+
+test "a rival's cone is in the news, and its aisle can't be closed again" with scenarios {
+  with_game(() => {
+    printed = transcript("--seed 6", "{"0\n".repeat(7)}cone D8\n")
+    (_, some(turn)) = printed.cut_text("turn 8 of 40") else panic("no turn 8")
+    expect turn.contains("* Rex pays 10 points to close C/D 6-10 until the end of turn 11.\n")
+    expect turn.contains("\nCones in hand: You, Zoe\nClosed: C/D 6-10 to turn 11\n")
+    expect turn.contains("\nC/D 6-10 is already closed.\nYour move? ")
   })
 }
 

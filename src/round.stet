@@ -152,7 +152,7 @@ fn sightings(everyone: [Shopper], turn: Int) -> List<Sighting> {
 // Sets the next driver's cone, or makes their move and finishes the turn if that was its last.
 pub fn Round.play(edit self, action: Action) -> List<Event> {
   require @next_driver() is not none
-  require if action is :close(aisle) { @view().may_close(@waiting[0], aisle) }
+  proved require if action is :close(aisle) { @view().may_close(@waiting[0], aisle) }
 
   // Whatever the drivers do, every shopper keeps their car, their errand and their walk.
   claim @shoppers == old @shoppers

@@ -1,11 +1,11 @@
 // All that the game says, apart from the map.
 import ./grid { Cell, space_name }
 import ./guess
-import ./round { Event, Refusal, View }
+import ./round { Action, Event, Refusal, View }
 import ./score
 import ./screen
 import ./shoppers
-import ./traffic { Car, Driver, Lot, Move, Option }
+import ./traffic { Car, Driver, Lot, Option }
 
 pub fn instructions(has_cones: Bool) -> Text {
   if has_cones { "{basic_rules()}\n\n{cone_rules()}" } else { basic_rules() }
@@ -144,8 +144,20 @@ fn likeliest_cars(view: View, trail: [Cell]) -> Text {
   ranked[..5].map(space => "{space_name(space)} {percent(chances[space])}").join(", ")
 }
 
-// The guesses that the computer drivers have too, and the move that one of them would make.
-pub fn hint(view: View, advice: Move) -> Text {
+// What the player types to do this.
+fn action_name(action: Action) -> Text {
+  match action {
+    :drive(move) => screen.move_name(move)
+    :close(aisle) => {
+      space =
+        grid.spaces.first_where(it => grid.aisle_of(it) == aisle) else panic("no aisle is empty")
+      "cone {space_name(space)}"
+    }
+  }
+}
+
+// The guesses that the computer drivers have too, and what one of them would do.
+pub fn hint(view: View, advice: Action) -> Text {
   var text = ""
   for shopper in view.shoppers {
     if shopper.stage is :walking(trail) {
@@ -153,7 +165,7 @@ pub fn hint(view: View, advice: Move) -> Text {
     }
   }
 
-  "{text}The computer would play {screen.move_name(advice)}."
+  "{text}The computer would play {action_name(advice)}."
 }
 
 // Says who went without, once a round is over.

@@ -1,7 +1,7 @@
 import ./round { Parking }
 import ./shoppers { Sighting }
 import ./spectator
-import ./traffic { Cone }
+import ./traffic { Cone, Move }
 
 test "the news agrees with its subject" {
   expect news(:held_up(:you, :rex)) == "You are stuck behind Rex."
@@ -80,7 +80,11 @@ test odds_line {
 }
 
 test "a hint's advice can be typed as it stands" {
-  expect hint(late_in_a_round(), Move { speed: 3, turn: :south }) == "The computer would play 3s."
+  expect hint(late_in_a_round(), :drive(Move { speed: 3, turn: :south }))
+    == "The computer would play 3s."
+  expect hint(late_in_a_round(), :close(:cd_east)) == "The computer would play cone C6."
+  expect grid.Aisle.all.map(aisle => action_name(:close(aisle)))
+    == ["cone A6", "cone C1", "cone C6", "cone E1", "cone E6"]
 }
 
 test "the instructions give the rules' numbers" {
@@ -126,7 +130,7 @@ test "on every turn, a hint names each walker's five likeliest cars, at the righ
   moves: List<Move>,
 ) {
   spectator.watch(seed, moves, (view, walkers) => {
-    lines = hint(view, Move { speed: 0 }).lines().map(line => "{line}")
+    lines = hint(view, :drive(Move { speed: 0 })).lines().map(line => "{line}")
     expect lines.size == walkers.size + 1
     for i, walker in walkers {
       listed = lines[i].strip_prefix("{walker.name}'s car: ") else panic("a line is out of order")
