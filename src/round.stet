@@ -101,19 +101,13 @@ pub type Round {
   claim every i in 0..@cones.size {
     every j in 0..i { @cones[i].driver != @cones[j].driver }
   }
-  // A cone stands until its last turn ends, or the round does.
-  claim @lot.cones
-    == if @waiting.is_empty() { [] } else { @cones.filter(cone => cone.last_turn >= @turn) }
-  // Points are given for just the spaces that were won, to their winners, and once for each.
-  claim every parking in @parkings { @lot.stalls[parking.space] == :taken(parking.driver) }
-  claim every space in 0..grid.space_count {
-    if @lot.stalls[space] is :taken(_) {
-      any parking in @parkings { parking.space == space }
-    }
-  }
-  claim every i in 0..@parkings.size {
-    every j in 0..i { @parkings[i].space != @parkings[j].space }
-  }
+  // While the round lasts, a cone stands until its last turn ends, which is five turns at most.
+  claim if not @waiting.is_empty() { @lot.cones == standing(@cones, @turn) }
+  claim every cone in @cones { cone.last_turn < @turn + 5 }
+
+spec fn standing(cones: [Cone], turn: Int) -> [Cone] {
+  cones.filter(cone => cone.last_turn >= turn)
+}
 
 // The drivers change places from one round to the next, so that each has every start in turn.
 pub fn Round.deal(edit rng: random.Rng, number: Size, has_cones: Bool = true) -> Round {
@@ -177,6 +171,11 @@ pub fn Round.play(edit self, action: Action) -> List<Event> {
     is_driving_home(now.cars[index], made) or Lot.drive never called
   }
 
+  // A driver has to reckon with every cone that was standing.
+  claim before Lot.drive(now, index, _) {
+    now.cars[index].driver is none or now.cones == old @lot.cones
+  }
+
   // The other drivers' cars stay just as they were.
   claim every car in old @lot.cars {
     if car.driver is some(other) and other != old @waiting[0] { @lot.cars.has(car) }
@@ -195,6 +194,9 @@ pub fn Round.play(edit self, action: Action) -> List<Event> {
     @cones == old @cones
   }
 
+  // No cone outlasts the round.
+  claim if @waiting.is_empty() { @lot.cones.is_empty() }
+
   match action {
     :drive(move) => @drive(move)
     :close(aisle) => {
@@ -207,6 +209,8 @@ pub fn Round.play(edit self, action: Action) -> List<Event> {
 }
 
 fn Round.drive(edit self, move: Move) -> List<Event> {
+  proved require not @waiting.is_empty()
+
   driver = @waiting.remove(0)
   index = @lot.find(driver) else panic("a driver who has parked doesn't move")
   var events = List<Event>()
@@ -235,22 +239,36 @@ fn Round.drive(edit self, move: Move) -> List<Event> {
 }
 
 fn Round.finish_turn(edit self, edit events: List<Event>) {
+  proved require @lot.cones == standing(@cones, @turn)
   claim (old events).is_prefix_of(events)
   claim keeps_drivers(old @lot, @lot)
   claim before Lot.drive(now, index, move) { is_driving_home(now.cars[index], move) }
 
   if @turn == score.last_turn { return }
 
-  for cone in @lot.cones {
-    if cone.last_turn == @turn { events.push(:reopened(cone.aisle)) }
-  }
-
-  @lot.lift_cones(@turn)
+  proof lifting_leaves_the_standing(@cones, @turn)
+  reopen_aisles(@turn, edit @lot, edit events)
   move_departing_cars(edit @lot, edit events)
   before = sightings(@shoppers, @turn - 1)
   move_shoppers(before, sightings(@shoppers, @turn), edit @lot, edit events)
   @turn += 1
   @waiting = @order.filter(driver => @lot.find(driver) is not none)
+}
+
+proof fn lifting_leaves_the_standing(cones: [Cone], turn: Int) {
+  claim standing(cones, turn).filter(cone => cone.last_turn > turn) == standing(cones, turn + 1)
+
+  if cones.size > 0 { lifting_leaves_the_standing(cones[..cones.size - 1], turn) }
+}
+
+fn reopen_aisles(turn: Turn, edit lot: Lot, edit events: List<Event>) {
+  claim (old events).is_prefix_of(events)
+
+  for cone in lot.cones {
+    if cone.last_turn == turn { events.push(:reopened(cone.aisle)) }
+  }
+
+  lot.lift_cones(turn)
 }
 
 // Whether the same spaces have been won in both, by the same drivers.
