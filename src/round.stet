@@ -97,6 +97,16 @@ pub type Round {
   has_cones: Bool,
   pub readonly cones: List<Cone> = [],  // All that have been set, including those since lifted.
 }
+  // Points are given for just the spaces that were won, to their winners, and once for each.
+  claim every parking in @parkings { @lot.stalls[parking.space] == :taken(parking.driver) }
+  claim every space in 0..grid.space_count {
+    if @lot.stalls[space] is :taken(_) {
+      any parking in @parkings { parking.space == space }
+    }
+  }
+  claim every i in 0..@parkings.size {
+    every j in 0..i { @parkings[i].space != @parkings[j].space }
+  }
   // No driver sets more than one cone.
   claim every i in 0..@cones.size {
     every j in 0..i { @cones[i].driver != @cones[j].driver }
