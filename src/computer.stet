@@ -81,7 +81,12 @@ fn cells_flat_out(speed: Speed, turns: Size) -> Int {
 
 fn racers(lot: Lot, turn: score.Turn) -> List<Racer> {
   cars = lot.cars.filter(car => car.driver is not none)
-  closures = lot.cones.map(cone => Closure { aisle: cone.aisle, turns: cone.last_turn - turn })
+  closures = lot.cones.filter(cone => cone.last_turn > turn).map(cone => Closure {
+    aisle: cone.aisle,
+    turns: cone.last_turn - turn,
+    opens_for_last_turn: turns_after(cone.last_turn) == 1,
+  })
+
   cars.map(car => {
     rivals = cars.filter(other => other != car)
     stops = forced_stops(lot, car, rivals, closures)

@@ -176,6 +176,13 @@ test "a driver doesn't hold out for a better space in an aisle that's closed to 
   expect points_alone(view, :rex) == score.points(38, a10)
 }
 
+test "a driver stands at a cone for a better space that's just in reach on the last turn" {
+  (c5, e7) = (24, 46)
+  var view = race_for([c5, e7], [Car { ..car(:rex, 6, 4, :south), speed: 1 }], turn: 38)
+  view.lot.set_cone(Cone { driver: :you, aisle: :cd_west, last_turn: 39 })
+  expect points_alone(view, :rex) == score.points(40, c5)
+}
+
 // Puts a car wherever one could be on the roads, at any speed.
 fn View.add_at_random(edit self, driver: Driver, edit dice: random.Rng) {
   loop {

@@ -3,7 +3,7 @@ import ./grid { Aisle, Heading }
 import ./traffic { Car, Road, Speed }
 
 // An aisle that's closed for this many of a car's coming moves.
-pub data Closure { aisle: Aisle, turns: Size }
+pub data Closure { aisle: Aisle, turns: Size, opens_for_last_turn: Bool = false }
 
 // A drive and its waits. A wait is counted as the cells that it would cover at top speed.
 pub data Route { cells: Int = 0, at_cones: Int = 0, in_traffic: Int = 0 }
@@ -32,7 +32,7 @@ pub fn Routes.from(
       route.in_traffic += blockers.sum(it => if it.at == next { cells_lost_behind(it) } else { 0 })
       if closures.first_where(it => it.aisle.begins(cell, heading)) is some(closure) {
         // The wait behind other cars is left out, since a queue at a cone keeps its order.
-        wait = cells_lost_at_cone(car, so_far.cells + so_far.at_cones, closure.turns) else continue
+        wait = cells_lost_at_cone(car, so_far.cells + so_far.at_cones, closure) else continue
         route.at_cones += wait
       }
 
@@ -59,17 +59,21 @@ pub fn distance(car: Car, to: Road, closures: [Closure] = []) -> Int {
 
 pub fn cells_lost_speeding_up(speed: Speed) -> Int { [3, 1, 0, 0][speed] }
 
-// What it costs a car not to pass a fork, this far ahead, for that many turns. Returns none if it
+// What it costs a car to wait out the closure of a fork that's this far ahead. Returns none if it
 // would be honked past.
-fn cells_lost_at_cone(car: Car, distance: Int, turns: Size) -> Int? {
-  if turns == 0 { return 0 }
+fn cells_lost_at_cone(car: Car, distance: Int, closure: Closure) -> Int? {
+  // One of the cells that a standing start loses is on its second move, which may never come.
+  if closure.turns == 0 {
+    return if car.speed == 0 and closure.opens_for_last_turn { -1 } else { 0 }
+  }
 
+  rest = Closure { ..closure, turns: closure.turns - 1 }
   var least: Int? = none
   for speed in 0..=traffic.top_speed {
     if speed > distance or car.allowed_speed(speed) != speed { continue }
     turns_stopped = if speed == 0 { car.turns_stopped + 1 } else { 0 }
-    later = cells_lost_at_cone(Car { ..car, speed, turns_stopped }, distance - speed, turns - 1)
-      else continue
+    later =
+      cells_lost_at_cone(Car { ..car, speed, turns_stopped }, distance - speed, rest) else continue
     slowing = cells_lost_speeding_up(speed) - cells_lost_speeding_up(car.speed)
     lost = traffic.top_speed - speed + slowing + later
     least = min(least else lost, lost)
