@@ -220,6 +220,11 @@ pub fn Round.play(edit self, action: Action) -> List<Event> {
 
 fn Round.drive(edit self, move: Move) -> List<Event> {
   proved require not @waiting.is_empty()
+  claim any Lot.drive(_, _, made) returned trip {
+    made == move
+      and trip.car.driver == old @waiting[0]
+      and (trip.ending is :parked(_) or @lot.cars.has(trip.car))
+  }
 
   driver = @waiting.remove(0)
   index = @lot.find(driver) else panic("a driver who has parked doesn't move")
