@@ -87,28 +87,29 @@ fn racers(lot: Lot, turn: score.Turn) -> List<Racer> {
     opens_for_last_turn: turns_after(cone.last_turn) == 1,
   })
 
-  cars.map(car => {
+  stops = forced_stops(lot, cars, closures)
+  List.filled_by(cars.size, i => {
+    car = cars[i]
     rivals = cars.filter(other => other != car)
-    stops = forced_stops(lot, car, rivals, closures)
     Racer {
       car,
       reach: cells_flat_out(car.speed, turns_after(turn)),
-      open_roads: Routes.from(car, [], stops, closures),
-      in_traffic: Routes.from(car, rivals, stops, closures),
+      open_roads: Routes.from(car, [], stops[i], closures),
+      in_traffic: Routes.from(car, rivals, stops[i], closures),
     }
   })
 }
 
 // Nobody may pass a free space. So a driver's road ends at each one, unless a rival is nearer to it
-// and can be expected to take it first.
-fn forced_stops(lot: Lot, car: Car, rivals: [Car], closures: [Closure]) -> List<Road> {
-  var stops = List<Road>()
+// and can be expected to take it first. Returns those ends for each car.
+fn forced_stops(lot: Lot, cars: [Car], closures: [Closure]) -> List<List<Road>> {
+  var stops = List.filled(cars.size, List<Road>())
   for space in grid.spaces {
     if lot.stalls[space] != :free { continue }
     mouth = grid.mouth(space)
-    distance = routes.distance(car, mouth, closures)
-    if rivals.all(rival => distance <= routes.distance(rival, mouth, closures)) {
-      stops.push(mouth)
+    distances = cars.map(car => routes.distance(car, mouth, closures))
+    for i, distance in distances {
+      if distance == distances.min() { stops[i].push(mouth) }
     }
   }
 
