@@ -1,7 +1,7 @@
 # Notes
 
 ## Open questions
-None.
+- Should `wait` be let off the honk? Its ticket says that it keeps my car where it is, turn after turn, but rule 6 and SPEC.md allow only a brief stop. The ticket doesn't name that rule, so the rule stands: after two turns at rest, a waiting car is honked one cell onward, and then goes on waiting. So a long wait creeps a cell every third turn. The other choices are to end the wait when the car must move on, which limits most waits to two turns, or to drop rule 6 for the player, who could then block an aisle for many turns.
 
 ## Rules that must always hold
 1. No car drives against an arrow.
@@ -19,6 +19,7 @@ None.
 13. No car enters an aisle while it's closed, whoever closed it.
 14. A cone never traps a car or lets it sit and wait, and is gone after five turns at most.
 15. No driver sets more than one cone a round, and each cone costs its owner exactly 10 points.
+16. A wait never takes me past news of a shopper, a space or a cone without asking for my move.
 
 ## Other rules
 - Nobody may turn a space down. To hold out for a better one, take another route.
@@ -48,4 +49,10 @@ None.
 - `cone` is a word of its own, and a space is spelled as the game prints it. So `coneD8` isn't a command, and `cone D08` names no space.
 - The points announced for parking, and "left circling, with no points", leave out the cost of a cone. It shows under "Scores:", where a total may be below zero.
 - A computer driver sets a cone just before its move, if it expects to gain more than the 10 points, spite included. It does so only while a car is being loaded or has its reversing lights on, or a space is free, and never when it could park on that move. The hint does the same, and names the aisle by its first space, as in `cone C6`.
-- `--no-cones` plays the game as it was before cones, line for line, and there `cone D8` isn't a command. A seed deals the same shoppers either way.
+- `--no-cones` plays the game as it was before cones, line for line, but for `wait` and its line in the rules. There `cone D8` isn't a command. A seed deals the same shoppers either way.
+
+### Waiting
+- `wait` plays `0` on this turn and on each one after it, with no screen and no question, until there's fresh news. That's any news but a honk or a driver being stuck, and it's fresh if it wasn't on the screen where `wait` was typed, even if it reads the same.
+- A honk doesn't end a wait, even your own. The car rolls one cell as it does for `0`: straight on at a fork if it can, and into a free space if it reaches one. That goes for a `wait` that's typed at "must move on" too.
+- The next screen has all the news since the last one, honks included. If the round ends first, that's its closing screen, and the wait ends with the round.
+- `wait` has no short form and takes nothing after it. Before a round it starts the round, like any other line. The prompt doesn't list it, and the hint never advises it.
