@@ -6,6 +6,7 @@ pub type Command =
   | drive(Move)
   | keep_going
   | cone(Space?)  // This holds none unless the line names exactly one space.
+  | wait
   | hint
   | help
   | quit
@@ -17,6 +18,7 @@ pub fn parse(line: [u8]) -> Command? {
 
   match text {
     "" => :keep_going
+    "wait" => :wait
     "hint" => :hint
     "help" | "?" => :help
     "quit" | "q" => :quit

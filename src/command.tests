@@ -12,6 +12,11 @@ test "case and blanks don't matter, and a direction may be spelled out" {
   expect parse(" HINT") == :hint
 }
 
+test "wait has no short form, and takes nothing after it" {
+  expect parse(each("wait", "WAIT", " Wait ")) == :wait
+  expect parse(each("w", "wai", "waiting", "wait 2", "wait s", "0 wait")) is none
+}
+
 test "a cone can name any space, in either case" {
   space = each(grid.spaces)
   expect parse("cone {grid.space_name(space)}") == :cone(space)

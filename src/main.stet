@@ -24,6 +24,17 @@ Options is cli.Cli { seed as "--seed N", rounds as "--rounds N" }
 // The player typed quit, or the input ended.
 type Quit {}
 
+// What the player answers when they're asked for a move.
+type Choice = play(Action) | wait
+
+// A wait is an ordinary stop on each turn, so the car is honked onward like any other.
+fn Choice.action(self) -> Action {
+  match self {
+    :play(action) => action
+    :wait => :drive(Move { speed: 0 })
+  }
+}
+
 // The news that has been put into words so far, in order.
 spec fn told() -> [Text?] { words.news.calls.map(call => call.result) }
 
@@ -38,23 +49,24 @@ fn show(heading: Str, view: View, options: [traffic.Option], news: [Event]) {
   for event in news { Console.print("* {words.news(event)}") }
 }
 
-fn ask_move(edit input: io.Reader, view: View, car: Car) -> Action {
-  claim if succeeds and result is :close(aisle) { view.may_close(:you, aisle) }
+fn ask_move(edit input: io.Reader, view: View, car: Car) -> Choice {
+  claim if succeeds and result is :play(:close(aisle)) { view.may_close(:you, aisle) }
 
   loop {
     Console.print(words.prompt(view.lot.options(car)))
     line = input.read_line() else fail Quit {}
     match command.parse(line) {
-      some(:drive(move)) => return :drive(move)
-      some(:keep_going) => return :drive(Move { speed: car.speed })
+      some(:drive(move)) => return :play(:drive(move))
+      some(:keep_going) => return :play(:drive(Move { speed: car.speed }))
       some(:cone(space)) if view.has_cones => {
         aisle = view.aisle_to_close(:you, space) catch reason {
           Console.print(words.refusal(reason))
           continue
         }
 
-        return :close(aisle)
+        return :play(:close(aisle))
       }
+      some(:wait) => return :wait
       some(:hint) => Console.print(words.hint(view, computer.decide(view, :you)))
       some(:help) => Console.print(words.instructions(view.has_cones))
       some(:quit) => fail Quit {}
@@ -75,7 +87,7 @@ fn pause(edit input: io.Reader, prompt: Str, has_cones: Bool) {
   }
 }
 
-fn player_move(edit input: io.Reader, title: Str, view: View, news: [Event]) -> Action {
+fn player_move(edit input: io.Reader, title: Str, view: View, news: [Event]) -> Choice {
   car = view.lot.cars[view.lot.find(:you) else panic("a driver who has parked doesn't move")]
   show("{title}, turn {view.turn} of {score.last_turn}", view, view.lot.options(car), news)
   Console.print(words.drivers(view))
@@ -108,6 +120,7 @@ fn play_round(edit input: io.Reader, title: Str, edit game: Round) -> Outcome {
   }
 
   var news = List<Event>()  // What has happened since the player last saw the lot.
+  var is_waiting = false
   while game.next_driver() is some(driver) {
     invariant told() + in_words(news) == in_words(happened())
     invariant every event in news {
@@ -115,10 +128,14 @@ fn play_round(edit input: io.Reader, title: Str, edit game: Round) -> Outcome {
     }
 
     view = game.view()
-    if driver == :you {
-      news = game.play(player_move(edit input, title, view, news))
-    } else {
+    if driver != :you {
       news.append(game.play(computer.decide(view, driver)))
+    } else if is_waiting and not news.any(event => event.ends_a_wait()) {
+      news.append(game.play(Choice.wait.action()))
+    } else {
+      choice = player_move(edit input, title, view, news)
+      is_waiting = choice == :wait
+      news = game.play(choice.action())
     }
   }
 

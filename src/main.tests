@@ -210,13 +210,14 @@ test "each total is the sum of the points that were announced or paid, in all ro
 }
 
 // What the player can type, short of quitting.
-type Typed = move(Move) | enter | cone(grid.Space) | hint | help | mistake
+type Typed = move(Move) | enter | cone(grid.Space) | wait | hint | help | mistake
 
 fn Typed.line(self) -> Text {
   match self {
     :move(move) => screen.move_name(move)
     :enter => ""
     :cone(space) => "cone {grid.space_name(space)}"
+    :wait => "wait"
     :hint => "hint"
     :help => "help"
     :mistake => "left"
@@ -236,7 +237,8 @@ fn Script.show(edit self, heading: Str, map: [Text], edit untold: List<Event>) {
 }
 
 // The player goes through their habits again and again, so one of those has to be a move.
-fn Script.ask(edit self, view: View, car: Car, habits: [Typed]) -> Action {
+// Returns none for a wait.
+fn Script.ask(edit self, view: View, car: Car, habits: [Typed]) -> Action? {
   loop {
     typed = habits[@typed.size % habits.size]
     @printed.push(words.prompt(view.lot.options(car)))
@@ -252,6 +254,7 @@ fn Script.ask(edit self, view: View, car: Car, habits: [Typed]) -> Action {
 
         return :close(aisle)
       }
+      :wait => return none
       :hint => @printed.push(words.hint(view, computer.decide(view, :you)))
       :help => @printed.push(words.instructions(view.has_cones))
       :cone(_) | :mistake => @printed.push(words.not_understood)
@@ -259,8 +262,26 @@ fn Script.ask(edit self, view: View, car: Car, habits: [Typed]) -> Action {
   }
 }
 
+// Whether this is news of a shopper, a space or a cone. It goes by the words that the player reads,
+// and mustn't call `ends_a_wait`, or one slip would change both.
+fn is_worth_waiting_for(news: Str) -> Bool {
+  [
+    "comes out",
+    "opens the trunk",
+    "gets in",
+    "only left a bag",
+    "backs out",
+    "can't back out",
+    "park in",
+    "parks in",
+    "to close",
+    "is open again",
+  ].any(phrase => news.contains(phrase))
+}
+
 fn Script.play(edit self, title: Str, edit game: Round, habits: [Typed]) {
-  var untold = List<Event>()
+  stop = Action.drive(Move { speed: 0 })
+  var untold = List<Event>(), is_waiting = false
   while game.next_driver() is some(driver) {
     view = game.view()
     if driver != :you {
@@ -268,10 +289,17 @@ fn Script.play(edit self, title: Str, edit game: Round, habits: [Typed]) {
       continue
     }
 
+    if is_waiting and not untold.any(event => is_worth_waiting_for(words.news(event))) {
+      untold.append(game.play(stop))
+      continue
+    }
+
     car = view.lot.cars.first_where(it => it.driver == :you) else panic("the player has parked")
     @show("{title}, turn {view.turn} of 40", screen.map(view, view.lot.options(car)), edit untold)
     @printed.extend([words.drivers(view)] + words.cones(view) + [words.odds(view)])
-    untold.append(game.play(@ask(view, car, habits)))
+    action = @ask(view, car, habits)
+    is_waiting = action is none
+    untold.append(game.play(action else stop))
   }
 
   @show("{title} is over", screen.map(game.view(), []), edit untold)
@@ -331,6 +359,12 @@ test "a game follows the script when the same news comes again and again" with s
   with_game(() => expect_the_script(1109, [:move(Move { speed: 0 })], has_cones: false))
 }
 
+test "a game follows the script for a player who keeps waiting" with scenarios {
+  habits: List<Typed> =
+    each([:wait], [:wait, :cone(37), :wait, :move(Move { speed: 3, turn: :west })])
+  with_game(() => expect_the_script(each(1, 2, 1109), habits, each(true, false)))
+}
+
 test "the seed, which would give every car away, is told only at the end" with scenarios {
   with_game(() => {
     printed = transcript("", "hint\n3\n3\n")
@@ -372,14 +406,14 @@ test "help before a later round changes nothing else" with scenarios {
 
 test "any other line starts a round" with scenarios {
   with_game(() => {
-    result = run_command("--seed 5", input: "{each("hint", "3s", "help me")}\n")
+    result = run_command("--seed 5", input: "{each("hint", "3s", "help me", "wait")}\n")
     expect result.stdout == transcript("--seed 5", "")
   })
 }
 
-// Each screen that's drawn, up to the next, for a player who types these lines with seed 12.
-fn screens_for(lines: [Str]) -> List<Text> {
-  transcript("--seed 12", "{lines.join("\n")}\n").split_text("\n== ").map(it => "{it}").split_off(1)
+// Each screen that's drawn, up to the next, for a player who types these lines.
+fn screens_for(lines: [Str], arguments: Str = "--seed 12") -> List<Text> {
+  transcript(arguments, "{lines.join("\n")}\n").split_text("\n== ").map(it => "{it}").split_off(1)
 }
 
 fn news_on(shown: Str) -> List<Text> {
@@ -486,5 +520,104 @@ test "with --no-cones, cone isn't a command, and nothing mentions cones" with sc
     printed = transcript("--no-cones --seed 12", "cone D8\ncone\nhelp\n{"hint\n0\n".repeat(130)}")
     expect printed.count(words.not_understood) == 2 and printed.count("Scores: ") == 3
     expect not printed.lower_ascii().contains("cone") and not printed.contains("Closed")
+  })
+}
+
+test "a wait skips the turns that bring no news" with scenarios {
+  with_game(() => {
+    arguments = each("--seed 12", "--no-cones --seed 12")
+    [first, _, third] = screens_for(["0", "0"], arguments) else panic("there are three")
+    expect screens_for(["wait"], arguments) == [first, third]
+    expect third.starts_with("Round 1 of 3, turn 3 of 40")
+    expect news_on(third) == ["Joy comes out of the store."]
+  })
+}
+
+test "only wait itself is a wait, and it may last a single turn" with scenarios {
+  with_game(() => {
+    [first, _, third] = screens_for(["wait 2", "waiting", "w", "1", "WAIT"]) else panic("not three")
+    asks = "Your move? 0, 1, 2\n"
+    expect first.ends_with("drive off.\n{asks}{"{words.not_understood}\n{asks}".repeat(3)}")
+    expect third.starts_with("Round 1 of 3, turn 3 of 40")
+    expect third.contains("\nYou: stopped ") and third.contains("\nYour move? 0, 1\n")
+  })
+}
+
+test "a wait ends when an aisle is open again" with scenarios {
+  with_game(() => {
+    [.., fourth, next] = screens_for(["cone D8", "1", "1", "1", "wait"]) else panic("too few")
+    expect fourth.starts_with("Round 1 of 3, turn 4 of 40")
+    expect next.starts_with("Round 1 of 3, turn 6 of 40")
+    expect news_on(next).has("C/D 6-10 is open again.")
+  })
+}
+
+// The screen where the player types wait, after typing 1 on every turn before it, and the next.
+fn wait_on_turn(seed: Int, turn: Size) -> (Text, Text) {
+  typed = List.filled(turn - 1, "1") + ["wait"]
+  [.., waited, next] = screens_for(typed, "--seed {seed}") else panic("too few")
+  expect waited.starts_with("Round 1 of 3, turn {turn} of 40")
+  (waited, next)
+}
+
+test "news that was already on the screen doesn't end a wait" with scenarios {
+  with_game(() => {
+    (waited, next) = wait_on_turn(1, 7)
+    expect news_on(waited) == ["Joy opens the trunk at E3.", "Kit comes out of the store."]
+    expect next.starts_with("Round 1 of 3, turn 9 of 40")
+    expect news_on(next) == ["Joy only left a bag at E3, and goes back inside."]
+  })
+}
+
+test "a wait outlasts a rival being stuck, and tells of it when the rival parks" with scenarios {
+  with_game(() => {
+    (_, next) = wait_on_turn(10, 19)
+    expect next.starts_with("Round 1 of 3, turn 21 of 40")
+    expect news_on(next) == [
+      "Rex is stuck behind a shopper's car.",
+      "Rex parks in B2, 5 steps from the door, on turn 20: 120 points!",
+    ]
+  })
+}
+
+test "a wait ends when a rival sets a cone" with scenarios {
+  with_game(() => {
+    (_, next) = wait_on_turn(23, 17)
+    expect next.starts_with("Round 1 of 3, turn 19 of 40")
+    expect news_on(next) == ["Rex pays 10 points to close C/D 1-5 until the end of turn 22."]
+  })
+}
+
+test "a wait ends with the round" with scenarios {
+  with_game(() => {
+    typed = List.filled(38, "1") + ["wait", ""]
+    [.., waited, closing, next] = screens_for(typed, "--seed 8") else panic("too few")
+    expect waited.starts_with("Round 1 of 3, turn 39 of 40")
+    expect closing.starts_with("Round 1 of 3 is over")
+    expect closing.contains("\nScores: Rex 100, You 0, Zoe -10\n")
+    expect next.starts_with("Round 2 of 3, turn 1 of 40") and next.contains("\nYour move? ")
+  })
+}
+
+test "a player who waits is honked onward like one who types 0, and goes on waiting"
+    with scenarios {
+  with_game(() => {
+    [_, third, next] = screens_for(["wait", "wait"]) else panic("there are three")
+    expect third.contains("\nYou: must move on ") and drawn_at(third, 12, 2) == "YOU"
+    expect next.starts_with("Round 1 of 3, turn 7 of 40") and drawn_at(next, 12, 4) == "YOU"
+
+    honk = "HONK! You have stood still too long."
+    expect news_on(next) == [honk, honk, "Kit comes out of the store."]
+    expect screens_for(List.filled(6, "0")).last() == next.replace("* {honk}\n* {honk}", "* {honk}")
+  })
+}
+
+test "news that reads the same as the last screen's is fresh, and ends a wait" with scenarios {
+  with_game(() => {
+    [.., waited, next] = screens_for(List.filled(17, "wait"), "--seed 57") else panic("too few")
+    expect waited.starts_with("Round 1 of 3, turn 32 of 40")
+    expect next.starts_with("Round 1 of 3, turn 33 of 40")
+    expect news_on(waited) == ["The car in F8 can't back out, with another alongside."]
+    expect news_on(next) == news_on(waited)
   })
 }

@@ -37,6 +37,14 @@ pub type Event =
   | closed(Cone)
   | reopened(Aisle)
 
+pub fn Event.ends_a_wait(self) -> Bool {
+  match self {
+    :honked(_) | :held_up(_, _) => false
+    :came_out(_) | :opened_trunk(_, _) | :started_engine(_, _) | :went_back(_, _) => true
+    :backed_out(_) | :boxed_in(_) | :parked(_) | :closed(_) | :reopened(_) => true
+  }
+}
+
 // All that a driver knows. The screen and the computer drivers are given this, and never a Round.
 pub data View {
   turn: Turn,
