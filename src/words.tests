@@ -96,6 +96,11 @@ test "the instructions give the rules' numbers" {
     and text.contains("costs 10 points but no turn, and lasts 5 turns")
 }
 
+test "the instructions tell of wait directly above hint, with or without cones" {
+  expect instructions(has_cones: each(true, false))
+    .contains("\n      wait      stay where you are until something happens\n      hint      the")
+}
+
 test "the most points wins, and equal points tie" {
   expect standings([5, 0, 9]) == "Scores: Zoe 9, You 5, Rex 0"
   expect verdict([5, 0, 9]) == "Zoe wins!"
