@@ -102,6 +102,17 @@ spec fn happened() -> [Event] { Round.play.calls.flat_map(call => call.result el
 // Whether each of those has been put into words, in order and as often as it happened.
 spec fn has_told_everything() -> Bool { told() == in_words(happened()) }
 
+// Whether none of this news is of a shopper, a space or a cone. This mustn't call `ends_a_wait`, or
+// one slip would change both.
+spec fn is_only_traffic(events: [Event]) -> Bool {
+  every event in events { event is :honked(_) | :held_up(_, _) }
+}
+
+// Whether the player has been asked for a move since all the news of a shopper, a space or a cone.
+spec fn has_asked_since_the_news() -> Bool {
+  after Round.play(_, _) returned events { is_only_traffic(events) or ask_move returned _ }
+}
+
 // Who parked where in a round, and who set a cone.
 data Outcome { parkings: List<Parking>, cones: List<Cone> }
 
@@ -119,6 +130,23 @@ fn play_round(edit input: io.Reader, title: Str, edit game: Round) -> Outcome {
     any Round.play(_, _) returned events { events.has(event) }
   }
 
+  // A wait never takes the player past such news without asking for their move.
+  claim before Round.play(now, _) { now.next_driver() != :you or has_asked_since_the_news() }
+
+  // The player's car does only what they last chose in this round, and for a wait that's to stop.
+  claim before Round.play(now, action) {
+    now.next_driver() != :you
+      or last ask_move returned choice and match choice {
+        :play(chosen) => action == chosen
+        :wait => action == :drive(Move { speed: 0 })
+      }
+  }
+
+  // Nothing else interrupts a wait.
+  claim before player_move(_, _, _, untold) {
+    not (last ask_move returned :wait and is_only_traffic(untold))
+  }
+
   var news = List<Event>()  // What has happened since the player last saw the lot.
   var is_waiting = false
   while game.next_driver() is some(driver) {
@@ -126,6 +154,9 @@ fn play_round(edit input: io.Reader, title: Str, edit game: Round) -> Outcome {
     invariant every event in news {
       any Round.play(_, _) returned events { events.has(event) }
     }
+
+    invariant is_waiting == (last ask_move returned :wait)
+    invariant if is_only_traffic(news) { has_asked_since_the_news() }
 
     view = game.view()
     if driver != :you {
