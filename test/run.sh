@@ -21,6 +21,11 @@ yes 3w | "$PROGRAM" --seed 2 --rounds 300 > out
 [ "$(grep -c '^Scores: ' out)" = 300 ]
 [ "$(awk 'length > 80' out | wc -l)" = 0 ]
 
+# So does one that's all waiting.
+yes wait | "$PROGRAM" --seed 2 --rounds 300 > out
+[ "$(grep -c '^Scores: ' out)" = 300 ]
+[ "$(grep -c '^== Round .*, turn 1 of 40' out)" = 300 ]
+
 # A very long line is just a mistake.
 { echo; head -c 10000000 /dev/zero | tr '\0' 3; echo; } | "$PROGRAM" > out
 grep -q '^Type a speed' out
