@@ -31,11 +31,13 @@ Here Amy is loading the car in B9, and may or may not leave in it. Joy is still 
 | `3s`, `2 west` | do the same, turning that way if you pass a fork |
 | Enter | keep your speed, straight on |
 | `cone D8` | close the way into the aisle that holds D8 |
+| `wait` | stop, turn after turn, until there's news of a shopper, a space or a cone |
 | `hint` | see the likeliest cars, and what the computer would do |
 | `help`, `quit` | read the rules, or stop |
 
 - Every road is one way, and has no room to overtake. A slow car blocks all who are behind it.
 - You can brake at once, but gain only 1 speed a turn. After two turns at rest, you're honked onward.
+- `wait` plays `0` for you, and skips the screens until something happens. It doesn't spare you the honk, so a long wait rolls one cell every third turn, straight on. The next screen has all the news that you missed.
 - You park in the first free space that you come alongside. Wait *behind* a car that's leaving: if you stop alongside it, it can't back out until you've gone past.
 - Each driver has one cone a round. From anywhere, it closes one of the five aisles that begin at a fork: A/B 6-10, C/D 1-5, C/D 6-10, E/F 1-5 or E/F 6-10. That costs 10 points but no turn, and lasts five turns, counting this one. The map draws the closed arrow as `x`. Every car takes the fork's other road, even yours, but those already in the aisle drive on.
 - Parking scores 200, less 3 for each turn and 4 for each step from the door. A round ends when both spaces are taken, or after 40 turns, even if a slow shopper has yet to leave. The highest total wins.
@@ -54,12 +56,13 @@ Each proof covers every deal, move and position. None says that the program does
 | Shoppers | There are four, with different cars, and two mean to drive off. They come out at the start and after turns 2, 6 and 10, walk a step a turn from the door to their car, and load for two turns. No move changes a shopper's car, errand or walk. Their cars always aim for speed 2, and leave on reaching the exit. | That every car and errand is as likely, that steps mostly lead toward the car, and that the cars move each turn and find the exit. |
 | Secrets | Two rounds with the same moves and cones, whose shoppers have so far done the same in plain sight, give drivers the same views and the same news. So neither gives away a step before it's taken, a car before it's opened, or an errand before the loading is done. | That `main`, which holds the seed and the round, prints nothing more and gives the computer drivers just the present view. |
 | Guesses | Once a shopper has opened a car, drivers know it for the rest of the round, and the odds on a walking shopper give that car no chance. | The odds on the other cars, that a shopper's own car is never ruled out, the hint's use of the odds, and the computer drivers' choice of moves. |
-| News | All that a round reports is put into words before your next move, or at the round's end, in order and as often as it happens, and no other news is. | That the round reports the right things, that the words are right, and that they're then printed. |
+| Waiting | Your car is never played past news of a shopper, a space or a cone until you've been asked for a move. No other news ends a wait, and nor does any that you've already been told. On each turn of a wait your move is `0`, under the same rules of the road, and no wait carries into the next round. | That typing `wait` starts one, and that nothing is printed on the turns between. |
+| News | All that a round reports is put into words before you're next asked for a move, or at the round's end, in order and as often as it happens, and no other news is. | That the round reports the right things, that the words are right, and that they're then printed. |
 | Scores | Parking sooner scores more, parking nearer the door scores more, and any parking beats none. The standings and the verdict are given each driver's points from all the rounds so far, less exactly 10 for each cone that they set. | The figures 200, 3 and 4, the ranking, and who is said to win. |
 
 Reading commands and drawing the map are only tested too. The limits in package.stet let only `round` look at a shopper, and only `main` deal a round, play it or print. So the map, the words and the computer drivers know just what they're handed.
 
-Five slow models check much of the rest in drawn games. A referee with its own plan of the lot checks each move, each cone and their news (src/referee.tests), and a spectator checks each guess (src/spectator.tests). A script that's made from views and news alone checks every line of a game (src/main.tests). A search of every move checks the points that a computer driver wins when it's alone in the lot, with or without closed aisles (src/computer.tests). Another checks that a driver, alone or not, passes up a space only if some moves could win more at another. Otherwise its choices among rivals are estimates, and only a few positions, the last turn and its overall score without cones are tested. The scripts in test/ check that all three drivers use their cones over 600 rounds, and that `--no-cones` prints 2,000 rounds just as the game did before cones.
+Five slow models check much of the rest in drawn games. A referee with its own plan of the lot checks each move, each cone and their news (src/referee.tests), and a spectator checks each guess (src/spectator.tests). A script that's made from views and news alone checks every line of a game (src/main.tests). A search of every move checks the points that a computer driver wins when it's alone in the lot, with or without closed aisles (src/computer.tests). Another checks that a driver, alone or not, passes up a space only if some moves could win more at another. Otherwise its choices among rivals are estimates, and only a few positions, the last turn and its overall score without cones are tested. The scripts in test/ check that all three drivers use their cones over 600 rounds, and that `--no-cones` prints 2,000 rounds just as the game did before cones, but for the rules' line on `wait`.
 
 These are checked as the game runs: a shopper leaves from a space that's still occupied, a driver who has parked doesn't move, and a guess leaves some car possible.
 
