@@ -130,7 +130,7 @@ fn play_round(edit input: io.Reader, title: Str, edit game: Round) -> Outcome {
     any Round.play(_, _) returned events { events.has(event) }
   }
 
-  // A wait never takes the player past such news without asking for their move.
+  // A wait never passes news of a shopper, a space or a cone without asking for a move.
   claim before Round.play(now, _) { now.next_driver() != :you or has_asked_since_the_news() }
 
   // The player's car does only what they last chose in this round, and for a wait that's to stop.
@@ -142,7 +142,7 @@ fn play_round(edit input: io.Reader, title: Str, edit game: Round) -> Outcome {
       }
   }
 
-  // Nothing else interrupts a wait.
+  // Only fresh news of a shopper, a space or a cone interrupts a wait.
   claim before player_move(_, _, _, untold) {
     not (last ask_move returned :wait and is_only_traffic(untold))
   }
