@@ -45,22 +45,22 @@ Here Amy is loading the car in B9, and may or may not leave in it. Joy is still 
 The computer drivers see just what you see. They update their odds on each car with every footstep, rule out the cars that other shoppers have opened this round, and weigh their own chances against yours. Rex cares more about spoiling yours than Zoe does. But spite never puts off parking: one who can park does so, unless they expect to score more at another space. They wait out a closed aisle or go around it, and set a cone of their own when they expect it to gain more than it costs. The hint does the same.
 
 ## What's proved, and what's tested
-Each proof covers every deal, move and position. None says that the program doesn't crash.
+Each proof covers every deal, move and position. None says that the program doesn't crash. The proofs also stop short of the terminal: reading what you type, drawing the map, and printing the questions and the news are only tested.
 
 | | Proved | Only tested |
 |-|-|-|
 | Driving | A car moves only along the arrows and only into empty cells, while the others stay where they are. So none overtakes, and no two share a cell. It takes the turn that it asks for if there is one and it's open, or else goes straight on if it can, and ends up facing the way that it last moved. | Where the arrows and spaces are, where cars start, and that every place you can reach is offered as a move. |
-| Speed | A car covers the distance asked for, up to one more than its speed, unless it's blocked, parks or leaves. That distance is its new speed. A driver's car is driven just once in a move. A car that has stood for two turns moves on, unless another is directly ahead on the road that it chose, even at a fork whose other road is clear. | That each driver gets one move a turn, in order, and when a round ends. |
-| Parking | A driver who reaches a free space parks there, in the nearer to the door if there are two, and never passes one or stands at one. A space that's been won stays won, and is recorded once, for its winner, on that turn. | When a car backs out and frees its space. |
-| Cones | No car drives into an aisle while it's closed, whoever closed it. The rule on standing still holds at a cone too, and a car inside a closed aisle holds up nobody at its fork. A cone stands from when it's set to the end of its fifth turn or of the round, and no longer. Setting one moves no car and costs no turn. No driver sets two in a round. A computer driver or the hint picks one only while a car is being loaded or backing out, or a space is free. | That the cone goes to the aisle that was typed, which cones are refused and why, and that a car can still get around the lot. That a computer driver plans around cones, sets one only for a gain, and never when it could park. |
-| Shoppers | There are four, with different cars, and two mean to drive off. They come out at the start and after turns 2, 6 and 10, walk a step a turn from the door to their car, and load for two turns. No move changes a shopper's car, errand or walk. Their cars always aim for speed 2, and leave on reaching the exit. | That every car and errand is as likely, that steps mostly lead toward the car, and that the cars move each turn and find the exit. |
-| Secrets | Two rounds with the same moves and cones, whose shoppers have so far done the same in plain sight, give drivers the same views and the same news. So neither gives away a step before it's taken, a car before it's opened, or an errand before the loading is done. | That `main`, which holds the seed and the round, prints nothing more and gives the computer drivers just the present view. |
+| Speed | A car covers the distance asked for, up to one more than its speed, unless it's blocked, parks or leaves. That distance is its new speed. One move drives a driver's car just once. A car that has stood for two turns moves on, unless another is directly ahead on the road that it chose. So it may queue at a fork whose other road is clear. | That each driver gets one move a turn, in order, and when a round ends. |
+| Parking | A driver who reaches a free space parks there, in the nearer to the door if there are two, and never passes one or stands at one. A space that's been won stays won, and is recorded once, for its winner, on that turn. | Which cars back out and free their spaces, and when. |
+| Cones | No car drives into an aisle while it's closed, whoever closed it. A car that has stood at a cone for two turns must move on, even if there's a car just inside the closed aisle. A cone stands from when it's set to the end of its fifth turn or of the round, and no longer. Setting one moves no car and costs no turn. No driver sets two in a round. A computer driver sets one, or the hint advises one, only while a car is being loaded or backing out, or a space is free. | That the cone goes to the aisle that was typed, which cones are refused and why, and that a car can still get around the lot. That a computer driver plans around cones, sets one only for a gain, and never when it could park. |
+| Shoppers | A deal has four, with different cars, and two mean to drive off. They come out at the start and after turns 2, 6 and 10, walk a step a turn from the door to their car, and load for two turns. No move changes a shopper's car, errand or walk. Their cars always aim for speed 2, and leave on reaching the exit. | That a round is played with all four, that every car and errand is as likely, that steps mostly lead toward the car, and that the cars move each turn and find the exit. |
+| Secrets | A round never gives away a step before it's taken, a car before it's opened, or an errand before the loading is done. What drivers see, and the news, depend only on their own moves and cones, and on what the shoppers have done in plain sight. | That `main`, which holds the seed and the round, prints nothing more and gives the computer drivers just the present view. |
 | Guesses | Once a shopper has opened a car, drivers know it for the rest of the round, and the odds on a walking shopper give that car no chance. | The odds on the other cars, that a shopper's own car is never ruled out, the hint's use of the odds, and the computer drivers' choice of moves. |
-| Waiting | Your car is never played past news of a shopper, a space or a cone until you've been asked for a move. No other news ends a wait, and nor does any that you've already been told. On each turn of a wait your move is `0`, under the same rules of the road, and no wait carries into the next round. | That typing `wait` starts one, and that nothing is printed on the turns between. |
-| News | All that a round reports is put into words before you're next asked for a move, or at the round's end, in order and as often as it happens, and no other news is. | That the round reports the right things, that the words are right, and that they're then printed. |
-| Scores | Parking sooner scores more, parking nearer the door scores more, and any parking beats none. The standings and the verdict are given each driver's points from all the rounds so far, less exactly 10 for each cone that they set. | The figures 200, 3 and 4, the ranking, and who is said to win. |
+| Waiting | After news of a shopper, a space or a cone, you're asked for a move before your car takes another turn. No other news ends a wait, and nor does any that you've already been told. On each turn of a wait your move is `0`, so you're still honked onward. No wait carries into the next round. | That a wait starts just when you type `wait`, and that the turns between aren't shown. |
+| News | All the news that a round reports is put into words before you're next asked for a move, or at the round's end. It comes in order and as often as it happens, with nothing added. | That the round reports the right things, and that the words are right. |
+| Scores | In the same space, parking sooner scores more. On the same turn, parking nearer the door scores more. Any parking beats none. A driver's total is their points from all the rounds so far, less exactly 10 for each cone that they set. | The figures 200, 3 and 4, the ranking, and who is said to win. |
 
-Reading commands and drawing the map are only tested too. The limits in package.stet let only `round` look at a shopper, and only `main` deal a round, play it or print. So the map, the words and the computer drivers know just what they're handed.
+The limits in package.stet let only `round` look at a shopper, and only `main` deal a round, play it or print. So the map, the words and the computer drivers know just what they're handed.
 
 Five slow models check much of the rest in drawn games. A referee with its own plan of the lot checks each move, each cone and their news (src/referee.tests), and a spectator checks each guess (src/spectator.tests). A script that's made from views and news alone checks every line of a game (src/main.tests). A search of every move checks the points that a computer driver wins when it's alone in the lot, with or without closed aisles (src/computer.tests). Another checks that a driver, alone or not, passes up a space only if some moves could win more at another. Otherwise its choices among rivals are estimates, and only a few positions, the last turn and its overall score without cones are tested. The scripts in test/ check that all three drivers use their cones over 600 rounds, and that `--no-cones` prints 2,000 rounds just as the game did before cones, but for the rules' line on `wait`.
 
