@@ -143,6 +143,36 @@ test "a hint holds out for a better space that's sure to open" with scenarios {
   })
 }
 
+// The same, for a player who types these moves, then closes an aisle, and then goes on.
+fn round_with_a_cone(seed: Int, before: Str, space: Str, after: Str) -> Text {
+  lines = [before.replace(" ", "\n"), "cone {space}", after.replace(" ", "\n")]
+  transcript("--seed {seed} --rounds 1", lines.join("\n"))
+}
+
+test "a hint doesn't stop where a cone could shut it out of a last space that it has won"
+    with scenarios {
+  with_game(() => {
+    printed = round_with_a_cone(
+      8000,
+      "2 3w 3 0 0 1s 1 1 0 0 1e 0 0 1 2 3",
+      "E1",
+      "3 3 2 2 2 3 hint 3e hint 1",
+    )
+    (_, some(ending)) = printed.cut_text("turn 23 of 40") else panic("the round ended early")
+    expect ending.lines().filter_map(line => line.strip_prefix("The computer would play "))
+      == ["3e.", "1."]
+    expect ending.contains("You park in E2, 3 steps from the door, on turn 24: 116 points!")
+  })
+}
+
+test "Rex doesn't stop where a cone could shut him out of a last space that he has won"
+    with scenarios {
+  with_game(() => {
+    expect round_with_a_cone(961, "2 2w 2 2 0 0 1 2 3 3 3 3 3s 3 0 0 1 2 3 3", "E1", "0")
+      .contains("Rex parks in F3, 6 steps from the door, on turn 21: 113 points!")
+  })
+}
+
 test "news that happens three times is told three times" with scenarios {
   with_game(() => {
     printed = plain_round(1109, "0 ".repeat(40))
