@@ -1,5 +1,6 @@
 import random
 import ./grid { Aisle, Cell, Heading }
+import ./referee { Referee }
 import ./round { Round }
 import ./shoppers { Sighting, Stage }
 import ./spectator
@@ -447,6 +448,80 @@ test "a driver who can park chooses the same, however spiteful" (seed: Int, driv
     if view.lot.options(view.lot.cars[0]).any(option => option.trip.ending is :parked(_)) {
       expect choose(view, driver) == best_move(view, driver, spite: 0.0)
     }
+  }
+}
+
+// Backs the car out of a space, and gives it this many turns to drive toward the exit.
+fn View.send_off(edit self, space: Space, turns: Size) {
+  @lot.start_engine(space)
+  expect @lot.back_out(space)
+  for _ in 0..turns {
+    trip = @lot.drive(@lot.cars.size - 1, Move { speed: 2, turn: :south })
+    if trip.ending == :left_the_lot { return }
+  }
+}
+
+// Puts a car at most this many cells before a space, at any speed.
+fn View.add_near(edit self, driver: Driver, space: Space, cells: Int, edit dice: random.Rng) {
+  loop {
+    var placed = copy self
+    placed.add_at_random(driver, edit dice)
+    if routes.distance(placed.lot.cars[@lot.cars.size], grid.mouth(space)) <= cells {
+      self = placed
+      return
+    }
+  }
+}
+
+// One rival has parked, and the driver and the other are racing for the last space, in either
+// order. The car that left it may still be about, and so may cones, standing or in hand.
+fn race_for_the_last(driver: Driver, edit dice: random.Rng) -> View {
+  [won, last] = dice.sample(grid.spaces, 2) else panic("there are two")
+  [winner, rival] = dice.sample(Driver.all.filter(it => it != driver), 2) else panic("two rivals")
+  var view = race_for([won], [], turn: 25 + dice.below(16))
+  view.add_near(winner, won, 1, edit dice)
+  expect view.lot.drive(0, Move { speed: 1, turn: grid.mouth(won).arrows()[0] }).ending
+    == :parked(won)
+
+  view.send_off(last, dice.below(12))
+  for it in dice.sample([driver, rival], 2) {
+    view.add_near(it, last, if it == driver { 9 } else { 20 }, edit dice)
+  }
+
+  view.close_at_random(dice.below(2), edit dice)
+  View { ..view, has_cones: dice.below(4) > 0, cones_used_by: dice.sample(Driver.all, 1) }
+}
+
+// Checks a driver's choice against every answer by its rival, if it's sure of the last space.
+fn expect_sure_space_kept(view: View, driver: Driver, action: Action) {
+  referee = Referee.taking_over(view, driver)
+  turns = List.filled_by(3, i => view.turn + i)
+  soonest = turns.first_where(turn => referee.is_sure(driver, turn)) else return
+  expect action is :drive(_)
+  expect referee.after(action).is_sure(driver, soonest)
+}
+
+test "from anywhere, nobody loses or puts off a last space that they're sure of" (
+  seed: Int,
+  driver: Driver,
+) {
+  var dice = random.new(seed)
+  for _ in 0..10 {
+    view = race_for_the_last(driver, edit dice)
+    expect_sure_space_kept(view, driver, decide(view, driver))
+  }
+}
+
+test "in a round, nobody loses or puts off a last space that they're sure of" (seed: Int) {
+  var rng = random.new(seed), game = Round.deal(edit rng, rng.below(3))
+  while game.next_driver() is some(driver) {
+    view = game.view()
+    action = decide(view, driver)
+    if game.parkings.size == 1 and view.lot.stalls.has(:free) {
+      expect_sure_space_kept(view, driver, action)
+    }
+
+    _ = game.play(action)
   }
 }
 

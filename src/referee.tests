@@ -1,7 +1,7 @@
 // A slow model of a round, for tests. It's written from README.md and NOTES.md, and has its own
 // plan of the lot and its own numbers. It shares the game's types, but mustn't call its rules.
 import ./grid { Aisle, Cell, Heading, Space }
-import ./round { Action, Event, Parking }
+import ./round { Action, Event, Parking, View }
 import ./shoppers { Shopper, Stage }
 import ./traffic { Car, Cone, Driver, Move, Stall }
 
@@ -98,6 +98,21 @@ pub fn Referee.new(shoppers: [Shopper], number: Size) -> Referee {
       starting_car(order[1], Cell { x: 6, y: 5 }, :south),
       starting_car(order[2], Cell { x: 0, y: 9 }, :north),
     ],
+  }
+}
+
+// Takes over a round at this driver's move. It leaves out the shoppers who are on foot, and lists
+// only the parkings from here on.
+pub fn Referee.taking_over(view: View, driver: Driver) -> Referee {
+  order = view.lot.cars.filter_map(car => car.driver)
+  Referee {
+    errands: [],
+    cars: view.lot.cars,
+    stalls: view.lot.stalls,
+    turn: view.turn,
+    moved: copy order[..order.find(driver) else panic("the driver has parked")],
+    cones: view.lot.cones,
+    payers: Driver.all.filter(it => not view.has_cones or view.cones_used_by.has(it)),
   }
 }
 
@@ -228,4 +243,38 @@ fn Referee.run_errands(edit self) -> List<Event> {
   }
 
   news
+}
+
+pub fn Referee.after(self, action: Action) -> Referee {
+  var next = copy self
+  _ = next.play(action)
+  next
+}
+
+// Every position that the next driver's move could lead to. South and east or west take each road
+// of every fork.
+fn Referee.after_each_move(self) -> List<Referee> {
+  var positions = List<Referee>()
+  for speed in 0..=3 {
+    for turn in [Heading.south, :east, :west] {
+      positions.push_unique(@after(:drive(Move { speed, turn })))
+    }
+  }
+
+  positions
+}
+
+// Whether the driver can be the next to park, by this turn and with no cone, whatever the others
+// do.
+pub fn Referee.is_sure(self, driver: Driver, deadline: Int) -> Bool {
+  if @parkings.first() is some(parking) { return parking.driver == driver }
+  mover = @next_driver() else return false
+  if @turn > deadline { return false }
+  if mover == driver {
+    return @after_each_move().any(it => it.is_sure(driver, deadline))
+  }
+
+  closable = Aisle.all.filter(aisle => @allows_cone(mover, aisle))
+  @after_each_move().all(it => it.is_sure(driver, deadline))
+    and closable.all(aisle => @after(:close(aisle)).is_sure(driver, deadline))
 }
