@@ -20,10 +20,12 @@
 14. A cone never traps a car or lets it sit and wait, and is gone after five turns at most.
 15. No driver sets more than one cone a round, and each cone costs its owner exactly 10 points.
 16. A wait never takes me past news of a shopper, a space or a cone without asking for my move.
+17. No computer driver or hint loses or puts off a last space that it's sure of.
 
 ## Other rules
 - Nobody may turn a space down. To hold out for a better one, take another route.
 - Spite never puts off parking. A computer driver, or the hint, that can park on this move takes the best space at hand, unless it expects more points of its own by holding out. That counts its chance of still getting the space at hand afterward. Equal points aren't a reason to wait, and nor is a space that it could only reach by passing a free one. Where it can't park on this move, spite counts as usual.
+- A driver that's sure of the last space chooses as usual, spite included, among the moves that keep it sure of the soonest turn.
 - A driver may queue at a fork behind a car on the road that they chose, with no honk, even if the other road is clear. That's how one stays first in line. A closed aisle can't be chosen, so a car inside one is nobody's reason to stand at its fork.
 - A round ends after turn 40 even if a shopper has yet to leave. So the line under the drivers says how many "mean to drive off", and never that they will.
 - The drivers move one after another, and then the shoppers and their cars do. The order and the starting places rotate each round, so they even out over three. Every car starts at speed 1.
@@ -48,8 +50,8 @@
 - A refused cone costs nothing. The reason is the first that fits: the line doesn't name exactly one space, the driver's cone is used, the aisle doesn't begin at a fork, or it's already closed.
 - `cone` is a word of its own, and a space is spelled as the game prints it. So `coneD8` isn't a command, and `cone D08` names no space.
 - The points announced for parking, and "left circling, with no points", leave out the cost of a cone. It shows under "Scores:", where a total may be below zero.
-- A computer driver sets a cone just before its move, if it expects to gain more than the 10 points, spite included. It does so only while a car is being loaded or has its reversing lights on, or a space is free, and never when it could park on that move. The hint does the same, and names the aisle by its first space, as in `cone C6`.
-- `--no-cones` plays the game as it was before cones, line for line, but for `wait` and its line in the rules. There `cone D8` isn't a command. A seed deals the same shoppers either way.
+- A computer driver sets a cone just before its move, if it expects to gain more than the 10 points, spite included. It does so only while a car is being loaded or has its reversing lights on, or a space is free, and never when it could park on that move or is sure of the last space. The hint does the same, and names the aisle by its first space, as in `cone C6`.
+- `--no-cones` plays the same game with no cones, and no line about them. There `cone D8` isn't a command. A seed deals the same shoppers either way.
 
 ### Waiting
 - `wait` plays `0` on this turn and on each one after it, with no screen and no question, until there's fresh news. That's any news but a honk or a driver being stuck, and it's fresh if it wasn't on the screen where `wait` was typed, even if it reads the same.

@@ -44,6 +44,8 @@ Here Amy is loading the car in B9, and may or may not leave in it. Joy is still 
 
 The computer drivers see just what you see. They update their odds on each car with every footstep, rule out the cars that other shoppers have opened this round, and weigh their own chances against yours. Rex cares more about spoiling yours than Zoe does. But spite never puts off parking: one who can park does so, unless they expect to score more at another space. They wait out a closed aisle or go around it, and set a cone of their own when they expect it to gain more than it costs. The hint does the same.
 
+Once one driver has parked and the other space is free, a driver is *sure* of it if they can park there within three turns, counting this one, with no new cone of their own, whatever the other driver does, cone included. A computer driver, or the hint, that is sure of it sets no cone, and parks by the soonest turn that it's sure of. Otherwise, the computer doesn't reckon with cones that rivals still hold, so a cone can still shut it out.
+
 ## What's proved, and what's tested
 Each proof covers every deal, move and position. None says that the program doesn't crash. The proofs also stop short of the terminal: reading what you type, drawing the map, and printing the questions and the news are only tested.
 
@@ -62,9 +64,9 @@ Each proof covers every deal, move and position. None says that the program does
 
 The limits in package.stet let only `round` look at a shopper, and only `main` deal a round, play it or print. So the map, the words and the computer drivers know just what they're handed.
 
-Five slow models check much of the rest in drawn games. A referee with its own plan of the lot checks each move, each cone and their news (src/referee.tests), and a spectator checks each guess (src/spectator.tests). A script that's made from views and news alone checks every line of a game (src/main.tests). A search of every move checks the points that a computer driver wins when it's alone in the lot, with or without closed aisles (src/computer.tests). Another checks that a driver, alone or not, passes up a space only if some moves could win more at another. Otherwise its choices among rivals are estimates, and only a few positions, the last turn and its overall score without cones are tested. The scripts in test/ check that all three drivers use their cones over 600 rounds, and that `--no-cones` prints 2,000 rounds just as the game did before cones, but for the rules' line on `wait`.
+Five slow models check much of the rest in drawn games. A referee with its own plan of the lot checks each move, each cone and their news (src/referee.tests), and a spectator checks each guess (src/spectator.tests). A script that's made from views and news alone checks every line of a game (src/main.tests). A search of every move checks the points that a computer driver wins when it's alone in the lot, with or without closed aisles (src/computer.tests). Another checks that a driver, alone or not, passes up a space only if some moves could win more at another. The referee also tries every move and cone against a driver who is sure of the last space. Otherwise its choices among rivals are estimates, and only a few positions, the last turn and its overall score without cones are tested. The scripts in test/ check that all three drivers use their cones over 600 rounds, and that 2,000 rounds with `--no-cones` match a checksum, so that nothing changes by accident.
 
 These are checked as the game runs: a shopper leaves from a space that's still occupied, a driver who has parked doesn't move, and a guess leaves some car possible.
 
 ## The code
-In src/, `grid` is the ground plan, `traffic` the rules of the road, `shoppers` the secrets, and `round` and `score` the contest. `secrecy` proves that a round keeps the secrets. `guess`, `routes` and `computer` make the computer drivers. `command`, `screen`, `words` and `main` talk to the player.
+In src/, `grid` is the ground plan, `traffic` the rules of the road, `shoppers` the secrets, and `round` and `score` the contest. `secrecy` proves that a round keeps the secrets. `guess`, `routes`, `lookahead` and `computer` make the computer drivers. `command`, `screen`, `words` and `main` talk to the player.

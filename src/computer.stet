@@ -1,9 +1,10 @@
 // The computer drivers. One tries each of its moves, estimates the points that every driver could
 // then expect, and picks the move that's best for itself and worst for the others. One that could
-// park on this move thinks only of itself. It weighs a cone the same way, by the best move after
-// it.
+// park on this move thinks only of itself, and one that's sure of the last space tries only the
+// moves that keep it so. It weighs a cone the same way, by the best move after it.
 import ./grid { Aisle, Space }
 import ./guess
+import ./lookahead
 import ./round { Action, View }
 import ./routes { Closure, Routes }
 import ./score
@@ -217,7 +218,7 @@ fn points_won(trip: traffic.Trip, turn: score.Turn) -> Int {
 
 fn best_move(view: View, driver: Driver, spite: F64) -> Move {
   index = view.lot.find(driver) else panic("a driver who has parked doesn't move")
-  options = view.lot.options(view.lot.cars[index])
+  options = lookahead.sure_options(view, driver) else view.lot.options(view.lot.cars[index])
   at_hand = options.map(option => points_won(option.trip, view.turn)).max() else 0
   from_shoppers = shopper_leads(view)
   best = options.find_max_by(option => {
@@ -265,6 +266,7 @@ fn aisle_worth_closing(view: View, driver: Driver) -> Aisle? {
   index = view.lot.find(driver) else panic("a driver who has parked doesn't move")
   options = view.lot.options(view.lot.cars[index])
   if options.any(option => option.trip.ending is :parked(_)) { return none }
+  if lookahead.sure_options(view, driver) is not none { return none }
 
   leads = certain_leads(view.lot) + shopper_leads(view)
   var best: Aisle? = none

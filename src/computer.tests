@@ -492,11 +492,18 @@ fn race_for_the_last(driver: Driver, edit dice: random.Rng) -> View {
   View { ..view, has_cones: dice.below(4) > 0, cones_used_by: dice.sample(Driver.all, 1) }
 }
 
+fn soonest_sure_turn(referee: Referee, driver: Driver) -> Int? {
+  for turn in referee.turn..referee.turn + 3 {
+    if referee.is_sure(driver, turn) { return turn }
+  }
+
+  none
+}
+
 // Checks a driver's choice against every answer by its rival, if it's sure of the last space.
 fn expect_sure_space_kept(view: View, driver: Driver, action: Action) {
   referee = Referee.taking_over(view, driver)
-  turns = List.filled_by(3, i => view.turn + i)
-  soonest = turns.first_where(turn => referee.is_sure(driver, turn)) else return
+  soonest = soonest_sure_turn(referee, driver) else return
   expect action is :drive(_)
   expect referee.after(action).is_sure(driver, soonest)
 }
@@ -523,6 +530,18 @@ test "in a round, nobody loses or puts off a last space that they're sure of" (s
 
     _ = game.play(action)
   }
+}
+
+test "a driver's choice is narrowed just when they're sure of the last space, and only to keep it" (
+  seed: Int,
+  driver: Driver,
+) {
+  var dice = random.new(seed), view = race_for_the_last(driver, edit dice)
+  referee = Referee.taking_over(view, driver)
+  options = view.lot.options(view.lot.cars[view.lot.find(driver) else panic("it has parked")])
+  expect lookahead.sure_options(view, driver) == soonest_sure_turn(referee, driver).map(turn => {
+    options.filter(option => referee.after(:drive(option.move)).is_sure(driver, turn))
+  })
 }
 
 // C2 is free. The rival is at the fork before it, and the driver is a little further away.

@@ -1,0 +1,90 @@
+// Plays a round onward by the real rules, for the questions that an estimate can't settle.
+import ./grid { Aisle }
+import ./round { View }
+import ./score { Turn }
+import ./traffic { Cone, Driver, Lot, Move, Option }
+
+// How many turns ahead a driver can be sure of the last space, counting this one.
+const sure_turns = 3
+
+// A round as a driver imagines it.
+pub data Position {
+  lot: Lot,
+  turn: Turn,
+  // Those who have yet to move this turn. It's empty once the last turn is over.
+  waiting: List<Driver>,
+}
+
+// The drivers who are still looking, in the order that they move.
+fn drivers(lot: Lot) -> List<Driver> { lot.cars.filter_map(car => car.driver) }
+
+// The position at this driver's move.
+pub fn Position.new(view: View, driver: Driver) -> Position {
+  order = drivers(view.lot)
+  seat = order.find(driver) else panic("a driver who has parked doesn't move")
+  Position { lot: view.lot, turn: view.turn, waiting: copy order[seat..] }
+}
+
+fn Position.next_car(self) -> Int {
+  @lot.find(@waiting[0]) else panic("a driver who has parked doesn't move")
+}
+
+fn Position.options(self) -> List<Option> { @lot.options(@lot.cars[@next_car()]) }
+
+fn Position.after(self, move: Move) -> Position {
+  var next = copy self
+  _ = next.lot.drive(@next_car(), move)
+  _ = next.waiting.remove(0)
+  if next.waiting.is_empty() { next.finish_turn() }
+  next
+}
+
+fn Position.finish_turn(edit self) {
+  if @turn == score.last_turn { return }
+
+  var news = List<round.Event>()
+  @lot.lift_cones(@turn)
+  round.move_departing_cars(edit @lot, edit news)
+  @turn += 1
+  @waiting = drivers(@lot)
+}
+
+// A driver's bid to take the last space by the deadline, against the one rival who is left.
+data Bid { driver: Driver, deadline: Int, rival_has_cone: Bool }
+
+fn Bid.is_sure_with(self, option: Option, now: Position) -> Bool {
+  if option.trip.ending is :parked(_) { return now.waiting[0] == @driver }
+  @is_sure(now.after(option.move))
+}
+
+fn Bid.is_sure(self, now: Position) -> Bool {
+  if now.waiting.is_empty() or now.turn > @deadline { return false }
+  if now.waiting[0] == @driver { return now.options().any(it => @is_sure_with(it, now)) }
+
+  now.options().all(it => @is_sure_with(it, now)) and Aisle.all.all(aisle => {
+    if not @rival_has_cone or now.lot.cones.any(cone => cone.aisle == aisle) { return true }
+
+    var closed = copy now
+    closed.lot.set_cone(Cone.new(now.waiting[0], aisle, now.turn))
+    Bid { ..self, rival_has_cone: false }.is_sure(closed)
+  })
+}
+
+// The options that win the last space by the soonest turn that the driver can be sure of, whatever
+// the rival does. Returns none unless one driver has parked, and this one is sure of the other
+// space.
+pub fn sure_options(view: View, driver: Driver) -> List<Option>? {
+  if not view.lot.stalls.any(stall => stall is :taken(_)) or not view.lot.stalls.has(:free) {
+    return none
+  }
+
+  now = Position.new(view, driver)
+  rival_has_cone = drivers(view.lot).any(it => it != driver and view.has_cone_in_hand(it))
+  for deadline in view.turn..view.turn + sure_turns {
+    bid = Bid { driver, deadline, rival_has_cone }
+    options = now.options().filter(option => bid.is_sure_with(option, now))
+    if not options.is_empty() { return options }
+  }
+
+  none
+}
