@@ -173,6 +173,27 @@ test "Rex doesn't stop where a cone could shut him out of a last space that he h
   })
 }
 
+test "a hint doesn't go around for a space beyond a free one that the player is closest to"
+    with scenarios {
+  (seed, before, after, parking) = each(
+    (69162, "2 2w 3 1 0 0 1s 1 0 1 2 0", "1 2 3 2 2 2 0 1 2 3 2 2 hint 2s 3w 1", "27: 99 points!"),
+    (29583, "2 2w 2 0 0 1 1 0 0 1s 2 0 0", "1 2 3 3 3 3 3 3 3 hint 2s 2w", "24: 108 points!"),
+  )
+  with_game(() => {
+    printed = round_with_a_cone(seed, before, "C1", after)
+    expect printed.contains("The computer would play 2s.")
+    expect printed.lines().any(line => line.starts_with("* You park") and line.ends_with(parking))
+  })
+}
+
+test "Rex doesn't go around for a space beyond a free one that he's closest to" with scenarios {
+  with_game(() => {
+    printed = round_with_a_cone(49177, "2 2w 2 2 0 0 1s 1 1 0 0 1e 2 1", "C1", "0 1 2 3 3 3 3 3")
+    (_, some(turn)) = printed.cut_text("turn 23 of 40") else panic("the round ended early")
+    expect turn.contains("Rex: south at ")
+  })
+}
+
 test "news that happens three times is told three times" with scenarios {
   with_game(() => {
     printed = plain_round(1109, "0 ".repeat(40))
