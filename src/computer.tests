@@ -544,6 +544,78 @@ test "a driver's choice is narrowed just when they're sure of the last space, an
   })
 }
 
+// A free space that no rival is closer to than the driver, and a better one that lies beyond it.
+data Temptation { view: View, near: Space, beyond: Space }
+
+fn first_in_line(driver: Driver, edit dice: random.Rng) -> Temptation {
+  loop {
+    [near, beyond] = dice.sample(grid.spaces, 2) else panic("there are two")
+    if grid.steps_from_door(beyond) >= grid.steps_from_door(near) { continue }
+
+    var view = race_for([near], [], turn: 5 + dice.below(25))
+    view.add_near(driver, near, 12, edit dice)
+    mine = view.lot.cars[0]
+    if Routes.from(mine, [], [grid.mouth(near)]).to(grid.mouth(beyond)) is not none { continue }
+
+    for rival in Driver.all.filter(it => it != driver) { view.add_near(rival, near, 20, edit dice) }
+    distances = view.lot.cars.map(it => routes.distance(it, grid.mouth(near)))
+    if distances.min() == distances[0] and view.lot.car_at(grid.mouth(beyond)) is none {
+      return Temptation { view, near, beyond }
+    }
+  }
+}
+
+// Makes the space free, or gives it reversing lights or a shopper who is loading it.
+fn View.open_at_random(edit self, space: Space, edit dice: random.Rng) {
+  match dice.below(3) {
+    0 => @send_off(space, dice.below(20))
+    1 => @lot.start_engine(space)
+    else => @shoppers.push(Sighting { name: "Amy", stage: :loading(space, 1 + dice.below(2)) })
+  }
+}
+
+test "nobody turns away from a free space that they're closest to, if the other lies beyond it" (
+  seed: Int,
+  driver: Driver,
+) {
+  var dice = random.new(seed)
+  for _ in 0..50 {
+    Temptation { view: start, near, beyond } = first_in_line(driver, edit dice)
+    var view = start
+    view.open_at_random(beyond, edit dice)
+    mine = view.lot.cars[0]
+    trip = view.lot.preview(mine, choose(view, driver))
+    expect trip.ending is :parked(_)
+      or routes.distance(trip.car, grid.mouth(near)) <= routes.distance(mine, grid.mouth(near))
+  }
+}
+
+test "but for spite, a space beyond a free one doesn't sway the driver who is closest to that" (
+  seed: Int,
+  driver: Driver,
+) {
+  var dice = random.new(seed)
+  for _ in 0..50 {
+    Temptation { view: start, near, beyond } = first_in_line(driver, edit dice)
+    var view = start
+
+    // The space's aisle may be closed, if that leaves no rival closer.
+    if grid.aisle_of(near) is some(aisle) and dice.below(2) == 0 {
+      turns = 1 + dice.below(5)
+      closed = view.lot.cars.map(it => Routes.from(it, [], [], [Closure { aisle, turns }]))
+      drives = closed.filter_map(it => it.to(grid.mouth(near)))
+      is_first = drives.all(it => it.cells >= drives[0].cells and it.length() >= drives[0].length())
+      if is_first {
+        view.lot.set_cone(Cone { driver, aisle, last_turn: view.turn + turns - 1 })
+      }
+    }
+
+    untempted = best_move(view, driver, spite: 0.0)
+    view.lot.start_engine(beyond)
+    expect best_move(view, driver, spite: 0.0) == untempted
+  }
+}
+
 // C2 is free. The rival is at the fork before it, and the driver is a little further away.
 fn second_in_the_race(driver: Driver, rival: Driver) -> View {
   view = race_for([21], [car(driver, 12, 4, :west), car(rival, 6, 4, :south)], turn: 12)
