@@ -1,6 +1,7 @@
 # Notes
 
 ## Open questions
+- Who is closer to a free space while a cone makes the leader wait? The ticket on rule 10 doesn't say. For now a rival who is behind, but could get there sooner with a run-up, counts as closer. So a driver who is first in line at a cone may still go around for a space beyond the free one. The ticket's case 3 rests on that: with `--seed 69162`, Rex does it on turn 21, which is what leaves me closest to C3 on turn 25. If only cells counted, he'd wait and take C3, and some choice at a cone would change in about one round in a hundred.
 - Should `wait` be let off the honk? Its ticket says that it keeps my car where it is, turn after turn, but rule 6 and SPEC.md allow only a brief stop. The ticket doesn't name that rule, so the rule stands: after two turns at rest, a waiting car is honked one cell onward, and then goes on waiting. So a long wait creeps a cell every third turn. The other choices are to end the wait when the car must move on, which limits most waits to two turns, or to drop rule 6 for the player, who could then block an aisle for many turns.
 
 ## Rules that must always hold
@@ -24,6 +25,7 @@
 
 ## Other rules
 - Nobody may turn a space down. To hold out for a better one, take another route.
+- For rule 10, a computer driver or the hint counts on a rival taking a free space first only if that rival is already closer to it, before the driver's own cone or move. A rival is closer if its quickest way there has fewer cells, or takes less time once waits at cones are counted. A tie isn't closer.
 - Spite never puts off parking. A computer driver, or the hint, that can park on this move takes the best space at hand, unless it expects more points of its own by holding out. That counts its chance of still getting the space at hand afterward. Equal points aren't a reason to wait, and nor is a space that it could only reach by passing a free one. Where it can't park on this move, spite counts as usual.
 - A driver that's sure of the last space chooses as usual, spite included, among the moves that keep it sure of the soonest turn.
 - A driver may queue at a fork behind a car on the road that they chose, with no honk, even if the other road is clear. That's how one stays first in line. A closed aisle can't be chosen, so a car inside one is nobody's reason to stand at its fork.

@@ -4,12 +4,12 @@
 // moves that keep it so. It weighs a cone the same way, by the best move after it.
 import ./grid { Aisle, Space }
 import ./guess
-import ./lookahead
+import ./lookahead { Position }
 import ./round { Action, View }
-import ./routes { Closure, Routes }
+import ./routes { Closure, Route, Routes }
 import ./score
 import ./shoppers
-import ./traffic { Car, Cone, Driver, Lot, Move, Road, Speed }
+import ./traffic { Car, Driver, Lot, Move, Road, Speed }
 
 // How much a driver cares about costing the others a point, compared with winning one.
 pub table spite(driver: Driver) -> F64 {
@@ -80,17 +80,47 @@ fn cells_flat_out(speed: Speed, turns: Size) -> Int {
   cells
 }
 
-fn racers(lot: Lot, turn: score.Turn) -> List<Racer> {
-  cars = lot.cars.filter(car => car.driver is not none)
-  closures = lot.cones.filter(cone => cone.last_turn > turn).map(cone => Closure {
+// The closed aisles, for a car that has had its move on this turn.
+fn closures_after(lot: Lot, turn: Int) -> List<Closure> {
+  lot.cones.filter(cone => cone.last_turn > turn).map(cone => Closure {
     aisle: cone.aisle,
     turns: cone.last_turn - turn,
     opens_for_last_turn: turns_after(cone.last_turn) == 1,
   })
+}
 
-  stops = forced_stops(lot, cars, closures)
+fn free_mouths(lot: Lot) -> List<Road> {
+  grid.spaces.filter(space => lot.stalls[space] == :free).map(space => Road(grid.mouth(space)))
+}
+
+fn route_from(now: Position, driver: Driver, to: Road) -> Route {
+  car = now.lot.cars[now.lot.find(driver) else panic("a driver who has parked has no route")]
+  last_moved = if now.waiting.has(driver) { now.turn - 1 } else { now.turn }
+  routes.quickest(car, to, closures_after(now.lot, last_moved))
+}
+
+// The driver who is choosing, and the free spaces that they can't get past, whatever they choose.
+data Chooser { driver: Driver, stops: List<Road> }
+
+// Those are the ones that no rival is closer to before the move, in cells or counting the waits at
+// cones. If that were judged only afterward, a driver could turn away just to leave a rival closer.
+fn Chooser.new(now: Position, driver: Driver) -> Chooser {
+  stops = free_mouths(now.lot).filter(mouth => {
+    mine = route_from(now, driver, mouth)
+    theirs = now.lot.drivers().filter(it => it != driver).map(it => route_from(now, it, mouth))
+    not theirs.any(route => route.cells < mine.cells or route.length() < mine.length())
+  })
+
+  Chooser { driver, stops }
+}
+
+fn racers(lot: Lot, turn: score.Turn, chooser: Chooser) -> List<Racer> {
+  cars = lot.cars.filter(car => car.driver is not none)
+  closures = closures_after(lot, turn)
+  var stops = forced_stops(lot, cars, closures)
   List.filled_by(cars.size, i => {
     car = cars[i]
+    if car.driver == chooser.driver { stops[i].extend(chooser.stops) }
     rivals = cars.filter(other => other != car)
     Racer {
       car,
@@ -105,9 +135,7 @@ fn racers(lot: Lot, turn: score.Turn) -> List<Racer> {
 // and can be expected to take it first. Returns those ends for each car.
 fn forced_stops(lot: Lot, cars: [Car], closures: [Closure]) -> List<List<Road>> {
   var stops = List.filled(cars.size, List<Road>())
-  for space in grid.spaces {
-    if lot.stalls[space] != :free { continue }
-    mouth = grid.mouth(space)
+  for mouth in free_mouths(lot) {
     distances = cars.map(car => routes.distance(car, mouth, closures))
     for i, distance in distances {
       if distance == distances.min() { stops[i].push(mouth) }
@@ -170,13 +198,13 @@ fn expected_points(hopes: [Hope]) -> F64 {
 }
 
 // What the driver can expect from here on, less a share of what the others can.
-fn outlook(lot: Lot, leads: [Lead], turn: score.Turn, driver: Driver, spite: F64) -> F64 {
-  field = racers(lot, turn)
+fn outlook(lot: Lot, leads: [Lead], turn: score.Turn, chooser: Chooser, spite: F64) -> F64 {
+  field = racers(lot, turn, chooser)
   hopes_by_lead = leads.map(lead => hopes(field, lead, turn))
   var total = 0.0
   for i, racer in field {
     points = expected_points(hopes_by_lead.map(shares => shares[i]))
-    total += if racer.car.driver == driver { points } else { -spite * points / 2.0 }
+    total += if racer.car.driver == chooser.driver { points } else { -spite * points / 2.0 }
   }
 
   total
@@ -221,6 +249,7 @@ fn best_move(view: View, driver: Driver, spite: F64) -> Move {
   options = lookahead.sure_options(view, driver) else view.lot.options(view.lot.cars[index])
   at_hand = options.map(option => points_won(option.trip, view.turn)).max() else 0
   from_shoppers = shopper_leads(view)
+  chooser = Chooser.new(Position.new(view, driver), driver)
   best = options.find_max_by(option => {
     var lot = copy view.lot
     won = points_won(lot.drive(index, option.move), view.turn)
@@ -228,10 +257,10 @@ fn best_move(view: View, driver: Driver, spite: F64) -> Move {
 
     var leads = certain_leads(lot)
     leads.extend(from_shoppers)
-    if at_hand == 0 { return outlook(lot, leads, view.turn, driver, spite) }
+    if at_hand == 0 { return outlook(lot, leads, view.turn, chooser, spite) }
 
     // Spite never puts off parking. Only a better space for this driver does.
-    expected = outlook(lot, leads, view.turn, driver, spite: 0.0)
+    expected = outlook(lot, leads, view.turn, chooser, spite: 0.0)
     is_worth_the_wait = expected > F64(at_hand)
       and leads.any(lead => lead.any(it => could_beat(at_hand, it, lot, view.turn, driver)))
     if is_worth_the_wait { expected } else { 0.0 }
@@ -249,11 +278,11 @@ fn has_space_in_sight(view: View) -> Bool {
 }
 
 // The outlook after the best move, for a driver who can't park on it.
-fn best_outlook(lot: Lot, index: Int, leads: [Lead], turn: score.Turn, driver: Driver) -> F64 {
+fn best_outlook(lot: Lot, index: Int, leads: [Lead], turn: score.Turn, chooser: Chooser) -> F64 {
   outlooks = lot.options(lot.cars[index]).map(option => {
     var after = copy lot
     _ = after.drive(index, option.move)
-    outlook(after, leads, turn, driver, spite(driver))
+    outlook(after, leads, turn, chooser, spite(chooser.driver))
   })
 
   outlooks.max_by(it => it) else panic("a car always has an option")
@@ -269,14 +298,17 @@ fn aisle_worth_closing(view: View, driver: Driver) -> Aisle? {
   if lookahead.sure_options(view, driver) is not none { return none }
 
   leads = certain_leads(view.lot) + shopper_leads(view)
+  now = Position.new(view, driver)
+  chooser = Chooser.new(now, driver)
   var best: Aisle? = none
-  var to_beat = best_outlook(view.lot, index, leads, view.turn, driver) + F64(score.cost_of_a_cone)
+  var to_beat = best_outlook(view.lot, index, leads, view.turn, chooser) + F64(score.cost_of_a_cone)
   for aisle in Aisle.all {
     if not view.may_close(driver, aisle) { continue }
 
-    var lot = copy view.lot
-    lot.set_cone(Cone.new(driver, aisle, view.turn))
-    expected = best_outlook(lot, index, leads, view.turn, driver)
+    // A rival has to be closer both before the cone and after it, to be counted on.
+    closed = now.with_cone(aisle)
+    stops = chooser.stops + Chooser.new(closed, driver).stops
+    expected = best_outlook(closed.lot, index, leads, view.turn, Chooser { driver, stops })
     if expected > to_beat {
       best = aisle
       to_beat = expected

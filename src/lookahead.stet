@@ -15,12 +15,9 @@ pub data Position {
   waiting: List<Driver>,
 }
 
-// The drivers who are still looking, in the order that they move.
-fn drivers(lot: Lot) -> List<Driver> { lot.cars.filter_map(car => car.driver) }
-
 // The position at this driver's move.
 pub fn Position.new(view: View, driver: Driver) -> Position {
-  order = drivers(view.lot)
+  order = view.lot.drivers()
   seat = order.find(driver) else panic("a driver who has parked doesn't move")
   Position { lot: view.lot, turn: view.turn, waiting: copy order[seat..] }
 }
@@ -39,6 +36,13 @@ fn Position.after(self, move: Move) -> Position {
   next
 }
 
+// The position once the next driver has closed this aisle, and still has their move to make.
+pub fn Position.with_cone(self, aisle: Aisle) -> Position {
+  var next = copy self
+  next.lot.set_cone(Cone.new(@waiting[0], aisle, @turn))
+  next
+}
+
 fn Position.finish_turn(edit self) {
   if @turn == score.last_turn { return }
 
@@ -46,7 +50,7 @@ fn Position.finish_turn(edit self) {
   @lot.lift_cones(@turn)
   round.move_departing_cars(edit @lot, edit news)
   @turn += 1
-  @waiting = drivers(@lot)
+  @waiting = @lot.drivers()
 }
 
 // A driver's bid to take the last space by the deadline, against the one rival who is left.
@@ -61,13 +65,11 @@ fn Bid.is_sure(self, now: Position) -> Bool {
   if now.waiting.is_empty() or now.turn > @deadline { return false }
   if now.waiting[0] == @driver { return now.options().any(it => @is_sure_with(it, now)) }
 
-  now.options().all(it => @is_sure_with(it, now)) and Aisle.all.all(aisle => {
-    if not @rival_has_cone or now.lot.cones.any(cone => cone.aisle == aisle) { return true }
+  if not now.options().all(it => @is_sure_with(it, now)) { return false }
+  if not @rival_has_cone { return true }
 
-    var closed = copy now
-    closed.lot.set_cone(Cone.new(now.waiting[0], aisle, now.turn))
-    Bid { ..self, rival_has_cone: false }.is_sure(closed)
-  })
+  open = Aisle.all.filter(aisle => now.lot.cones.all(cone => cone.aisle != aisle))
+  open.all(aisle => Bid { ..self, rival_has_cone: false }.is_sure(now.with_cone(aisle)))
 }
 
 // The options that win the last space by the soonest turn that the driver can be sure of, whatever
@@ -79,7 +81,7 @@ pub fn sure_options(view: View, driver: Driver) -> List<Option>? {
   }
 
   now = Position.new(view, driver)
-  rival_has_cone = drivers(view.lot).any(it => it != driver and view.has_cone_in_hand(it))
+  rival_has_cone = view.lot.drivers().any(it => it != driver and view.has_cone_in_hand(it))
   for deadline in view.turn..view.turn + sure_turns {
     bid = Bid { driver, deadline, rival_has_cone }
     options = now.options().filter(option => bid.is_sure_with(option, now))

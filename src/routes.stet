@@ -51,10 +51,13 @@ pub fn Routes.from(
 // Returns none if every way there passes a stop.
 pub fn Routes.to(self, cell: Road) -> Route? { @best[cell.y][cell.x] }
 
-// The length of the shortest drive with no other car in the way.
+// The shortest drive with no other car in the way.
+pub fn quickest(car: Car, to: Road, closures: [Closure] = []) -> Route {
+  Routes.from(car, [], [], closures).to(to) else panic("every road can be reached from every other")
+}
+
 pub fn distance(car: Car, to: Road, closures: [Closure] = []) -> Int {
-  route = Routes.from(car, [], [], closures).to(to)
-  route?.length() else panic("every road can be reached from every other")
+  quickest(car, to, closures).length()
 }
 
 pub fn cells_lost_speeding_up(speed: Speed) -> Int { [3, 1, 0, 0][speed] }

@@ -103,6 +103,9 @@ pub fn Lot.car_at(self, cell: Cell) -> Car? {
   try @cars.first_where(car => car.at == cell)
 }
 
+// The drivers who are still looking, in the order that they move.
+pub fn Lot.drivers(self) -> List<Driver> { @cars.filter_map(car => car.driver) }
+
 // Returns the position in `cars`, or none once the driver has parked.
 pub fn Lot.find(self, driver: Driver) -> Int? { @cars.find_where(car => car.driver == driver) }
 

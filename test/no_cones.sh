@@ -4,6 +4,6 @@
 set -eu
 
 yes 3w | "$PROGRAM" --no-cones --seed 2 --rounds 2000 > out
-[ "$(grep '^Scores: ' out | tail -n 1)" = 'Scores: Zoe 172078, Rex 161968, You 40247' ]
+[ "$(grep '^Scores: ' out | tail -n 1)" = 'Scores: Zoe 172078, Rex 161989, You 40247' ]
 [ "$(sed -n 15p out)" = '      wait      stay where you are until something happens' ]
-[ "$(sed 15d out | cksum)" = '3458445667 60346659' ]
+[ "$(sed 15d out | cksum)" = '2944153153 60346634' ]
