@@ -663,6 +663,19 @@ test "a player who waits is honked onward like one who types 0, and goes on wait
   })
 }
 
+test "the rules say that a honk moves a waiting car, at the start and in help" with scenarios {
+  with_game(() => {
+    printed = transcript(each("--seed 12", "--no-cones --seed 12"), "1\n1\n1\nwait\nhelp\n")
+    line = "\n      wait      play 0 until something happens. A honk still rolls you onward\n"
+    expect printed.count(line) == 2 and not printed.contains("stay where you are")
+
+    [.., waited, next] = printed.split_text("\n== ").list() else panic("too few")
+    expect waited.contains("turn 4 of 40") and drawn_at(waited, 12, 5) == "YOU"
+    expect next.contains("turn 7 of 40") and drawn_at(next, 12, 6) == "YOU"
+    expect news_on(next).has("HONK! You have stood still too long.")
+  })
+}
+
 test "news that reads the same as the last screen's is fresh, and ends a wait" with scenarios {
   with_game(() => {
     [.., waited, next] = screens_for(List.filled(17, "wait"), "--seed 57") else panic("too few")

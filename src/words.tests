@@ -97,8 +97,9 @@ test "the instructions give the rules' numbers" {
 }
 
 test "the instructions tell of wait directly above hint, with or without cones" {
-  expect instructions(has_cones: each(true, false))
-    .contains("\n      wait      stay where you are until something happens\n      hint      the")
+  expect instructions(has_cones: each(true, false)).contains(
+    "\n      wait      play 0 until something happens. A honk still rolls you onward\n      hint      the"
+  )
 }
 
 test "the most points wins, and equal points tie" {
