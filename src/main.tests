@@ -676,6 +676,27 @@ test "the rules say that a honk moves a waiting car, at the start and in help" w
   })
 }
 
+// The column of the player's car, for each line of the map.
+fn player_on(shown: Str) -> List<Int?> { shown.lines()[..14].map(line => line.find_bytes("YOU")) }
+
+type Moves = List<Move> where it.size <= 6
+
+test "whenever a wait moves the player's car, the rules' line on wait has warned of the cause" (
+  seed: Int,
+  moves: Moves,
+) with scenarios {
+  with_game(() => {
+    typed = moves.map(move => screen.move_name(move)) + ["wait"]
+    printed = transcript("--seed={seed} --rounds 1", "{typed.join("\n")}\n")
+    rule = printed.lines().first_where(it => it.starts_with("      wait ")) else panic("no line")
+    [.., waited, next] = printed.split_text("\n== ").list() else panic("too few")
+    if next.contains("\nYour move? ") and player_on(next) != player_on(waited) {
+      expect news_on(next).has("HONK! You have stood still too long.")
+      expect rule.contains("honk")
+    }
+  })
+}
+
 test "news that reads the same as the last screen's is fresh, and ends a wait" with scenarios {
   with_game(() => {
     [.., waited, next] = screens_for(List.filled(17, "wait"), "--seed 57") else panic("too few")
