@@ -2,7 +2,6 @@
 
 ## Open questions
 - Who is closer to a free space while a cone makes the leader wait? The ticket on rule 10 doesn't say. For now a rival who is behind, but could get there sooner with a run-up, counts as closer. So a driver who is first in line at a cone may still go around for a space beyond the free one. The ticket's case 3 rests on that: with `--seed 69162`, Rex does it on turn 21, which is what leaves me closest to C3 on turn 25. If only cells counted, he'd wait and take C3, and some choice at a cone would change in about one round in a hundred.
-- Should `wait` be let off the honk? Its ticket says that it keeps my car where it is, turn after turn, but rule 6 and SPEC.md allow only a brief stop. The ticket doesn't name that rule, so the rule stands: after two turns at rest, a waiting car is honked one cell onward, and then goes on waiting. So a long wait creeps a cell every third turn. The other choices are to end the wait when the car must move on, which limits most waits to two turns, or to drop rule 6 for the player, who could then block an aisle for many turns.
 
 ## Rules that must always hold
 1. No car drives against an arrow.
@@ -57,6 +56,6 @@
 
 ### Waiting
 - `wait` plays `0` on this turn and on each one after it, with no screen and no question, until there's fresh news. That's any news but a honk or a driver being stuck, and it's fresh if it wasn't on the screen where `wait` was typed, even if it reads the same.
-- A honk doesn't end a wait, even your own. The car rolls one cell as it does for `0`: straight on at a fork if it can, and into a free space if it reaches one. That goes for a `wait` that's typed at "must move on" too.
+- A waiting car is honked onward, and goes on waiting. No honk ends a wait. The car rolls one cell as it does for `0`: straight on at a fork if it can, and into a free space if it reaches one. That goes for a `wait` that's typed at "must move on" too.
 - The next screen has all the news since the last one, honks included. If the round ends first, that's its closing screen, and the wait ends with the round.
 - `wait` has no short form and takes nothing after it. Before a round it starts the round, like any other line. The prompt doesn't list it, and the hint never advises it.

@@ -31,7 +31,7 @@ Here Amy is loading the car in B9, and may or may not leave in it. Joy is still 
 | `3s`, `2 west` | do the same, turning that way if you pass a fork |
 | Enter | keep your speed, straight on |
 | `cone D8` | close the way into the aisle that holds D8 |
-| `wait` | stop, turn after turn, until there's news of a shopper, a space or a cone |
+| `wait` | play `0`, turn after turn, until there's news of a shopper, a space or a cone |
 | `hint` | see the likeliest cars, and what the computer would do |
 | `help`, `quit` | read the rules, or stop |
 

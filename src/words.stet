@@ -27,7 +27,7 @@ fn basic_rules() -> Text {
     Type  0 to {traffic.top_speed}    your speed. The map marks where each move would take you
           3s, 2w    a speed, and the way to turn at a fork: n, e, s or w
           Enter     the same speed again, straight on
-          wait      stay where you are until something happens
+          wait      play 0 until something happens. A honk still rolls you onward
           hint      the likeliest cars, and what the computer would do
           help, quit
 
