@@ -218,6 +218,17 @@ test "the screen says how many shoppers mean to drive off" with scenarios {
   with_game(() => { expect turn_with_hints(390, turn).contains("\n{line}\n") })
 }
 
+test "the screen doesn't say that no more cars will leave while one is backing out" with scenarios {
+  with_game(() => {
+    [.., lights, free] = screens_for(List.filled(14, "1"), "--seed 7") else panic("too few")
+    expect lights.contains("turn 14 of 40") and free.contains("turn 15 of 40")
+    expect news_on(lights).has("Amy gets in. Reversing lights at F7!")
+    expect lights.contains("\nNo other cars will leave.\n") and not lights.contains("No more")
+    expect news_on(free).has("A car backs out, and F7 is free!")
+    expect free.contains("\nNo more cars will leave.\n") and not free.contains("No other")
+  })
+}
+
 test "a hint for a shopper who hasn't taken a step allows for an opened car" with scenarios {
   with_game(() => {
     expect turn_with_hints(390, 1).contains("\nAmy's car: it could be any\n")
