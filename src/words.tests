@@ -79,6 +79,24 @@ test odds_line {
   2, 0 => "No more cars will leave."
 }
 
+test "what the screen says of the cars that will leave comes true" (seed: Int, moves: List<Move>) {
+  var views = List<View>()
+  spectator.watch(seed, moves, (view, _) => views.push(view))
+  for i, view in views {
+    lit = grid.spaces.filter(space => view.lot.stalls[space] == :reversing)
+    still_parked = grid.spaces.filter(space => view.lot.stalls[space] is :occupied | :reversing)
+    leaving = still_parked.filter(space => {
+      lit.has(space) or views[i..].any(later => later.lot.stalls[space] != :occupied)
+    })
+
+    match odds(view) {
+      "No more cars will leave." => expect leaving.is_empty()
+      "No other cars will leave." => expect leaving == lit and not lit.is_empty()
+      else => expect view.lot.stalls.count(stall => stall != :occupied) < 2
+    }
+  }
+}
+
 test "a hint's advice can be typed as it stands" {
   expect hint(late_in_a_round(), :drive(Move { speed: 3, turn: :south }))
     == "The computer would play 3s."
