@@ -40,7 +40,7 @@
 - Asking for more speed than you can reach gives the most that you can. A direction that no fork offers during the move is ignored.
 - Your speed is the distance that you last covered, so being held up slows you down. Turns spent stuck count toward a honk.
 - A honked driver rolls one cell in the direction that they chose, and stays put if a car is there.
-- "No more cars will leave" doesn't count one whose reversing lights are already on.
+- Once no shopper who is still to finish means to drive off, the line under the drivers reads "No other cars will leave." while any car has its reversing lights on, and then "No more cars will leave."
 - Once you've parked, the rest of the round plays out at once. Equal totals tie, and a tie of all three reads "You, Rex and Zoe".
 - A line that isn't a command costs no turn. Before a round, `help` prints the rules and asks again, and any other line but `quit` starts it. Wherever a line is read, `?` means `help` and `q` means `quit`, and capitals don't matter. The end of the input quits, with exit code 0.
 

@@ -121,7 +121,11 @@ pub fn cones(view: View) -> List<Text> {
 // end first.
 pub fn odds(view: View) -> Text {
   leavers = view.leavers_to_come()
-  if leavers == 0 { return "No more cars will leave." }
+  if leavers == 0 {
+    is_backing_out = view.lot.stalls.has(:reversing)
+    return if is_backing_out { "No other cars will leave." } else { "No more cars will leave." }
+  }
+
   if view.undecided() == 1 { return "The one shopper still to finish means to drive off." }
 
   verb = if leavers == 1 { "means" } else { "mean" }
