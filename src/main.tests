@@ -194,6 +194,27 @@ test "Rex doesn't go around for a space beyond a free one that he's closest to" 
   })
 }
 
+test "Zoe parks when a driver is holding up the car that has to clear a better space"
+    with scenarios {
+  with_game(() => {
+    expect one_round(5652, "2 3w 3 1s 1 0 0 1 1e 0 1 2 1 0 1 2 3 2 1 2 0 0")
+      .contains("Zoe parks in H6, 13 steps from the door, on turn 22: 82 points!")
+
+    (before, after) = ("2 3w 1 2 0 0 1s 2 0 1e 2 3 3 3 1 0 0", "1 1 2 3 3 3e 2 1 0 1 0 1s 2 0")
+    expect round_with_a_cone(368858, before, "E1", after)
+      .contains("Zoe parks in H7, 14 steps from the door, on turn 31: 51 points!")
+    expect round_with_a_cone(1330033, "2 3w 2 2 3 3 3 1 2 2 3 3 2 0", "E1", "0 1")
+      .contains("Zoe parks in H3, 9 steps from the door, on turn 16: 116 points!")
+  })
+}
+
+test "a hint still holds out for a facing space that could score a little more" with scenarios {
+  with_game(() => {
+    printed = one_round(1308252, "2 2w 2 2 0 1s 2 3 1 2 2 2 hint")
+    expect printed.contains(" 3e (parks in F1)\n") and printed.contains("would play 1.\n")
+  })
+}
+
 test "news that happens three times is told three times" with scenarios {
   with_game(() => {
     printed = plain_round(1109, "0 ".repeat(40))
