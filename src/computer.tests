@@ -477,14 +477,57 @@ fn View.send_off(edit self, space: Space, turns: Size) {
   }
 }
 
-// Puts a car at most this many cells before a space, at any speed.
-fn View.add_near(edit self, driver: Driver, space: Space, cells: Int, edit dice: random.Rng) {
+fn View.add_where(edit self, driver: Driver, edit dice: random.Rng, fits: fn(Car) -> Bool) {
   loop {
     var placed = copy self
     placed.add_at_random(driver, edit dice)
-    if routes.distance(placed.lot.cars[@lot.cars.size], grid.mouth(space)) <= cells {
+    if fits(placed.lot.cars[@lot.cars.size]) {
       self = placed
       return
+    }
+  }
+}
+
+// Puts a car at most this many cells before a space, at any speed.
+fn View.add_near(edit self, driver: Driver, space: Space, cells: Int, edit dice: random.Rng) {
+  @add_where(driver, edit dice, it => routes.distance(it, grid.mouth(space)) <= cells)
+}
+
+// The driver is within three cells of a space that a car has just left. Another is opening close
+// by, a step or two nearer the door, and both rivals are within a few steps, in any order.
+fn in_a_jam(driver: Driver, edit dice: random.Rng) -> View {
+  loop {
+    [near, other] = dice.sample(grid.spaces, 2) else panic("there are two")
+    gain = grid.steps_from_door(near) - grid.steps_from_door(other)
+    if gain is not 1..=2 or grid.mouth(near).steps_to(grid.mouth(other)) > 1 { continue }
+
+    var view = View { turn: 10 + dice.below(31), lot: Lot.full(), shoppers: [] }
+    view.send_off(near, dice.below(2))
+    view.lot.start_engine(other)
+    for it in dice.sample(Driver.all, 3) {
+      if it == driver {
+        view.add_near(it, near, 3, edit dice)
+      } else {
+        view.add_where(it, edit dice, rival => rival.at.steps_to(grid.mouth(near)) <= 3)
+      }
+    }
+
+    return view
+  }
+}
+
+test "in a jam, nobody passes up a space unless some moves of all the cars could score them more" (
+  seed: Int,
+  driver: Driver,
+) {
+  var dice = random.new(seed)
+  for _ in 0..20 {
+    view = in_a_jam(driver, edit dice)
+    mine = view.lot.cars.first_where(it => it.driver == driver) else panic("it was just added")
+    at_hand = view.lot.options(mine).map(it => points_won(it.trip, view.turn)).max() else 0
+    move = choose(view, driver)
+    if points_won(view.lot.preview(mine, move), view.turn) < at_hand {
+      expect Referee.taking_over(view, driver).after(:drive(move)).could_win_more(driver, at_hand)
     }
   }
 }

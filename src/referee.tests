@@ -278,3 +278,28 @@ pub fn Referee.is_sure(self, driver: Driver, deadline: Int) -> Bool {
   @after_each_move().all(it => it.is_sure(driver, deadline))
     and closable.all(aisle => @after(:close(aisle)).is_sure(driver, deadline))
 }
+
+// Whether some moves by all the drivers would win this one more than these points, at a space that
+// is free or has its lights on. A cone only takes moves away, so none is tried.
+pub fn Referee.could_win_more(self, driver: Driver, than: Int) -> Bool {
+  var positions: List<Referee> = [self], seen = Set<Referee>()
+  while positions.pop() is some(now) {
+    if now.parkings.first_where(it => it.driver == driver) is some(parking) {
+      if points(parking) > than { return true }
+      continue
+    }
+
+    has_hope = grid.spaces.any(space => {
+      now.stalls[space] is :free | :reversing
+        and points(Parking { driver, space, turn: now.turn }) > than
+    })
+
+    if not has_hope or now.next_driver() is none { continue }
+    for next in now.after_each_move() {
+      if not seen.has(next) { positions.push(next) }
+      _ = seen.add(next)
+    }
+  }
+
+  false
+}
