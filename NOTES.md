@@ -26,6 +26,7 @@
 - Nobody may turn a space down. To hold out for a better one, take another route.
 - For rule 10, a computer driver or the hint counts on a rival taking a free space first only if that rival is already closer to it, before the driver's own cone or move. A rival is closer if its quickest way there has fewer cells, or takes less time once waits at cones are counted. A tie isn't closer.
 - Spite never puts off parking. A computer driver, or the hint, that can park on this move takes the best space at hand, unless it expects more points of its own by holding out. That counts its chance of still getting the space at hand afterward. Equal points aren't a reason to wait, and nor is a space that it could only reach by passing a free one. Where it can't park on this move, spite counts as usual.
+- In rule 11, "could score more" means by some lawful moves of all the cars, from where they really are. The driver allows for the rivals being in the way, but doesn't count on their help.
 - A driver that's sure of the last space chooses as usual, spite included, among the moves that keep it sure of the soonest turn.
 - A driver may queue at a fork behind a car on the road that they chose, with no honk, even if the other road is clear. That's how one stays first in line. A closed aisle can't be chosen, so a car inside one is nobody's reason to stand at its fork.
 - A round ends after turn 40 even if a shopper has yet to leave. So the line under the drivers says how many "mean to drive off", and never that they will.

@@ -4,7 +4,7 @@
 // moves that keep it so. It weighs a cone the same way, by the best move after it.
 import ./grid { Aisle, Space }
 import ./guess
-import ./lookahead { Position }
+import ./lookahead { Departure, Position }
 import ./round { Action, View }
 import ./routes { Closure, Route, Routes }
 import ./score
@@ -210,34 +210,15 @@ fn outlook(lot: Lot, leads: [Lead], turn: score.Turn, chooser: Chooser, spite: F
   total
 }
 
-// Whether a driver who has had this turn's move could still win more than these points at the
-// prospect, if the others kept out of the way. It tries every move, because the estimates above
-// count parts of a turn and leave out shoppers' cars, and so can see a gain where there's none.
-fn could_beat(points: Int, prospect: Prospect, lot: Lot, turn: score.Turn, driver: Driver) -> Bool {
-  var lots: List<Lot> = [lot.without_rivals_of(driver)], news = List<round.Event>()
-  for later in turn + 1..=score.last_turn {
-    if prospect.chance == 0.0 or score.points(later, prospect.space) <= points { break }
+// Whether the next driver could make this move, and still win more than these points at the
+// prospect. It tries every move, because the estimates above count parts of a turn and leave out
+// shoppers' cars, and so can see a gain where there's none.
+fn could_beat(points: Int, prospect: Prospect, now: Position, move: Move) -> Bool {
+  if prospect.chance == 0.0 { return false }
 
-    var moved = Map<(List<Car>, traffic.Stall), Lot>()
-    for edit before in lots {
-      before.lift_cones(later - 1)
-      round.move_departing_cars(edit before, edit news)
-      if prospect.lights == later - turn { before.start_engine(prospect.space) }
-      index = before.find(driver) else panic("a lot where the driver has parked isn't kept")
-      for option in before.options(before.cars[index]) {
-        var after = copy before
-        match after.drive(index, option.move).ending {
-          :parked(space) => if space == prospect.space { return true }
-          :in_the_clear | :held_up(_) | :left_the_lot =>
-            moved.put((after.cars, after.stalls[prospect.space]), after)
-        }
-      }
-    }
-
-    lots = moved.values()
-  }
-
-  false
+  departure =
+    prospect.lights.map(turns => Departure { space: prospect.space, turn: now.turn + turns - 1 })
+  Position { ..now, departure }.after(move).could_beat(points, prospect.space, now.waiting[0])
 }
 
 fn points_won(trip: traffic.Trip, turn: score.Turn) -> Int {
@@ -249,7 +230,8 @@ fn best_move(view: View, driver: Driver, spite: F64) -> Move {
   options = lookahead.sure_options(view, driver) else view.lot.options(view.lot.cars[index])
   at_hand = options.map(option => points_won(option.trip, view.turn)).max() else 0
   from_shoppers = shopper_leads(view)
-  chooser = Chooser.new(Position.new(view, driver), driver)
+  now = Position.new(view, driver)
+  chooser = Chooser.new(now, driver)
   best = options.find_max_by(option => {
     var lot = copy view.lot
     won = points_won(lot.drive(index, option.move), view.turn)
@@ -262,7 +244,7 @@ fn best_move(view: View, driver: Driver, spite: F64) -> Move {
     // Spite never puts off parking. Only a better space for this driver does.
     expected = outlook(lot, leads, view.turn, chooser, spite: 0.0)
     is_worth_the_wait = expected > F64(at_hand)
-      and leads.any(lead => lead.any(it => could_beat(at_hand, it, lot, view.turn, driver)))
+      and leads.any(lead => lead.any(it => could_beat(at_hand, it, now, option.move)))
     if is_worth_the_wait { expected } else { 0.0 }
   })
 

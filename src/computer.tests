@@ -327,6 +327,11 @@ test "on the last turn, each driver takes the best space that a move can reach" 
   }
 }
 
+fn Lot.without_rivals_of(self, driver: Driver) -> Lot {
+  [one, other] = Driver.all.filter(it => it != driver) else panic("there are two")
+  @without(one).without(other)
+}
+
 // The first turn that could show this car's reversing lights, for all that a driver can see.
 fn earliest_lights(view: View, space: Space) -> Int? {
   if view.lot.stalls[space] is :free | :reversing { return view.turn }
@@ -446,12 +451,11 @@ test "a driver who is alone sees a way to more points just when there is one" (s
   prospect = dice.choice(prospects.filter(it => it.chance > 0.0)) else panic("a space is free")
   points = score.points(view.turn, prospect.space) - dice.below(45)
   sees_a_way = view.lot.options(mine).any(option => {
-    var lot = copy view.lot
-    if lot.drive(0, option.move).ending is :parked(space) {
+    if option.trip.ending is :parked(space) {
       return space == prospect.space and score.points(view.turn, space) > points
     }
 
-    could_beat(points, prospect, lot, view.turn, :rex)
+    could_beat(points, prospect, Position.new(view, :rex), option.move)
   })
 
   expect sees_a_way == could_win_more(view, :rex, prospect.space, points)
@@ -529,6 +533,26 @@ test "in a jam, nobody passes up a space unless some moves of all the cars could
     if points_won(view.lot.preview(mine, move), view.turn) < at_hand {
       expect Referee.taking_over(view, driver).after(:drive(move)).could_win_more(driver, at_hand)
     }
+  }
+}
+
+test "in a jam, a driver sees a way to more points just when the cars' moves allow one" (
+  seed: Int,
+  driver: Driver,
+) {
+  var dice = random.new(seed), view = in_a_jam(driver, edit dice)
+  better =
+    grid.spaces.first_where(it => view.lot.stalls[it] == :reversing) else panic("none is lit")
+  mine = view.lot.cars.first_where(it => it.driver == driver) else panic("it was just added")
+  points = score.points(view.turn, better) - 7  // That leaves two more turns.
+  for option in view.lot.options(mine).filter(it => it.trip.ending is not :parked(_)) {
+    referee = Referee.taking_over(view, driver)
+    alone = Referee.taking_over(View { ..view, lot: view.lot.without_rivals_of(driver) }, driver)
+    has_a_way =
+      [alone, referee].all(it => it.after(:drive(option.move)).could_win_more(driver, points))
+    sees_a_way = certain_leads(view.lot)
+      .any(lead => could_beat(points, lead[0], Position.new(view, driver), option.move))
+    expect sees_a_way == has_a_way
   }
 }
 

@@ -1,5 +1,5 @@
 // Plays a round onward by the real rules, for the questions that an estimate can't settle.
-import ./grid { Aisle }
+import ./grid { Aisle, Space }
 import ./round { View }
 import ./score { Turn }
 import ./traffic { Cone, Driver, Lot, Move, Option }
@@ -7,12 +7,16 @@ import ./traffic { Cone, Driver, Lot, Move, Option }
 // How many turns ahead a driver can be sure of the last space, counting this one.
 const sure_turns = 3
 
+// A parked car whose reversing lights come on as this turn ends.
+pub data Departure { space: Space, turn: Int }
+
 // A round as a driver imagines it.
 pub data Position {
   lot: Lot,
   turn: Turn,
   // Those who have yet to move this turn. It's empty once the last turn is over.
   waiting: List<Driver>,
+  departure: Departure? = none,
 }
 
 // The position at this driver's move.
@@ -28,7 +32,7 @@ fn Position.next_car(self) -> Int {
 
 fn Position.options(self) -> List<Option> { @lot.options(@lot.cars[@next_car()]) }
 
-fn Position.after(self, move: Move) -> Position {
+pub fn Position.after(self, move: Move) -> Position {
   var next = copy self
   _ = next.lot.drive(@next_car(), move)
   _ = next.waiting.remove(0)
@@ -43,12 +47,20 @@ pub fn Position.with_cone(self, aisle: Aisle) -> Position {
   next
 }
 
+fn Position.without(self, rival: Driver) -> Position {
+  waiting = @waiting.filter(driver => driver != rival)
+  var next = Position { ..self, lot: @lot.without(rival), waiting }
+  if next.waiting.is_empty() { next.finish_turn() }
+  next
+}
+
 fn Position.finish_turn(edit self) {
   if @turn == score.last_turn { return }
 
   var news = List<round.Event>()
   @lot.lift_cones(@turn)
   round.move_departing_cars(edit @lot, edit news)
+  if @departure is some(it) and it.turn == @turn { @lot.start_engine(it.space) }
   @turn += 1
   @waiting = @lot.drivers()
 }
@@ -89,4 +101,34 @@ pub fn sure_options(view: View, driver: Driver) -> List<Option>? {
   }
 
   none
+}
+
+// A search for a way that a driver could win more than these points at a space.
+type Search { driver: Driver, space: Space, points: Int, answers: Map<Position, Bool> = Map() }
+
+fn Search.finds_a_way(edit self, now: Position) -> Bool {
+  if now.waiting.is_empty() or now.lot.stalls[@space] is :taken(_) { return false }
+  if score.points(now.turn, @space) <= @points { return false }
+  if @answers.get(now) is some(answer) { return answer }
+
+  // A driver counts on no rival's help, such as taking a free space that's in the way. That also
+  // keeps the search short, since a dead end with one rival isn't tried for each move of the other.
+  rivals = now.lot.drivers().filter(it => it != @driver)
+  needs_no_help = rivals.all(rival => @finds_a_way(now.without(rival)))
+
+  // The fastest moves come first, as they're the likeliest to work. A cone only takes moves away.
+  answer = needs_no_help and now.options().reversed().any(option => {
+    if now.waiting[0] == @driver and option.trip.ending is :parked(space) { return space == @space }
+    @finds_a_way(now.after(option.move))
+  })
+
+  @answers.put(now, answer)
+  answer
+}
+
+// Whether some lawful moves of all the cars would win the driver more than these points at the
+// space.
+pub fn Position.could_beat(self, points: Int, space: Space, driver: Driver) -> Bool {
+  var search = Search { driver, space, points }
+  search.finds_a_way(self)
 }

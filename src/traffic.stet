@@ -87,14 +87,14 @@ spec fn is_nearest_free_space(stalls: [Stall; grid.space_count], cell: Cell, spa
 // A lot with every space occupied, and nobody on its roads.
 pub fn Lot.full() -> Lot { Lot { cars: [], stalls: [:occupied; grid.space_count] } }
 
-// The lot as it would be with no other driver on its roads.
-pub fn Lot.without_rivals_of(self, driver: Driver) -> Lot {
+// The lot as it would be without this driver on its roads.
+pub fn Lot.without(self, driver: Driver) -> Lot {
   claim result.stalls == @stalls and result.cones == @cones
   claim every car: Car {
-    result.cars.has(car) == (@cars.has(car) and (car.driver is none or car.driver == driver))
+    result.cars.has(car) == (@cars.has(car) and car.driver != driver)
   }
 
-  Lot { ..self, cars: @cars.filter(car => car.driver is none or car.driver == driver) }
+  Lot { ..self, cars: @cars.filter(car => car.driver != driver) }
 }
 
 pub fn Lot.car_at(self, cell: Cell) -> Car? {
