@@ -64,7 +64,7 @@ Each proof covers every deal, move and position. None says that the program does
 
 The limits in package.stet let only `round` look at a shopper, and only `main` deal a round, play it or print. So the map, the words and the computer drivers know just what they're handed.
 
-Five slow models check much of the rest in drawn games. A referee with its own plan of the lot checks each move, each cone and their news (src/referee.tests), and a spectator checks each guess (src/spectator.tests). A script that's made from views and news alone checks every line of a game (src/main.tests). A search of every move checks the points that a computer driver wins when it's alone in the lot, with or without closed aisles (src/computer.tests). Another checks that a driver, alone or not, passes up a space only if some moves of its own could win more at another. The referee checks that again with every move of all three drivers, in jams around two spaces that are side by side. It also tries every move and cone against a driver who is sure of the last space. Drawn races check that the driver who is closest to a free space doesn't hold out for one beyond it. Otherwise its choices among rivals are estimates, and only a few positions, the last turn and its overall score without cones are tested. The scripts in test/ check that all three drivers use their cones over 600 rounds, and that 2,000 rounds with `--no-cones` match a checksum, so that nothing changes by accident.
+Five slow models check much of the rest in drawn games. A referee with its own plan of the lot checks each move, each cone and their news (src/referee.tests), and a spectator checks each guess (src/spectator.tests). A script that's made from views and news alone checks every line of a game (src/main.tests). A search of every move checks the points that a computer driver wins when it's alone in the lot, with or without closed aisles (src/computer.tests). Another checks that a driver, alone or not, passes up a space only if some moves of its own could win more at another. The referee checks that again with every move of all three drivers, in jams around two spaces that are side by side. It also tries every move and cone against a driver who is sure of the last space. Drawn races check that the driver who is closest to a free space doesn't hold out for one beyond it. Otherwise the computer's choices among rivals are estimates, and only a few positions, the last turn and its overall score without cones are tested. The scripts in test/ check that all three drivers use their cones over 600 rounds, and that 2,000 rounds with `--no-cones` match a checksum, so that nothing changes by accident.
 
 These are checked as the game runs: a shopper leaves from a space that's still occupied, a driver who has parked doesn't move, and a guess leaves some car possible.
 

@@ -127,7 +127,7 @@ fn Search.finds_a_way(edit self, now: Position) -> Bool {
 }
 
 // Whether some lawful moves of all the cars would win the driver more than these points at the
-// space.
+// space, with no help from a rival.
 pub fn Position.could_beat(self, points: Int, space: Space, driver: Driver) -> Bool {
   var search = Search { driver, space, points }
   search.finds_a_way(self)
