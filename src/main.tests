@@ -738,3 +738,65 @@ test "news that reads the same as the last screen's is fresh, and ends a wait" w
     expect news_on(next) == news_on(waited)
   })
 }
+
+test "a hint doesn't close the player's own aisle, just to leave a rival closer" with scenarios {
+  with_game(() => {
+    printed = one_round(7401, "2 2w 2 2 0 1 2 3 1 2 2 2 2 hint 2s 2w")
+    (_, some(ending)) = printed.cut_text("turn 14 of 40") else panic("the round ended early")
+    expect ending.contains("\nThe computer would play 2s.\n")
+    expect news_on(ending).has("You park in C5, 7 steps from the door, on turn 15: 127 points!")
+  })
+}
+
+test "Rex goes around when he's first in line at a cone, but a rival would get there sooner"
+    with scenarios {
+  with_game(() => {
+    (before, after) = ("2 2w 3 1 0 0 1s 1 0 1 2 0", "1 2 3 2 2 2 0 1 2 3 2 2 2s 3w 1")
+    screens = round_with_a_cone(69162, before, "C1", after).split_text("\n== ").list()
+    expect screens.any(it => it.contains("turn 22 of 40") and it.contains("Rex: east at 3"))
+    expect news_on(screens[screens.size - 1])
+      .has("Rex parks in C1, 3 steps from the door, on turn 28: 104 points!")
+  })
+}
+
+test "a waiting car that's honked to a free space parks there" with scenarios {
+  with_game(() => {
+    [.., waited, closing] =
+      screens_for(List.filled(13, "wait"), "--seed 22 --rounds 1") else panic("too few")
+    expect waited.ends_with("\nYour move? 0, 1 (parks in H10)\n")
+    expect closing.starts_with("Round 1 of 1 is over")
+    expect news_on(closing) == [
+      "HONK! You have stood still too long.",
+      "You park in H10, 17 steps from the door, on turn 27: 51 points!",
+    ]
+  })
+}
+
+test "cones that end together are lifted oldest first, before a car backs out" with scenarios {
+  with_game(() => {
+    [.., before, next] =
+      screens_for(List.filled(17, "1"), "--seed 46 --rounds 1") else panic("too few")
+    expect before.contains("\nClosed: E/F 6-10 to turn 17, E/F 1-5 to turn 17\n")
+    expect next.starts_with("Round 1 of 1, turn 18 of 40")
+    expect news_on(next)
+      == ["E/F 6-10 is open again.", "E/F 1-5 is open again.", "A car backs out, and E10 is free!"]
+  })
+}
+
+test "? and Q before a round print the rules again and quit" with scenarios {
+  with_game(() => {
+    asking = "{words.instructions(has_cones: true)}\n\nPress Enter to start round 1.\n"
+    ending = "You give up and drive home.\nTo meet the same shoppers again, pass --seed 5.\n"
+    expect run_command("--seed 5", input: "?\nQ\n")
+      == CommandResult { exit_code: 0, stdout: "{asking.repeat(2)}{ending}" }
+  })
+}
+
+test "a line may end in LF or CRLF, and the last needs no ending" with scenarios {
+  with_game(() => {
+    printed = transcript("--seed 7", "2\n3w\n")
+    expect printed.contains("turn 3 of 40")
+    expect run_command("--seed 7", input: each("\r\n2\r\n3w\r\n", "\n2\n3w", "\r\n2\r\n3w"))
+      == CommandResult { exit_code: 0, stdout: printed }
+  })
+}

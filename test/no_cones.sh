@@ -5,5 +5,4 @@ set -eu
 
 yes 3w | "$PROGRAM" --no-cones --seed 2 --rounds 2000 > out
 [ "$(grep '^Scores: ' out | tail -n 1)" = 'Scores: Zoe 172078, Rex 161989, You 40247' ]
-[ "$(sed -n 15p out)" = '      wait      play 0 until something happens. A honk still rolls you onward' ]
-[ "$(sed 15d out | cksum)" = '2513453665 60348827' ]
+[ "$(cksum < out)" = '1702860871 60348905' ]

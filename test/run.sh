@@ -21,7 +21,11 @@ yes 3w | "$PROGRAM" --seed 2 --rounds 300 > out
 [ "$(grep -c '^Scores: ' out)" = 300 ]
 [ "$(awk 'length > 80' out | wc -l)" = 0 ]
 
-# So does one that's all waiting.
+# Nothing in it changes by accident. Before you replace these, compare the old rounds with the new.
+[ "$(grep '^Scores: ' out | tail -n 1)" = 'Scores: Zoe 24777, Rex 24048, You 2052' ]
+[ "$(cksum < out)" = '3192795397 9731307' ]
+
+# A long game that's all waiting ends too.
 yes wait | "$PROGRAM" --seed 2 --rounds 300 > out
 [ "$(grep -c '^Scores: ' out)" = 300 ]
 [ "$(grep -c '^== Round .*, turn 1 of 40' out)" = 300 ]
