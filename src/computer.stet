@@ -94,9 +94,8 @@ fn free_mouths(lot: Lot) -> List<Road> {
 }
 
 fn route_from(now: Position, driver: Driver, to: Road) -> Route {
-  car = now.lot.cars[now.lot.find(driver) else panic("a driver who has parked has no route")]
   last_moved = if now.waiting.has(driver) { now.turn - 1 } else { now.turn }
-  routes.quickest(car, to, closures_after(now.lot, last_moved))
+  routes.quickest(now.lot.car_of(driver), to, closures_after(now.lot, last_moved))
 }
 
 // The driver who is choosing, and the free spaces that they can't get past, whatever they choose.
@@ -226,7 +225,7 @@ fn points_won(trip: traffic.Trip, turn: score.Turn) -> Int {
 }
 
 fn best_move(view: View, driver: Driver, spite: F64) -> Move {
-  index = view.lot.find(driver) else panic("a driver who has parked doesn't move")
+  index = view.lot.index_of(driver)
   options = lookahead.sure_options(view, driver) else view.lot.options(view.lot.cars[index])
   at_hand = options.map(option => points_won(option.trip, view.turn)).max() else 0
   from_shoppers = shopper_leads(view)
@@ -274,7 +273,7 @@ fn best_outlook(lot: Lot, index: Int, leads: [Lead], turn: score.Turn, chooser: 
 fn aisle_worth_closing(view: View, driver: Driver) -> Aisle? {
   if not view.has_cone_in_hand(driver) or not has_space_in_sight(view) { return none }
 
-  index = view.lot.find(driver) else panic("a driver who has parked doesn't move")
+  index = view.lot.index_of(driver)
   options = view.lot.options(view.lot.cars[index])
   if options.any(option => option.trip.ending is :parked(_)) { return none }
   if lookahead.sure_options(view, driver) is not none { return none }

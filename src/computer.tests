@@ -22,7 +22,7 @@ fn scene(cars: [Car], stage: Stage) -> View {
 }
 
 fn View.drive(edit self, driver: Driver, move: Move) -> traffic.Ending {
-  @lot.drive(@lot.find(driver) else panic("the driver has parked"), move).ending
+  @lot.drive(@lot.index_of(driver), move).ending
 }
 
 fn walking(cells: [(grid.X, grid.Y)]) -> Stage { :walking(cells.map(((x, y)) => Cell { x, y })) }
@@ -527,7 +527,7 @@ test "in a jam, nobody passes up a space unless some moves of all the cars could
   var dice = random.new(seed)
   for _ in 0..20 {
     view = in_a_jam(driver, edit dice)
-    mine = view.lot.cars.first_where(it => it.driver == driver) else panic("it was just added")
+    mine = view.lot.car_of(driver)
     at_hand = view.lot.options(mine).map(it => points_won(it.trip, view.turn)).max() else 0
     move = choose(view, driver)
     if points_won(view.lot.preview(mine, move), view.turn) < at_hand {
@@ -543,7 +543,7 @@ test "in a jam, a driver sees a way to more points just when the cars' moves all
   var dice = random.new(seed), view = in_a_jam(driver, edit dice)
   better =
     grid.spaces.first_where(it => view.lot.stalls[it] == :reversing) else panic("none is lit")
-  mine = view.lot.cars.first_where(it => it.driver == driver) else panic("it was just added")
+  mine = view.lot.car_of(driver)
   points = score.points(view.turn, better) - 7  // That leaves two more turns.
   for option in view.lot.options(mine).filter(it => it.trip.ending is not :parked(_)) {
     referee = Referee.taking_over(view, driver)
@@ -621,7 +621,7 @@ test "a driver's choice is narrowed just when they're sure of the last space, an
 ) {
   var dice = random.new(seed), view = race_for_the_last(driver, edit dice)
   referee = Referee.taking_over(view, driver)
-  options = view.lot.options(view.lot.cars[view.lot.find(driver) else panic("it has parked")])
+  options = view.lot.options(view.lot.car_of(driver))
   expect lookahead.sure_options(view, driver) == soonest_sure_turn(referee, driver).map(turn => {
     options.filter(option => referee.after(:drive(option.move)).is_sure(driver, turn))
   })

@@ -21,20 +21,15 @@ pub data Position {
 
 // The position at this driver's move.
 pub fn Position.new(view: View, driver: Driver) -> Position {
-  order = view.lot.drivers()
-  seat = order.find(driver) else panic("a driver who has parked doesn't move")
-  Position { lot: view.lot, turn: view.turn, waiting: copy order[seat..] }
+  waiting = view.lot.cars[view.lot.index_of(driver)..].filter_map(car => car.driver)
+  Position { lot: view.lot, turn: view.turn, waiting }
 }
 
-fn Position.next_car(self) -> Int {
-  @lot.find(@waiting[0]) else panic("a driver who has parked doesn't move")
-}
-
-fn Position.options(self) -> List<Option> { @lot.options(@lot.cars[@next_car()]) }
+fn Position.options(self) -> List<Option> { @lot.options(@lot.car_of(@waiting[0])) }
 
 pub fn Position.after(self, move: Move) -> Position {
   var next = copy self
-  _ = next.lot.drive(@next_car(), move)
+  _ = next.lot.drive(@lot.index_of(@waiting[0]), move)
   _ = next.waiting.remove(0)
   if next.waiting.is_empty() { next.finish_turn() }
   next

@@ -88,7 +88,7 @@ fn pause(edit input: io.Reader, prompt: Str, has_cones: Bool) {
 }
 
 fn player_move(edit input: io.Reader, title: Str, view: View, news: [Event]) -> Choice {
-  car = view.lot.cars[view.lot.find(:you) else panic("a driver who has parked doesn't move")]
+  car = view.lot.car_of(:you)
   show("{title}, turn {view.turn} of {score.last_turn}", view, view.lot.options(car), news)
   Console.print(words.drivers(view))
   for line in words.cones(view) { Console.print(line) }

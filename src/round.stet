@@ -235,7 +235,7 @@ fn Round.drive(edit self, move: Move) -> List<Event> {
   }
 
   driver = @waiting.remove(0)
-  index = @lot.find(driver) else panic("a driver who has parked doesn't move")
+  index = @lot.index_of(driver)
   var events = List<Event>()
   if move.speed == 0 and @lot.cars[index].must_move() { events.push(:honked(driver)) }
 

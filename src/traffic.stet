@@ -109,6 +109,13 @@ pub fn Lot.drivers(self) -> List<Driver> { @cars.filter_map(car => car.driver) }
 // Returns the position in `cars`, or none once the driver has parked.
 pub fn Lot.find(self, driver: Driver) -> Int? { @cars.find_where(car => car.driver == driver) }
 
+// The position in `cars` of a driver who is still looking.
+pub fn Lot.index_of(self, driver: Driver) -> Int {
+  @find(driver) else panic("a driver who has parked doesn't move")
+}
+
+pub fn Lot.car_of(self, driver: Driver) -> Car { @cars[@index_of(driver)] }
+
 // If the spaces on both sides are free, this is the one that's nearer the door.
 fn Lot.free_space_at(self, cell: Cell) -> Space? {
   claim (result is not none) == has_free_space(@stalls, cell)

@@ -10,7 +10,7 @@ fn lot_with(cars: [Car]) -> Lot {
 }
 
 fn Lot.move(edit self, driver: Driver, speed: Speed, turn: Heading? = none) -> Trip {
-  @drive(@find(driver) else panic("the driver has parked"), Move { speed, turn })
+  @drive(@index_of(driver), Move { speed, turn })
 }
 
 // Frees a space, and drives its car a little way off.
