@@ -2,24 +2,10 @@ import random
 import ./grid { Aisle, Cell, Heading }
 import ./referee { Referee }
 import ./round { Round }
+import ./scenes { car, first_shopper, race_for, vacate }
 import ./shoppers { Sighting, Stage }
 import ./spectator
 import ./traffic { Cone }
-
-fn car(driver: Driver, x: grid.X, y: grid.Y, heading: Heading) -> Car {
-  Car { driver, at: Cell { x, y }, heading, speed: 2 }
-}
-
-fn scene(cars: [Car], stage: Stage) -> View {
-  var lot = Lot.full()
-  for each_car in cars { lot.admit(each_car) }
-  View {
-    turn: 5,
-    lot,
-    shoppers: [Sighting { name: "Amy", stage }]
-      + List.filled(3, Sighting { name: "Joy", stage: :indoors }),
-  }
-}
 
 fn View.drive(edit self, driver: Driver, move: Move) -> traffic.Ending {
   @lot.drive(@lot.index_of(driver), move).ending
@@ -32,13 +18,13 @@ test "a driver at a fork goes the way that the footsteps point" {
   cars = [Car { ..car(:zoe, 0, 7, :north), speed: 0, turns_stopped: 2 }]
   to_the_north = walking([(0, 5), (0, 4), (0, 3), (1, 3), (1, 2), (1, 1), (2, 1)])
   to_the_south = walking([(0, 5), (1, 5), (1, 6), (2, 6), (2, 7), (3, 7)])
-  expect choose(scene(cars, to_the_north), :zoe) == Move { speed: 1 }
-  expect choose(scene(cars, to_the_south), :zoe) == Move { speed: 1, turn: :east }
+  expect choose(first_shopper(cars, to_the_north), :zoe) == Move { speed: 1 }
+  expect choose(first_shopper(cars, to_the_south), :zoe) == Move { speed: 1, turn: :east }
 }
 
 test "a driver blocks the aisle behind a car that's being loaded, and then takes its space" {
   a4 = 3
-  var view = scene([car(:rex, 2, 1, :east), car(:you, 1, 1, :east)], :indoors)
+  var view = first_shopper([car(:rex, 2, 1, :east), car(:you, 1, 1, :east)], :indoors)
   for stage in [Stage.loading(a4, 2), :loading(a4, 1), :starting_engine(a4), :gone(a4)] {
     view.shoppers[0].stage = stage
     if stage is :starting_engine(_) { view.lot.start_engine(a4) }
@@ -54,7 +40,7 @@ test "a driver blocks the aisle behind a car that's being loaded, and then takes
 
 // The driver has overshot A3, with the player right behind. C5 is being loaded too.
 fn ahead_of_the_player(driver: Driver) -> View {
-  var view = scene([car(driver, 3, 1, :east), car(:you, 2, 1, :east)], :loading(2, 2))
+  var view = first_shopper([car(driver, 3, 1, :east), car(:you, 2, 1, :east)], :loading(2, 2))
   view.shoppers[1].stage = :loading(24, 2)
   view
 }
@@ -66,29 +52,14 @@ test "Rex dawdles just to hold the player up, where Zoe drives on" {
 }
 
 test "a car that's being loaded is only as likely to leave as any other" {
-  [[prospect]] = shopper_leads(scene([], :loading(7, 2))) else panic("there's one lead")
+  [[prospect]] = shopper_leads(first_shopper([], :loading(7, 2))) else panic("there's one lead")
   expect prospect.space == 7 and prospect.chance == 0.5
-}
-
-// Frees a space, and drives its car out of the lot. The roads have to be empty.
-fn View.vacate(edit self, space: Space) {
-  @lot.start_engine(space)
-  expect @lot.back_out(space)
-  while @lot.cars.size > 0 { _ = @lot.drive(0, Move { speed: 2, turn: :south }) }
-}
-
-// Every shopper has finished, and these spaces are free.
-fn race_for(spaces: [Space], cars: [Car], turn: score.Turn) -> View {
-  var view = View { turn, lot: Lot.full(), shoppers: [] }
-  for space in spaces { view.vacate(space) }
-  for each_car in cars { view.lot.admit(each_car) }
-  view
 }
 
 test "a driver who is alone takes the quickest way to a free space, wherever it is" {
   space = each(grid.spaces)
-  var view = scene([], :gone(space))
-  view.vacate(space)
+  var view = first_shopper([], :gone(space))
+  vacate(edit view.lot, space)
   view.lot.admit(car(:rex, 6, 5, :south))
 
   turns = routes.distance(view.lot.cars[0], grid.mouth(space)).ceil_div(traffic.top_speed)
@@ -407,7 +378,7 @@ fn near_a_space(driver: Driver, edit dice: random.Rng) -> View {
   [near, other] = dice.sample(grid.spaces, 2) else panic("there are two")
   var view = race_for([near], [], turn: 1 + dice.below(40))
   match dice.below(4) {
-    0 => view.vacate(other)
+    0 => vacate(edit view.lot, other)
     1 => view.lot.start_engine(other)
     2 => view.shoppers.push(Sighting { name: "Amy", stage: :loading(other, 1 + dice.below(2)) })
     else => {
@@ -471,16 +442,6 @@ test "a driver who can park chooses the same, however spiteful" (seed: Int, driv
   }
 }
 
-// Backs the car out of a space, and gives it this many turns to drive toward the exit.
-fn View.send_off(edit self, space: Space, turns: Size) {
-  @lot.start_engine(space)
-  expect @lot.back_out(space)
-  for _ in 0..turns {
-    trip = @lot.drive(@lot.cars.size - 1, Move { speed: 2, turn: :south })
-    if trip.ending == :left_the_lot { return }
-  }
-}
-
 fn View.add_where(edit self, driver: Driver, edit dice: random.Rng, fits: fn(Car) -> Bool) {
   loop {
     var placed = copy self
@@ -506,7 +467,7 @@ fn in_a_jam(driver: Driver, edit dice: random.Rng) -> View {
     if gain is not 1..=2 or grid.mouth(near).steps_to(grid.mouth(other)) > 1 { continue }
 
     var view = View { turn: 10 + dice.below(31), lot: Lot.full(), shoppers: [] }
-    view.send_off(near, dice.below(2))
+    vacate(edit view.lot, near, dice.below(2))
     view.lot.start_engine(other)
     for it in dice.sample(Driver.all, 3) {
       if it == driver {
@@ -566,7 +527,7 @@ fn race_for_the_last(driver: Driver, edit dice: random.Rng) -> View {
   expect view.lot.drive(0, Move { speed: 1, turn: grid.mouth(won).arrows()[0] }).ending
     == :parked(won)
 
-  view.send_off(last, dice.below(12))
+  vacate(edit view.lot, last, dice.below(12))
   for it in dice.sample([driver, rival], 2) {
     view.add_near(it, last, if it == driver { 9 } else { 20 }, edit dice)
   }
@@ -651,7 +612,7 @@ fn first_in_line(driver: Driver, edit dice: random.Rng) -> Temptation {
 // Makes the space free, or gives it reversing lights or a shopper who is loading it.
 fn View.open_at_random(edit self, space: Space, edit dice: random.Rng) {
   match dice.below(3) {
-    0 => @send_off(space, dice.below(20))
+    0 => vacate(edit @lot, space, dice.below(20))
     1 => @lot.start_engine(space)
     else => @shoppers.push(Sighting { name: "Amy", stage: :loading(space, 1 + dice.below(2)) })
   }
@@ -745,10 +706,10 @@ test "a driver who is alone, or could park on this move, sets no cone" (seed: In
 }
 
 test "a bag that's dropped off makes the other shoppers likelier to leave" {
-  expect scene([], :loading(0, 1)).chance_of_leaving() == 0.5
-  expect scene([], :going_back(0)).chance_of_leaving() == 2.0 / 3.0
+  expect first_shopper([], :loading(0, 1)).chance_of_leaving() == 0.5
+  expect first_shopper([], :going_back(0)).chance_of_leaving() == 2.0 / 3.0
 
-  var view = scene([], :starting_engine(0))
+  var view = first_shopper([], :starting_engine(0))
   view.lot.start_engine(0)
   expect view.chance_of_leaving() == 1.0 / 3.0
 }

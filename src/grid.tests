@@ -1,8 +1,4 @@
-fn road_cells() -> List<Cell> {
-  List
-    .filled_by(width * height, at => Cell { x: at % width, y: at / width })
-    .filter(cell => cell.is_road())
-}
+import ./scenes { road_cells }
 
 test "every road can be reached from every other" {
   start = each(road_cells())

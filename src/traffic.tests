@@ -1,3 +1,5 @@
+import ./scenes { road_cells, vacate }
+
 // In aisle A-B, which runs east, the cell with this x is beside spaces Ax and Bx, up to 5.
 fn in_first_aisle(driver: Driver, x: grid.X, speed: Speed = 3) -> Car {
   Car { driver, at: Cell { x, y: 1 }, heading: :east, speed }
@@ -11,13 +13,6 @@ fn lot_with(cars: [Car]) -> Lot {
 
 fn Lot.move(edit self, driver: Driver, speed: Speed, turn: Heading? = none) -> Trip {
   @drive(@index_of(driver), Move { speed, turn })
-}
-
-// Frees a space, and drives its car a little way off.
-fn Lot.vacate(edit self, space: Space) {
-  @start_engine(space)
-  expect @back_out(space)
-  _ = @drive(@cars.size - 1, Move { speed: 2 })
 }
 
 const a3 = 2
@@ -50,7 +45,7 @@ test "a car is honked onward after two turns at rest, unless it's blocked" {
 
 test "a freed space goes to the first car behind it, and only to that one" {
   var lot = lot_with([in_first_aisle(:you, 1), in_first_aisle(:rex, 2)])
-  lot.vacate(a3)
+  vacate(edit lot, a3, turns: 1)
   expect lot.move(:you, 3).ending == :held_up(:rex)
   expect lot.move(:rex, 3).ending == :parked(a3)
   expect lot.move(:you, 3).ending == :in_the_clear
@@ -73,9 +68,9 @@ test "a car that stops alongside keeps the space shut, and loses it to the car b
 
 test "of two free spaces that face each other, a driver gets the one nearer the door" {
   var lot = lot_with([in_first_aisle(:you, 2)])
-  lot.vacate(a3)
+  vacate(edit lot, a3, turns: 1)
   _ = lot.drive(1, Move { speed: 2 })
-  lot.vacate(b3)
+  vacate(edit lot, b3, turns: 1)
   expect lot.move(:you, 1).ending == :parked(b3)
 }
 
@@ -90,20 +85,14 @@ test "a car's options are the different places that it can get to" {
   ]
 }
 
-fn roads() -> List<Cell> {
-  List
-    .filled_by(grid.width * grid.height, at => Cell { x: at % grid.width, y: at / grid.width })
-    .filter(cell => cell.is_road())
-}
-
 fn every_move() -> List<Move> {
   turns: List<Heading?> = [none, :north, :east, :south, :west]
   turns.flat_map(turn => List.filled_by(4, speed => Move { speed, turn }))
 }
 
 test "anywhere on the roads, the options have each place that some move gets to, once" {
-  at = each(roads())
-  for other in roads().filter(cell => 1 <= cell.steps_to(at) <= 3) {
+  at = each(road_cells())
+  for other in road_cells().filter(cell => 1 <= cell.steps_to(at) <= 3) {
     for heading in at.arrows() {
       for (speed, turns_stopped) in [(0, 1), (0, 2), (1, 0), (2, 0), (3, 0)] {
         car = Car { driver: :you, at, heading, speed, turns_stopped }
@@ -142,7 +131,7 @@ test "in a closed aisle, a car backs out, and a driver who is inside drives on a
   a8 = 7
   var lot = lot_with([in_first_aisle(:you, 7)])
   lot.close(:ab_east)
-  lot.vacate(a8)
+  vacate(edit lot, a8, turns: 1)
   expect lot.move(:you, 3).ending == :parked(a8)
 }
 
@@ -159,7 +148,7 @@ test "a cone is lifted after its last turn, and the others stay" {
 }
 
 test "with every aisle closed, a car still drives from anywhere to the door" {
-  at = each(roads())
+  at = each(road_cells())
   var lot = lot_with([Car { driver: :you, at, heading: at.arrows()[0] }])
   for aisle in Aisle.all { lot.close(aisle) }
   visited = List.filled_by(42, _ => lot.move(:you, 1).car.at)

@@ -1,4 +1,5 @@
 import ./round { Parking }
+import ./scenes { vacate }
 import ./shoppers { Sighting }
 import ./spectator
 import ./traffic { Cone, Move }
@@ -28,16 +29,10 @@ test news {
 
 expect refusal(:already_closed(:cd_east)) == "C/D 6-10 is already closed."
 
-fn free_up(edit lot: Lot, space: grid.Space) {
-  lot.start_engine(space)
-  expect lot.back_out(space)
-  while not lot.cars.is_empty() { _ = lot.drive(0, Move { speed: 2, turn: :south }) }
-}
-
 // Rex has won A2, Zoe has stopped, and the player is two cells short of A5, which is free.
 fn late_in_a_round() -> View {
   var lot = Lot.full()
-  for space in [1, 4] { free_up(edit lot, space) }
+  for space in [1, 4] { vacate(edit lot, space) }
   lot.admit(Car { driver: :rex, at: Cell { x: 1, y: 1 }, heading: :east })
   lot.admit(Car { driver: :zoe, at: Cell { x: 0, y: 9 }, heading: :north, speed: 0 })
   lot.admit(Car { driver: :you, at: Cell { x: 3, y: 1 }, heading: :east, speed: 2 })
@@ -65,7 +60,7 @@ test "the cone lines name the circling drivers who have theirs, and the closed a
 
 fn odds_line(have_left: Size, undecided: Size) -> Text {
   var lot = Lot.full()
-  for space in grid.spaces[..have_left] { free_up(edit lot, space) }
+  for space in grid.spaces[..have_left] { vacate(edit lot, space) }
   kit = Sighting { name: "Kit", stage: :indoors }
   odds(View { turn: 9, lot, shoppers: List.filled(undecided, kit) })
 }
