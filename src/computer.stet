@@ -2,14 +2,15 @@
 // then expect, and picks the move that's best for itself and worst for the others. One that could
 // park on this move thinks only of itself, and one that's sure of the last space tries only the
 // moves that keep it so. It weighs a cone the same way, by the best move after it.
+import ./dead_ends { DeadEnds }
 import ./grid { Aisle, Space }
 import ./guess
 import ./lookahead { Departure, Position }
 import ./round { Action, View }
-import ./routes { Closure, Route, Routes }
+import ./routes { Routes }
 import ./score
 import ./shoppers
-import ./traffic { Car, Driver, Lot, Move, Road, Speed }
+import ./traffic { Car, Driver, Lot, Move, Speed }
 
 // How much a driver cares about costing the others a point, compared with winning one.
 pub table spite(driver: Driver) -> F64 {
@@ -80,68 +81,20 @@ fn cells_flat_out(speed: Speed, turns: Size) -> Int {
   cells
 }
 
-// The closed aisles, for a car that has had its move on this turn.
-fn closures_after(lot: Lot, turn: Int) -> List<Closure> {
-  lot.cones.filter(cone => cone.last_turn > turn).map(cone => Closure {
-    aisle: cone.aisle,
-    turns: cone.last_turn - turn,
-    opens_for_last_turn: turns_after(cone.last_turn) == 1,
-  })
-}
-
-fn free_mouths(lot: Lot) -> List<Road> {
-  grid.spaces.filter(space => lot.stalls[space] == :free).map(space => Road(grid.mouth(space)))
-}
-
-fn route_from(now: Position, driver: Driver, to: Road) -> Route {
-  last_moved = if now.waiting.has(driver) { now.turn - 1 } else { now.turn }
-  routes.quickest(now.lot.car_of(driver), to, closures_after(now.lot, last_moved))
-}
-
-// The driver who is choosing, and the free spaces that they can't get past, whatever they choose.
-data Chooser { driver: Driver, stops: List<Road> }
-
-// Those are the ones that no rival is closer to before the move, in cells or counting the waits at
-// cones. If that were judged only afterward, a driver could turn away just to leave a rival closer.
-fn Chooser.new(now: Position, driver: Driver) -> Chooser {
-  stops = free_mouths(now.lot).filter(mouth => {
-    mine = route_from(now, driver, mouth)
-    theirs = now.lot.drivers().filter(it => it != driver).map(it => route_from(now, it, mouth))
-    not theirs.any(route => route.cells < mine.cells or route.length() < mine.length())
-  })
-
-  Chooser { driver, stops }
-}
-
-fn racers(lot: Lot, turn: score.Turn, chooser: Chooser) -> List<Racer> {
+fn racers(lot: Lot, turn: score.Turn, before_move: DeadEnds) -> List<Racer> {
   cars = lot.cars.filter(car => car.driver is not none)
-  closures = closures_after(lot, turn)
-  var stops = forced_stops(lot, cars, closures)
-  List.filled_by(cars.size, i => {
-    car = cars[i]
-    if car.driver == chooser.driver { stops[i].extend(chooser.stops) }
-    rivals = cars.filter(other => other != car)
+  closures = routes.closures_after(lot, turn)
+  after_move = before_move.after_move(lot, turn)
+  lot.drivers().map(driver => {
+    car = lot.car_of(driver)
+    dead_ends = after_move.of(driver)
     Racer {
       car,
       reach: cells_flat_out(car.speed, turns_after(turn)),
-      open_roads: Routes.from(car, [], stops[i], closures),
-      in_traffic: Routes.from(car, rivals, stops[i], closures),
+      open_roads: Routes.from(car, [], dead_ends, closures),
+      in_traffic: Routes.from(car, cars.filter(other => other != car), dead_ends, closures),
     }
   })
-}
-
-// Nobody may pass a free space. So a driver's road ends at each one, unless a rival is nearer to it
-// and can be expected to take it first. Returns those ends for each car.
-fn forced_stops(lot: Lot, cars: [Car], closures: [Closure]) -> List<List<Road>> {
-  var stops = List.filled(cars.size, List<Road>())
-  for mouth in free_mouths(lot) {
-    distances = cars.map(car => routes.distance(car, mouth, closures))
-    for i, distance in distances {
-      if distance == distances.min() { stops[i].push(mouth) }
-    }
-  }
-
-  stops
 }
 
 // How soon this driver could be first in line for the space. Returns none if it's out of reach.
@@ -197,13 +150,20 @@ fn expected_points(hopes: [Hope]) -> F64 {
 }
 
 // What the driver can expect from here on, less a share of what the others can.
-fn outlook(lot: Lot, leads: [Lead], turn: score.Turn, chooser: Chooser, spite: F64) -> F64 {
-  field = racers(lot, turn, chooser)
+fn outlook(
+  lot: Lot,
+  leads: [Lead],
+  turn: score.Turn,
+  driver: Driver,
+  dead_ends: DeadEnds,
+  spite: F64,
+) -> F64 {
+  field = racers(lot, turn, dead_ends)
   hopes_by_lead = leads.map(lead => hopes(field, lead, turn))
   var total = 0.0
   for i, racer in field {
     points = expected_points(hopes_by_lead.map(shares => shares[i]))
-    total += if racer.car.driver == chooser.driver { points } else { -spite * points / 2.0 }
+    total += if racer.car.driver == driver { points } else { -spite * points / 2.0 }
   }
 
   total
@@ -230,7 +190,7 @@ fn best_move(view: View, driver: Driver, spite: F64) -> Move {
   at_hand = options.map(option => points_won(option.trip, view.turn)).max() else 0
   from_shoppers = shopper_leads(view)
   now = Position.new(view, driver)
-  chooser = Chooser.new(now, driver)
+  dead_ends = DeadEnds.before_move(now, driver)
   best = options.find_max_by(option => {
     var lot = copy view.lot
     won = points_won(lot.drive(index, option.move), view.turn)
@@ -238,10 +198,12 @@ fn best_move(view: View, driver: Driver, spite: F64) -> Move {
 
     var leads = certain_leads(lot)
     leads.extend(from_shoppers)
-    if at_hand == 0 { return outlook(lot, leads, view.turn, chooser, spite) }
+    if at_hand == 0 {
+      return outlook(lot, leads, view.turn, driver, dead_ends, spite)
+    }
 
     // Spite never puts off parking. Only a better space for this driver does.
-    expected = outlook(lot, leads, view.turn, chooser, spite: 0.0)
+    expected = outlook(lot, leads, view.turn, driver, dead_ends, spite: 0.0)
     is_worth_the_wait = expected > F64(at_hand)
       and leads.any(lead => lead.any(it => could_beat(at_hand, it, now, option.move)))
     if is_worth_the_wait { expected } else { 0.0 }
@@ -259,11 +221,18 @@ fn has_space_in_sight(view: View) -> Bool {
 }
 
 // The outlook after the best move, for a driver who can't park on it.
-fn best_outlook(lot: Lot, index: Int, leads: [Lead], turn: score.Turn, chooser: Chooser) -> F64 {
+fn best_outlook(
+  lot: Lot,
+  index: Int,
+  leads: [Lead],
+  turn: score.Turn,
+  driver: Driver,
+  dead_ends: DeadEnds,
+) -> F64 {
   outlooks = lot.options(lot.cars[index]).map(option => {
     var after = copy lot
     _ = after.drive(index, option.move)
-    outlook(after, leads, turn, chooser, spite(chooser.driver))
+    outlook(after, leads, turn, driver, dead_ends, spite(driver))
   })
 
   outlooks.max_by(it => it) else panic("a car always has an option")
@@ -280,16 +249,16 @@ fn aisle_worth_closing(view: View, driver: Driver) -> Aisle? {
 
   leads = certain_leads(view.lot) + shopper_leads(view)
   now = Position.new(view, driver)
-  chooser = Chooser.new(now, driver)
+  dead_ends = DeadEnds.before_move(now, driver)
   var best: Aisle? = none
-  var to_beat = best_outlook(view.lot, index, leads, view.turn, chooser) + F64(score.cost_of_a_cone)
+  var to_beat =
+    best_outlook(view.lot, index, leads, view.turn, driver, dead_ends) + F64(score.cost_of_a_cone)
   for aisle in Aisle.all {
     if not view.may_close(driver, aisle) { continue }
 
-    // A rival has to be closer both before the cone and after it, to be counted on.
     closed = now.with_cone(aisle)
-    stops = chooser.stops + Chooser.new(closed, driver).stops
-    expected = best_outlook(closed.lot, index, leads, view.turn, Chooser { driver, stops })
+    expected =
+      best_outlook(closed.lot, index, leads, view.turn, driver, dead_ends.with_cone(closed, driver))
     if expected > to_beat {
       best = aisle
       to_beat = expected

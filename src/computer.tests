@@ -2,6 +2,7 @@ import random
 import ./grid { Aisle, Cell, Heading }
 import ./referee { Referee }
 import ./round { Round }
+import ./routes { Closure }
 import ./scenes { car, first_shopper, race_for, vacate }
 import ./shoppers { Sighting, Stage }
 import ./spectator
@@ -127,24 +128,10 @@ test "a driver holds out for a much better space that's free or sure to open" {
 test "a driver expects to get past a free space only if a rival is nearer to it" {
   (a6, a8) = (5, 7)
   view = race_for([a6, a8], [car(:zoe, 4, 1, :east), car(:rex, 6, 1, :east)], turn: 20)
-  chooser = Chooser.new(Position.new(view, :zoe), :zoe)
-  [zoe, rex] = racers(view.lot, view.turn, chooser) else panic("there are two")
+  dead_ends = DeadEnds.before_move(Position.new(view, :zoe), :zoe)
+  [zoe, rex] = racers(view.lot, view.turn, dead_ends) else panic("there are two")
   expect zoe.open_roads.to(grid.mouth(a8))?.length() == 5
     and rex.open_roads.to(grid.mouth(a8)) is none
-}
-
-test "at a cone, a rival is closer if they're ahead, or would get there sooner" {
-  (a7, ahead, behind) = (6, car(:rex, 6, 1, :east), car(:zoe, 0, 1, :east))
-  (last_turn, is_rex_closer, is_zoe_closer) = each(
-    (10, true, false),  // Zoe is too far back to gain by it.
-    (11, true, true),   // Rex has to stand at it, while Zoe has a run-up.
-    (12, false, true),  // Rex will be honked past it.
-  )
-  var view = race_for([a7], [behind, ahead], turn: 10)
-  view.lot.set_cone(Cone { driver: :you, aisle: :ab_east, last_turn })
-  now = Position.new(view, :zoe)
-  expect Chooser.new(now, :zoe).stops.is_empty() == is_rex_closer
-  expect Chooser.new(now, :rex).stops.is_empty() == is_zoe_closer
 }
 
 test "a driver waits a cone out if they can, and goes around if they can't" {

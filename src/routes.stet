@@ -1,9 +1,19 @@
 // How far it is to drive from one place to another, following the arrows.
 import ./grid { Aisle, Heading }
-import ./traffic { Car, Road, Speed }
+import ./score
+import ./traffic { Car, Lot, Road, Speed }
 
 // An aisle that's closed for this many of a car's coming moves.
 pub data Closure { aisle: Aisle, turns: Size, opens_for_last_turn: Bool = false }
+
+// The closed aisles, for a car that has had its move on this turn.
+pub fn closures_after(lot: Lot, turn: Int) -> List<Closure> {
+  lot.cones.filter(cone => cone.last_turn > turn).map(cone => Closure {
+    aisle: cone.aisle,
+    turns: cone.last_turn - turn,
+    opens_for_last_turn: cone.last_turn + 1 == score.last_turn,
+  })
+}
 
 // A drive and its waits. A wait is counted as the cells that it would cover at top speed.
 pub data Route { cells: Int = 0, at_cones: Int = 0, in_traffic: Int = 0 }
@@ -14,11 +24,11 @@ pub fn Route.length(self) -> Int { @cells + @at_cones + @in_traffic }
 pub type Routes { best: [[Route?; grid.width]; grid.height] }
 
 // Counts the waits behind the blockers and at the closures, so the best route may go around. A
-// route may end at one of the stops, but never passes one.
+// route may end at one of the dead ends, but never passes one.
 pub fn Routes.from(
   car: Car,
   blockers: [Car],
-  stops: [Road] = [],
+  dead_ends: [Road] = [],
   closures: [Closure] = [],
 ) -> Routes {
   var best: [[Route?; grid.width]; grid.height] = [[none; grid.width]; grid.height]
@@ -41,14 +51,14 @@ pub fn Routes.from(
 
       // A car that's honked past a closed aisle may come around to its fork again.
       goes_on = not is_beaten or closures.any(it => it.aisle.fork == next)
-      if goes_on and not stops.has(next) { queue.push_back((next, route)) }
+      if goes_on and not dead_ends.has(next) { queue.push_back((next, route)) }
     }
   }
 
   Routes { best }
 }
 
-// Returns none if every way there passes a stop.
+// Returns none if every way there passes a dead end.
 pub fn Routes.to(self, cell: Road) -> Route? { @best[cell.y][cell.x] }
 
 // The shortest drive with no other car in the way.

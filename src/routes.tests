@@ -27,10 +27,10 @@ test "a blocker sends a driver the long way around if that's quicker than waitin
   expect Routes.from(corner, blockers).length_to(Cell { x: 5, y: 4 }) == 22
 }
 
-test "a route may end at a stop, but has to go around one to get beyond it" {
-  stop = Cell { x: 6, y: 2 }
-  routes = Routes.from(corner, [], [stop])
-  expect routes.length_to(stop) == 7
+test "a route may finish at a dead end, but has to go around one to get beyond it" {
+  dead_end = Cell { x: 6, y: 2 }
+  routes = Routes.from(corner, [], [dead_end])
+  expect routes.length_to(dead_end) == 7
   expect routes.length_to(Cell { x: 5, y: 4 }) == 22
   expect routes.length_to(Cell { x: 6, y: 3 }) is none
 }
