@@ -1,4 +1,5 @@
 import random
+import ./drawn { ConeCount, Temptation }
 import ./grid { Aisle, Cell, Heading }
 import ./referee { Referee }
 import ./round { Round }
@@ -158,26 +159,6 @@ test "a driver stands at a cone for a better space that's just in reach on the l
   expect points_alone(view, :rex) == score.points(40, c5)
 }
 
-// Puts a car wherever one could be on the roads, at any speed.
-fn View.add_at_random(edit self, driver: Driver, edit dice: random.Rng) {
-  loop {
-    at = Cell { x: dice.below(grid.width), y: dice.below(grid.height) }
-    is_at_a_space = grid.spaces.any(it => @lot.stalls[it] == :free and grid.mouth(it) == at)
-    if at.is_road() and not is_at_a_space and @lot.car_at(at) is none {
-      return @lot.admit(Car { driver, at, heading: at.arrows()[0], speed: dice.below(4) })
-    }
-  }
-}
-
-// Closes this many aisles, each for one to five turns.
-fn View.close_at_random(edit self, count: Size, edit dice: random.Rng) {
-  for aisle in dice.sample(Aisle.all, count) {
-    @lot.set_cone(Cone { driver: :you, aisle, last_turn: min(@turn + dice.below(5), 40) })
-  }
-}
-
-type ConeCount = Int where 0 <= it <= 3
-
 // The most that any moves could win, and all the cells that they could get to.
 data Search { most_points: Int = 0, cells: Set<Cell> = Set() }
 
@@ -230,8 +211,8 @@ test "a driver who is alone parks before the round ends, if any moves could" (
   var dice = random.new(seed)
   for turn in 34..=40 {
     var view = race_for(dice.sample(grid.spaces, 2), [], turn)
-    view.add_at_random(driver, edit dice)
-    view.close_at_random(cones, edit dice)
+    drawn.add_car(edit view, driver, edit dice)
+    drawn.close_aisles(edit view, cones, edit dice)
     expect (points_alone(view, driver) > 0) == (search_alone(view).most_points > 0)
   }
 }
@@ -247,8 +228,8 @@ test "a driver who is alone wins nearly the most that any moves could" (
   aisle_start = 20 * dice.below(4)
   for choices in [grid.spaces, copy grid.spaces[aisle_start..aisle_start + 20]] {
     var view = race_for(dice.sample(choices, 2), [], turn: 1 + dice.below(40))
-    view.add_at_random(driver, edit dice)
-    view.close_at_random(cones, edit dice)
+    drawn.add_car(edit view, driver, edit dice)
+    drawn.close_aisles(edit view, cones, edit dice)
     expect points_alone(view, driver) > search_alone(view).most_points - 3
   }
 }
@@ -260,8 +241,8 @@ test "a driver who is alone loses no time over a car that they can't get to" (
 ) {
   var dice = random.new(seed)
   var view = race_for(dice.sample(grid.spaces, 1), [], turn: 1 + dice.below(40))
-  view.add_at_random(driver, edit dice)
-  view.close_at_random(cones, edit dice)
+  drawn.add_car(edit view, driver, edit dice)
+  drawn.close_aisles(edit view, cones, edit dice)
   search = search_alone(view)
   out_of_reach = grid.spaces.filter(
     space => not search.cells.has(grid.mouth(space)) and view.lot.stalls[space] == :occupied
@@ -277,7 +258,7 @@ fn last_points(trip: traffic.Trip) -> Int {
 
 test "on the last turn, each driver takes the best space that a move can reach" (seed: Int) {
   var dice = random.new(seed), view = race_for(dice.sample(grid.spaces, 2), [], turn: 40)
-  for driver in Driver.all { view.add_at_random(driver, edit dice) }
+  for driver in Driver.all { drawn.add_car(edit view, driver, edit dice) }
   for each_car in view.lot.cars {
     driver = each_car.driver else panic("only drivers are left")
     most = view.lot.options(each_car).map(option => last_points(option.trip)).max()
@@ -359,50 +340,19 @@ test "in a round, nobody passes up a space unless another could score them more"
   }
 }
 
-// The driver is within three cells of a free space. Another is free, opening or perhaps to open,
-// and up to two rivals are anywhere. Half the time, some aisles are closed.
-fn near_a_space(driver: Driver, edit dice: random.Rng) -> View {
-  [near, other] = dice.sample(grid.spaces, 2) else panic("there are two")
-  var view = race_for([near], [], turn: 1 + dice.below(40))
-  match dice.below(4) {
-    0 => vacate(edit view.lot, other)
-    1 => view.lot.start_engine(other)
-    2 => view.shoppers.push(Sighting { name: "Amy", stage: :loading(other, 1 + dice.below(2)) })
-    else => {
-      trail = List.filled_by(1 + dice.below(8), x => Cell { x, y: grid.door.y })
-      view.shoppers.push(Sighting { name: "Amy", stage: :walking(trail) })
-    }
-  }
-
-  // With a second shopper still to finish, the first may not drive off.
-  if view.shoppers.size == 1 and dice.below(2) == 0 {
-    view.shoppers.push(Sighting { name: "Joy", stage: :indoors })
-  }
-
-  loop {
-    var placed = copy view
-    placed.add_at_random(driver, edit dice)
-    if routes.distance(placed.lot.cars[0], grid.mouth(near)) > 3 { continue }
-    rivals = Driver.all.filter(it => it != driver)
-    for rival in rivals[..dice.below(3)] { placed.add_at_random(rival, edit dice) }
-    if dice.below(2) == 0 { placed.close_at_random(1 + dice.below(3), edit dice) }
-    return placed
-  }
-}
-
 test "from anywhere, nobody passes up a space unless another could score them more" (
   seed: Int,
   driver: Driver,
 ) {
   var dice = random.new(seed)
   for _ in 0..50 {
-    view = near_a_space(driver, edit dice)
+    view = drawn.near_a_space(driver, edit dice)
     expect_nothing_thrown_away(view, driver, choose(view, driver))
   }
 }
 
 test "a driver who is alone sees a way to more points just when there is one" (seed: Int) {
-  var dice = random.new(seed), view = near_a_space(:rex, edit dice)
+  var dice = random.new(seed), view = drawn.near_a_space(:rex, edit dice)
   view.lot = view.lot.without_rivals_of(:rex)
   mine = view.lot.cars[0]
   prospects = (certain_leads(view.lot) + shopper_leads(view)).flat_map(lead => lead)
@@ -422,49 +372,10 @@ test "a driver who is alone sees a way to more points just when there is one" (s
 test "a driver who can park chooses the same, however spiteful" (seed: Int, driver: Driver) {
   var dice = random.new(seed)
   for _ in 0..10 {
-    view = near_a_space(driver, edit dice)
+    view = drawn.near_a_space(driver, edit dice)
     if view.lot.options(view.lot.cars[0]).any(option => option.trip.ending is :parked(_)) {
       expect choose(view, driver) == best_move(view, driver, spite: 0.0)
     }
-  }
-}
-
-fn View.add_where(edit self, driver: Driver, edit dice: random.Rng, fits: fn(Car) -> Bool) {
-  loop {
-    var placed = copy self
-    placed.add_at_random(driver, edit dice)
-    if fits(placed.lot.cars[@lot.cars.size]) {
-      self = placed
-      return
-    }
-  }
-}
-
-// Puts a car at most this many cells before a space, at any speed.
-fn View.add_near(edit self, driver: Driver, space: Space, cells: Int, edit dice: random.Rng) {
-  @add_where(driver, edit dice, it => routes.distance(it, grid.mouth(space)) <= cells)
-}
-
-// The driver is within three cells of a space that a car has just left. Another is opening close
-// by, a step or two nearer the door, and both rivals are within a few steps, in any order.
-fn in_a_jam(driver: Driver, edit dice: random.Rng) -> View {
-  loop {
-    [near, other] = dice.sample(grid.spaces, 2) else panic("there are two")
-    gain = grid.steps_from_door(near) - grid.steps_from_door(other)
-    if gain is not 1..=2 or grid.mouth(near).steps_to(grid.mouth(other)) > 1 { continue }
-
-    var view = View { turn: 10 + dice.below(31), lot: Lot.full(), shoppers: [] }
-    vacate(edit view.lot, near, dice.below(2))
-    view.lot.start_engine(other)
-    for it in dice.sample(Driver.all, 3) {
-      if it == driver {
-        view.add_near(it, near, 3, edit dice)
-      } else {
-        view.add_where(it, edit dice, rival => rival.at.steps_to(grid.mouth(near)) <= 3)
-      }
-    }
-
-    return view
   }
 }
 
@@ -474,7 +385,7 @@ test "in a jam, nobody passes up a space unless some moves of all the cars could
 ) {
   var dice = random.new(seed)
   for _ in 0..20 {
-    view = in_a_jam(driver, edit dice)
+    view = drawn.in_a_jam(driver, edit dice)
     mine = view.lot.car_of(driver)
     at_hand = view.lot.options(mine).map(it => points_won(it.trip, view.turn)).max() else 0
     move = choose(view, driver)
@@ -488,7 +399,7 @@ test "in a jam, a driver sees a way to more points just when the cars' moves all
   seed: Int,
   driver: Driver,
 ) {
-  var dice = random.new(seed), view = in_a_jam(driver, edit dice)
+  var dice = random.new(seed), view = drawn.in_a_jam(driver, edit dice)
   better =
     grid.spaces.first_where(it => view.lot.stalls[it] == :reversing) else panic("none is lit")
   mine = view.lot.car_of(driver)
@@ -502,25 +413,6 @@ test "in a jam, a driver sees a way to more points just when the cars' moves all
       .any(lead => could_beat(points, lead[0], Position.new(view, driver), option.move))
     expect sees_a_way == has_a_way
   }
-}
-
-// One rival has parked, and the driver and the other are racing for the last space, in either
-// order. The car that left it may still be about, and so may cones, standing or in hand.
-fn race_for_the_last(driver: Driver, edit dice: random.Rng) -> View {
-  [won, last] = dice.sample(grid.spaces, 2) else panic("there are two")
-  [winner, rival] = dice.sample(Driver.all.filter(it => it != driver), 2) else panic("two rivals")
-  var view = race_for([won], [], turn: 25 + dice.below(16))
-  view.add_near(winner, won, 1, edit dice)
-  expect view.lot.drive(0, Move { speed: 1, turn: grid.mouth(won).arrows()[0] }).ending
-    == :parked(won)
-
-  vacate(edit view.lot, last, dice.below(12))
-  for it in dice.sample([driver, rival], 2) {
-    view.add_near(it, last, if it == driver { 9 } else { 20 }, edit dice)
-  }
-
-  view.close_at_random(dice.below(2), edit dice)
-  View { ..view, has_cones: dice.below(4) > 0, cones_used_by: dice.sample(Driver.all, 1) }
 }
 
 fn soonest_sure_turn(referee: Referee, driver: Driver) -> Int? {
@@ -545,7 +437,7 @@ test "from anywhere, nobody loses or puts off a last space that they're sure of"
 ) {
   var dice = random.new(seed)
   for _ in 0..10 {
-    view = race_for_the_last(driver, edit dice)
+    view = drawn.race_for_the_last(driver, edit dice)
     expect_sure_space_kept(view, driver, decide(view, driver))
   }
 }
@@ -567,42 +459,12 @@ test "a driver's choice is narrowed just when they're sure of the last space, an
   seed: Int,
   driver: Driver,
 ) {
-  var dice = random.new(seed), view = race_for_the_last(driver, edit dice)
+  var dice = random.new(seed), view = drawn.race_for_the_last(driver, edit dice)
   referee = Referee.taking_over(view, driver)
   options = view.lot.options(view.lot.car_of(driver))
   expect lookahead.sure_options(view, driver) == soonest_sure_turn(referee, driver).map(turn => {
     options.filter(option => referee.after(:drive(option.move)).is_sure(driver, turn))
   })
-}
-
-// A free space that no rival is closer to than the driver, and a better one that lies beyond it.
-data Temptation { view: View, near: Space, beyond: Space }
-
-fn first_in_line(driver: Driver, edit dice: random.Rng) -> Temptation {
-  loop {
-    [near, beyond] = dice.sample(grid.spaces, 2) else panic("there are two")
-    if grid.steps_from_door(beyond) >= grid.steps_from_door(near) { continue }
-
-    var view = race_for([near], [], turn: 5 + dice.below(25))
-    view.add_near(driver, near, 12, edit dice)
-    mine = view.lot.cars[0]
-    if Routes.from(mine, [], [grid.mouth(near)]).to(grid.mouth(beyond)) is not none { continue }
-
-    for rival in Driver.all.filter(it => it != driver) { view.add_near(rival, near, 20, edit dice) }
-    distances = view.lot.cars.map(it => routes.distance(it, grid.mouth(near)))
-    if distances.min() == distances[0] and view.lot.car_at(grid.mouth(beyond)) is none {
-      return Temptation { view, near, beyond }
-    }
-  }
-}
-
-// Makes the space free, or gives it reversing lights or a shopper who is loading it.
-fn View.open_at_random(edit self, space: Space, edit dice: random.Rng) {
-  match dice.below(3) {
-    0 => vacate(edit @lot, space, dice.below(20))
-    1 => @lot.start_engine(space)
-    else => @shoppers.push(Sighting { name: "Amy", stage: :loading(space, 1 + dice.below(2)) })
-  }
 }
 
 test "nobody turns away from a free space that they're closest to, if the other lies beyond it" (
@@ -611,9 +473,9 @@ test "nobody turns away from a free space that they're closest to, if the other 
 ) {
   var dice = random.new(seed)
   for _ in 0..50 {
-    Temptation { view: start, near, beyond } = first_in_line(driver, edit dice)
+    Temptation { view: start, near, beyond } = drawn.first_in_line(driver, edit dice)
     var view = start
-    view.open_at_random(beyond, edit dice)
+    drawn.open_space(edit view, beyond, edit dice)
     mine = view.lot.cars[0]
     trip = view.lot.preview(mine, choose(view, driver))
     expect trip.ending is :parked(_)
@@ -627,7 +489,7 @@ test "but for spite, a space beyond a free one doesn't sway the driver who is cl
 ) {
   var dice = random.new(seed)
   for _ in 0..50 {
-    Temptation { view: start, near, beyond } = first_in_line(driver, edit dice)
+    Temptation { view: start, near, beyond } = drawn.first_in_line(driver, edit dice)
     var view = start
 
     // The space's aisle may be closed, if that leaves no rival closer.
@@ -683,7 +545,7 @@ test "Rex sets a cone just to spoil the player's chance, where Zoe keeps her 10 
 test "a driver who is alone, or could park on this move, sets no cone" (seed: Int, driver: Driver) {
   var dice = random.new(seed)
   for _ in 0..10 {
-    view = View { ..near_a_space(driver, edit dice), has_cones: true }
+    view = View { ..drawn.near_a_space(driver, edit dice), has_cones: true }
     can_park = view.lot.options(view.lot.cars[0]).any(option => option.trip.ending is :parked(_))
     if can_park { expect decide(view, driver) == :drive(choose(view, driver)) }
 
