@@ -6,6 +6,7 @@ import ./round { Round }
 import ./routes { Closure }
 import ./scenes { car, first_shopper, race_for, vacate }
 import ./shoppers { Sighting, Stage }
+import ./solo
 import ./spectator
 import ./traffic { Cone }
 
@@ -111,7 +112,7 @@ test "a driver parks when the car that's leaving a better space would make them 
   (b7, e4) = (16, 43)
   var view = race_for([b7], [car(:rex, 5, 1, :east)], turn: 13)
   view.lot.start_engine(e4)
-  expect not could_win_more(view, :rex, e4, score.points(13, b7))
+  expect not solo.could_outscore(view, :rex, e4, score.points(13, b7))
   expect view.drive(:rex, choose(view, :rex)) == :parked(b7)
 }
 
@@ -159,36 +160,6 @@ test "a driver stands at a cone for a better space that's just in reach on the l
   expect points_alone(view, :rex) == score.points(40, c5)
 }
 
-// The most that any moves could win, and all the cells that they could get to.
-data Search { most_points: Int = 0, cells: Set<Cell> = Set() }
-
-// Tries every way to drive the only car on the roads, until the round ends.
-fn search_alone(view: View) -> Search {
-  free = grid.spaces.filter(space => view.lot.stalls[space] == :free)
-  var search = Search {}, seen = Set<Car>(), cars = copy view.lot.cars
-  var empty_lot = race_for(free, [], view.turn).lot
-  for cone in view.lot.cones { empty_lot.set_cone(cone) }
-  for turn in view.turn..=40 {
-    // While there's a cone, it may pay to be somewhere later.
-    if not empty_lot.cones.is_empty() { seen.clear() }
-    var moved = List<Car>()
-    for option in cars.flat_map(it => empty_lot.options(it)) {
-      search.cells.extend(option.trip.path)
-      if option.trip.ending is :parked(space) {
-        search.most_points = max(search.most_points, score.points(turn, space))
-      } else if not seen.has(option.trip.car) {
-        _ = seen.add(option.trip.car)
-        moved.push(option.trip.car)
-      }
-    }
-
-    cars = moved
-    empty_lot.lift_cones(turn)
-  }
-
-  search
-}
-
 // What the computer wins for it.
 fn points_alone(take view: View, driver: Driver) -> Int {
   for turn in view.turn..=40 {
@@ -213,7 +184,7 @@ test "a driver who is alone parks before the round ends, if any moves could" (
     var view = race_for(dice.sample(grid.spaces, 2), [], turn)
     drawn.add_car(edit view, driver, edit dice)
     drawn.close_aisles(edit view, cones, edit dice)
-    expect (points_alone(view, driver) > 0) == (search_alone(view).most_points > 0)
+    expect (points_alone(view, driver) > 0) == (solo.limits(view).most_points > 0)
   }
 }
 
@@ -230,7 +201,7 @@ test "a driver who is alone wins nearly the most that any moves could" (
     var view = race_for(dice.sample(choices, 2), [], turn: 1 + dice.below(40))
     drawn.add_car(edit view, driver, edit dice)
     drawn.close_aisles(edit view, cones, edit dice)
-    expect points_alone(view, driver) > search_alone(view).most_points - 3
+    expect points_alone(view, driver) > solo.limits(view).most_points - 3
   }
 }
 
@@ -243,13 +214,13 @@ test "a driver who is alone loses no time over a car that they can't get to" (
   var view = race_for(dice.sample(grid.spaces, 1), [], turn: 1 + dice.below(40))
   drawn.add_car(edit view, driver, edit dice)
   drawn.close_aisles(edit view, cones, edit dice)
-  search = search_alone(view)
+  limits = solo.limits(view)
   out_of_reach = grid.spaces.filter(
-    space => not search.cells.has(grid.mouth(space)) and view.lot.stalls[space] == :occupied
+    space => not limits.cells.has(grid.mouth(space)) and view.lot.stalls[space] == :occupied
   )
   space = dice.choice(out_of_reach) else return
   view.shoppers = [Sighting { name: "Amy", stage: :loading(space, 1) }]
-  expect points_alone(view, driver) == search.most_points
+  expect points_alone(view, driver) == limits.most_points
 }
 
 fn last_points(trip: traffic.Trip) -> Int {
@@ -266,57 +237,6 @@ test "on the last turn, each driver takes the best space that a move can reach" 
   }
 }
 
-fn Lot.without_rivals_of(self, driver: Driver) -> Lot {
-  [one, other] = Driver.all.filter(it => it != driver) else panic("there are two")
-  @without(one).without(other)
-}
-
-// The first turn that could show this car's reversing lights, for all that a driver can see.
-fn earliest_lights(view: View, space: Space) -> Int? {
-  if view.lot.stalls[space] is :free | :reversing { return view.turn }
-  if view.leavers_to_come() == 0 { return none }
-  turns = view.shoppers.filter_map(shopper => match shopper.stage {
-    :loading(parked, turns_left) if parked == space => some(turns_left)
-    :walking(trail) if not view.was_opened(space) and not trail.has(grid.cell_of(space)) =>
-      some(trail[trail.size - 1].steps_to(grid.cell_of(space)) + 2)
-    else => none
-  })
-
-  view.turn + try turns.min()
-}
-
-// Whether any moves could win more than these points at this space, with all the luck there is: it
-// opens as soon as it can, and the rivals keep out of the way.
-fn could_win_more(view: View, driver: Driver, space: Space, points: Int) -> Bool {
-  lights = earliest_lights(view, space) else return false
-  var lots: List<Lot> = [view.lot.without_rivals_of(driver)]
-  for turn in view.turn..=40 {
-    if score.points(turn, space) <= points { break }
-    var moved = Map<(List<Car>, traffic.Stall), Lot>()
-    for edit before in lots {
-      if turn == lights and before.stalls[space] == :occupied { before.start_engine(space) }
-      for option in before.options(before.cars[0]) {
-        if option.trip.ending == :parked(space) { return true }
-        if option.trip.ending is :parked(_) { continue }
-
-        var lot = copy before
-        _ = lot.drive(0, option.move)
-        lot.lift_cones(turn)
-        for i in reverse 1..lot.cars.size { _ = lot.drive(i, Move { speed: 2, turn: :south }) }
-        for it in grid.spaces {
-          if lot.stalls[it] == :reversing { _ = lot.back_out(it) }
-        }
-
-        moved.put((lot.cars, lot.stalls[space]), lot)
-      }
-    }
-
-    lots = moved.values()
-  }
-
-  false
-}
-
 // Checks a driver's choice against each space that they could take on this move.
 fn expect_nothing_thrown_away(view: View, driver: Driver, move: Move) {
   mine = view.lot.cars.first_where(it => it.driver == driver) else panic("the driver has parked")
@@ -326,7 +246,7 @@ fn expect_nothing_thrown_away(view: View, driver: Driver, move: Move) {
     if view.lot.preview(mine, move).ending is :parked(taken) {
       expect score.points(view.turn, taken) >= points
     } else {
-      expect grid.spaces.any(it => it != at_hand and could_win_more(view, driver, it, points))
+      expect grid.spaces.any(it => it != at_hand and solo.could_outscore(view, driver, it, points))
     }
   }
 }
@@ -353,7 +273,7 @@ test "from anywhere, nobody passes up a space unless another could score them mo
 
 test "a driver who is alone sees a way to more points just when there is one" (seed: Int) {
   var dice = random.new(seed), view = drawn.near_a_space(:rex, edit dice)
-  view.lot = view.lot.without_rivals_of(:rex)
+  view.lot = solo.without_rivals(view.lot, :rex)
   mine = view.lot.cars[0]
   prospects = (certain_leads(view.lot) + shopper_leads(view)).flat_map(lead => lead)
   prospect = dice.choice(prospects.filter(it => it.chance > 0.0)) else panic("a space is free")
@@ -366,7 +286,7 @@ test "a driver who is alone sees a way to more points just when there is one" (s
     could_beat(points, prospect, Position.new(view, :rex), option.move)
   })
 
-  expect sees_a_way == could_win_more(view, :rex, prospect.space, points)
+  expect sees_a_way == solo.could_outscore(view, :rex, prospect.space, points)
 }
 
 test "a driver who can park chooses the same, however spiteful" (seed: Int, driver: Driver) {
@@ -406,7 +326,7 @@ test "in a jam, a driver sees a way to more points just when the cars' moves all
   points = score.points(view.turn, better) - 7  // That leaves two more turns.
   for option in view.lot.options(mine).filter(it => it.trip.ending is not :parked(_)) {
     referee = Referee.taking_over(view, driver)
-    alone = Referee.taking_over(View { ..view, lot: view.lot.without_rivals_of(driver) }, driver)
+    alone = Referee.taking_over(View { ..view, lot: solo.without_rivals(view.lot, driver) }, driver)
     has_a_way =
       [alone, referee].all(it => it.after(:drive(option.move)).could_win_more(driver, points))
     sees_a_way = certain_leads(view.lot)
@@ -549,7 +469,7 @@ test "a driver who is alone, or could park on this move, sets no cone" (seed: In
     can_park = view.lot.options(view.lot.cars[0]).any(option => option.trip.ending is :parked(_))
     if can_park { expect decide(view, driver) == :drive(choose(view, driver)) }
 
-    alone = View { ..view, lot: view.lot.without_rivals_of(driver) }
+    alone = View { ..view, lot: solo.without_rivals(view.lot, driver) }
     expect decide(alone, driver) is :drive(_)
   }
 }
