@@ -3,13 +3,12 @@
 // park on this move thinks only of itself, and one that's sure of the last space tries only the
 // moves that keep it so. It weighs a cone the same way, by the best move after it.
 import ./dead_ends { DeadEnds }
-import ./grid { Aisle, Space }
-import ./guess
+import ./grid { Aisle }
+import ./leads { Lead, Prospect, turns_to_pull_out }
 import ./lookahead { Departure, Position }
 import ./round { Action, View }
 import ./routes { Routes }
 import ./score
-import ./shoppers
 import ./traffic { Car, Driver, Lot, Move, Speed }
 
 // How much a driver cares about costing the others a point, compared with winning one.
@@ -19,51 +18,7 @@ pub table spite(driver: Driver) -> F64 {
   :you => 0.5
 }
 
-// A space that may open.
-data Prospect {
-  space: Space,
-  chance: F64,
-  wait: F64,            // How many turns from now it could then be entered.
-  lights: Int? = none,  // The fewest turns until its car's lights come on, if they've yet to.
-}
-
-// One shopper's prospects, of which at most one comes true, or a space that's certain to open.
-type Lead = List<Prospect>
-
-// After its lights come on, a car takes a turn to back out and another to clear the way.
-const turns_to_pull_out = 2
-const turns_per_step = 1.25  // Shoppers stray a little.
 const cells_in_a_lap = 18
-
-fn shopper_leads(view: View) -> List<Lead> {
-  leaving = view.chance_of_leaving()
-  view.shoppers.filter_map(shopper => match shopper.stage {
-    :walking(trail) => some(walking_lead(view, trail, leaving))
-    :loading(space, turns_left) => {
-      wait = F64(turns_left + turns_to_pull_out)
-      some([Prospect { space, chance: leaving, wait, lights: turns_left }])
-    }
-    :indoors | :starting_engine(_) | :going_back(_) | :gone(_) => none
-  })
-}
-
-fn walking_lead(view: View, trail: [grid.Cell], leaving: F64) -> Lead {
-  chances = guess.chances(view, trail)
-  grid.spaces.map(space => {
-    steps = trail[trail.size - 1].steps_to(grid.cell_of(space))
-    wait = turns_per_step * F64(steps) + F64(shoppers.loading_turns + turns_to_pull_out)
-    lights = steps + shoppers.loading_turns
-    Prospect { space, chance: leaving * chances[space], wait, lights }
-  })
-}
-
-fn certain_leads(lot: Lot) -> List<Lead> {
-  grid.spaces.filter_map(space => match lot.stalls[space] {
-    :free => some([Prospect { space, chance: 1.0, wait: 1.0 }])
-    :reversing => some([Prospect { space, chance: 1.0, wait: F64(turns_to_pull_out) }])
-    :occupied | :taken(_) => none
-  })
-}
 
 // A driver who is still looking, with their routes on empty roads and among the other drivers.
 data Racer {
@@ -109,7 +64,7 @@ fn Racer.turns_to(self, prospect: Prospect) -> F64? {
   // One who gets there too early is honked past it, and has to come around again.
   stops_left = max(traffic.longest_stop - @car.turns_stopped, 0)
   longest_crawl = stops_left + (traffic.longest_stop + 1) * (direct.cells - 1)
-  if F64(longest_crawl + turns_to_pull_out) < prospect.wait { cells += cells_in_a_lap }
+  if F64(longest_crawl + turns_to_pull_out) < prospect.opens_in { cells += cells_in_a_lap }
 
   F64(cells) / F64(traffic.top_speed)
 }
@@ -122,14 +77,14 @@ data Hope { chance: F64 = 0.0, points: F64 = 0.0 }
 fn hopes(racers: [Racer], lead: Lead, turn: score.Turn) -> List<Hope> {
   var shares = List.filled(racers.size, Hope {})
   for prospect in lead {
-    if prospect.wait > F64(turns_after(turn)) { continue }
+    if prospect.opens_in > F64(turns_after(turn)) { continue }
 
     times = racers.map(racer => racer.turns_to(prospect))
-    odds = times.map(it => it.map(time => (-time / (0.4 + 0.1 * prospect.wait)).exp()) else 0.0)
+    odds = times.map(it => it.map(time => (-time / (0.4 + 0.1 * prospect.opens_in)).exp()) else 0.0)
     for i in 0..racers.size {
       time = times[i] else continue
       chance = prospect.chance * odds[i] / odds.sum()
-      delay_cost = F64(score.cost_of_a_turn) * max(time, prospect.wait)
+      delay_cost = F64(score.cost_of_a_turn) * max(time, prospect.opens_in)
       shares[i].chance += chance
       shares[i].points += chance * max(F64(score.points(turn, prospect.space)) - delay_cost, 1.0)
     }
@@ -176,7 +131,7 @@ fn could_beat(points: Int, prospect: Prospect, now: Position, move: Move) -> Boo
   if prospect.chance == 0.0 { return false }
 
   departure =
-    prospect.lights.map(turns => Departure { space: prospect.space, turn: now.turn + turns - 1 })
+    prospect.lights_in.map(turns => Departure { space: prospect.space, turn: now.turn + turns - 1 })
   Position { ..now, departure }.after(move).could_beat(points, prospect.space, now.waiting[0])
 }
 
@@ -188,7 +143,7 @@ fn best_move(view: View, driver: Driver, spite: F64) -> Move {
   index = view.lot.index_of(driver)
   options = lookahead.sure_options(view, driver) else view.lot.options(view.lot.cars[index])
   at_hand = options.map(option => points_won(option.trip, view.turn)).max() else 0
-  from_shoppers = shopper_leads(view)
+  in_view = leads.in_view(view)
   now = Position.new(view, driver)
   dead_ends = DeadEnds.before_move(now, driver)
   best = options.find_max_by(option => {
@@ -196,16 +151,14 @@ fn best_move(view: View, driver: Driver, spite: F64) -> Move {
     won = points_won(lot.drive(index, option.move), view.turn)
     if won > 0 { return F64(won) }
 
-    var leads = certain_leads(lot)
-    leads.extend(from_shoppers)
     if at_hand == 0 {
-      return outlook(lot, leads, view.turn, driver, dead_ends, spite)
+      return outlook(lot, in_view, view.turn, driver, dead_ends, spite)
     }
 
     // Spite never puts off parking. Only a better space for this driver does.
-    expected = outlook(lot, leads, view.turn, driver, dead_ends, spite: 0.0)
+    expected = outlook(lot, in_view, view.turn, driver, dead_ends, spite: 0.0)
     is_worth_the_wait = expected > F64(at_hand)
-      and leads.any(lead => lead.any(it => could_beat(at_hand, it, now, option.move)))
+      and in_view.any(lead => lead.any(it => could_beat(at_hand, it, now, option.move)))
     if is_worth_the_wait { expected } else { 0.0 }
   })
 
@@ -247,18 +200,24 @@ fn aisle_worth_closing(view: View, driver: Driver) -> Aisle? {
   if options.any(option => option.trip.ending is :parked(_)) { return none }
   if lookahead.sure_options(view, driver) is not none { return none }
 
-  leads = certain_leads(view.lot) + shopper_leads(view)
+  in_view = leads.in_view(view)
   now = Position.new(view, driver)
   dead_ends = DeadEnds.before_move(now, driver)
   var best: Aisle? = none
   var to_beat =
-    best_outlook(view.lot, index, leads, view.turn, driver, dead_ends) + F64(score.cost_of_a_cone)
+    best_outlook(view.lot, index, in_view, view.turn, driver, dead_ends) + F64(score.cost_of_a_cone)
   for aisle in Aisle.all {
     if not view.may_close(driver, aisle) { continue }
 
     closed = now.with_cone(aisle)
-    expected =
-      best_outlook(closed.lot, index, leads, view.turn, driver, dead_ends.with_cone(closed, driver))
+    expected = best_outlook(
+      closed.lot,
+      index,
+      in_view,
+      view.turn,
+      driver,
+      dead_ends.with_cone(closed, driver),
+    )
     if expected > to_beat {
       best = aisle
       to_beat = expected

@@ -1,13 +1,12 @@
 import random
 import ./drawn { ConeCount, Temptation }
-import ./grid { Aisle, Cell, Heading }
+import ./grid { Aisle, Cell, Heading, Space }
 import ./referee { Referee }
 import ./round { Round }
 import ./routes { Closure }
 import ./scenes { car, first_shopper, race_for, vacate }
 import ./shoppers { Sighting, Stage }
 import ./solo
-import ./spectator
 import ./traffic { Cone }
 
 fn View.drive(edit self, driver: Driver, move: Move) -> traffic.Ending {
@@ -52,11 +51,6 @@ test "Rex dawdles just to hold the player up, where Zoe drives on" {
   expect choose(ahead_of_the_player(:rex), :rex) == Move { speed: 1 }
   expect choose(ahead_of_the_player(:zoe), :zoe) == Move { speed: 2 }
   expect best_move(ahead_of_the_player(:rex), :rex, spite: 0.0) == Move { speed: 2 }
-}
-
-test "a car that's being loaded is only as likely to leave as any other" {
-  [[prospect]] = shopper_leads(first_shopper([], :loading(7, 2))) else panic("there's one lead")
-  expect prospect.space == 7 and prospect.chance == 0.5
 }
 
 test "a driver who is alone takes the quickest way to a free space, wherever it is" {
@@ -275,7 +269,7 @@ test "a driver who is alone sees a way to more points just when there is one" (s
   var dice = random.new(seed), view = drawn.near_a_space(:rex, edit dice)
   view.lot = solo.without_rivals(view.lot, :rex)
   mine = view.lot.cars[0]
-  prospects = (certain_leads(view.lot) + shopper_leads(view)).flat_map(lead => lead)
+  prospects = leads.in_view(view).flat_map(lead => lead)
   prospect = dice.choice(prospects.filter(it => it.chance > 0.0)) else panic("a space is free")
   points = score.points(view.turn, prospect.space) - dice.below(45)
   sees_a_way = view.lot.options(mine).any(option => {
@@ -329,7 +323,7 @@ test "in a jam, a driver sees a way to more points just when the cars' moves all
     alone = Referee.taking_over(View { ..view, lot: solo.without_rivals(view.lot, driver) }, driver)
     has_a_way =
       [alone, referee].all(it => it.after(:drive(option.move)).could_win_more(driver, points))
-    sees_a_way = certain_leads(view.lot)
+    sees_a_way = leads.in_view(view)
       .any(lead => could_beat(points, lead[0], Position.new(view, driver), option.move))
     expect sees_a_way == has_a_way
   }
@@ -472,34 +466,6 @@ test "a driver who is alone, or could park on this move, sets no cone" (seed: In
     alone = View { ..view, lot: solo.without_rivals(view.lot, driver) }
     expect decide(alone, driver) is :drive(_)
   }
-}
-
-test "a bag that's dropped off makes the other shoppers likelier to leave" {
-  expect first_shopper([], :loading(0, 1)).chance_of_leaving() == 0.5
-  expect first_shopper([], :going_back(0)).chance_of_leaving() == 2.0 / 3.0
-
-  var view = first_shopper([], :starting_engine(0))
-  view.lot.start_engine(0)
-  expect view.chance_of_leaving() == 1.0 / 3.0
-}
-
-test "on every turn, computer drivers have the right odds, which never rule out the real car" (
-  seed: Int,
-  moves: List<Move>,
-) {
-  spectator.watch(seed, moves, (view, walkers) => {
-    leaving = view.chance_of_leaving()
-    leads = shopper_leads(view).filter(lead => lead.size > 1)  // A loading shopper's has one car.
-    expect leads.size == walkers.size
-    for i, walker in walkers {
-      expect leads[i].map(prospect => prospect.space) == grid.spaces
-      for prospect in leads[i] {
-        expect spectator.is_close(prospect.chance, leaving * walker.odds[prospect.space])
-      }
-
-      if leaving > 0.0 { expect leads[i][walker.car].chance > 0.0 }
-    }
-  })
 }
 
 // Ways to drive the player's car.

@@ -1,4 +1,5 @@
 import ./referee { Referee }
+import ./scenes { first_shopper }
 
 fn dealt(seed: Int, number: Size = 0) -> Round {
   var rng = random.new(seed)
@@ -199,4 +200,13 @@ test "in a round without cones, the shoppers are the same and nobody may close a
   var rng = random.new(seed)
   round = Round.deal(edit rng, 0, has_cones: false)
   expect round.shoppers == dealt(seed).shoppers and not round.view().may_close(driver, aisle)
+}
+
+test "a bag that's dropped off makes the other shoppers likelier to leave" {
+  expect first_shopper([], :loading(0, 1)).chance_of_leaving() == 0.5
+  expect first_shopper([], :going_back(0)).chance_of_leaving() == 2.0 / 3.0
+
+  var view = first_shopper([], :starting_engine(0))
+  view.lot.start_engine(0)
+  expect view.chance_of_leaving() == 1.0 / 3.0
 }
