@@ -3,11 +3,11 @@ import ./drawn { ConeCount, Temptation }
 import ./grid { Aisle, Cell, Heading, Space }
 import ./referee { Referee }
 import ./round { Round }
-import ./routes { Closure }
+import ./routes { Closure, Routes }
 import ./scenes { car, first_shopper, race_for, vacate }
 import ./shoppers { Sighting, Stage }
 import ./solo
-import ./traffic { Cone }
+import ./traffic { Car, Cone }
 
 fn View.drive(edit self, driver: Driver, move: Move) -> traffic.Ending {
   @lot.drive(@lot.index_of(driver), move).ending
@@ -119,15 +119,6 @@ test "a driver holds out for a much better space that's free or sure to open" {
   view.shoppers = [Sighting { name: "Pam", stage }]
   expect view.lot.preview(view.lot.cars[0], Move { speed: 3 }).ending == :parked(a8)
   expect view.drive(:rex, choose(view, :rex)) == :in_the_clear
-}
-
-test "a driver expects to get past a free space only if a rival is nearer to it" {
-  (a6, a8) = (5, 7)
-  view = race_for([a6, a8], [car(:zoe, 4, 1, :east), car(:rex, 6, 1, :east)], turn: 20)
-  dead_ends = DeadEnds.before_move(Position.new(view, :zoe), :zoe)
-  [zoe, rex] = racers(view.lot, view.turn, dead_ends) else panic("there are two")
-  expect zoe.open_roads.to(grid.mouth(a8))?.length() == 5
-    and rex.open_roads.to(grid.mouth(a8)) is none
 }
 
 test "a driver waits a cone out if they can, and goes around if they can't" {

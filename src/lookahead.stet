@@ -25,7 +25,7 @@ pub fn Position.new(view: View, driver: Driver) -> Position {
   Position { lot: view.lot, turn: view.turn, waiting }
 }
 
-fn Position.options(self) -> List<Option> { @lot.options(@lot.car_of(@waiting[0])) }
+pub fn Position.options(self) -> List<Option> { @lot.options(@lot.car_of(@waiting[0])) }
 
 pub fn Position.after(self, move: Move) -> Position {
   var next = copy self
