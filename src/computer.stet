@@ -3,8 +3,7 @@
 // park on this move thinks only of itself, and one that's sure of the last space tries only the
 // moves that keep it so. It weighs a cone the same way, by the best move after it.
 import ./grid { Aisle }
-import ./leads { Prospect }
-import ./lookahead { Departure, Position }
+import ./lookahead
 import ./outlook { Outlook }
 import ./round { Action, View }
 import ./score
@@ -15,17 +14,6 @@ pub table spite(driver: Driver) -> F64 {
   :rex => 0.7
   :zoe => 0.2
   :you => 0.5
-}
-
-// Whether the next driver could make this move, and still win more than these points at the
-// prospect. It tries every move, because the estimates count parts of a turn and leave out
-// shoppers' cars, and so can see a gain where there's none.
-fn could_beat(points: Int, prospect: Prospect, now: Position, move: Move) -> Bool {
-  if prospect.chance == 0.0 { return false }
-
-  departure =
-    prospect.lights_in.map(turns => Departure { space: prospect.space, turn: now.turn + turns - 1 })
-  Position { ..now, departure }.after(move).could_beat(points, prospect.space, now.waiting[0])
 }
 
 fn points_won(trip: traffic.Trip, turn: score.Turn) -> Int {
@@ -45,7 +33,7 @@ fn best_move(view: View, driver: Driver, spite: F64) -> Move {
     // Spite never puts off parking. Only a better space for this driver does.
     expected = outlook.worth(option.move, spite: 0.0)
     is_worth_the_wait = expected > F64(at_hand)
-      and outlook.leads.any(lead => lead.any(it => could_beat(at_hand, it, now, option.move)))
+      and outlook.leads.any(lead => lead.any(it => now.could_beat(at_hand, it, option.move)))
     if is_worth_the_wait { expected } else { 0.0 }
   })
 

@@ -1,5 +1,6 @@
 // Plays a round onward by the real rules, for the questions that an estimate can't settle.
 import ./grid { Aisle, Space }
+import ./leads { Prospect }
 import ./round { View }
 import ./score { Turn }
 import ./traffic { Cone, Driver, Lot, Move, Option }
@@ -121,9 +122,13 @@ fn Search.finds_a_way(edit self, now: Position) -> Bool {
   answer
 }
 
-// Whether some lawful moves of all the cars would win the driver more than these points at the
-// space, with no help from a rival.
-pub fn Position.could_beat(self, points: Int, space: Space, driver: Driver) -> Bool {
-  var search = Search { driver, space, points }
-  search.finds_a_way(self)
+// Whether the next driver could make this move, and still win more than these points at the
+// prospect, by some lawful moves of all the cars and with no help from a rival.
+pub fn Position.could_beat(self, points: Int, prospect: Prospect, move: Move) -> Bool {
+  if prospect.chance == 0.0 { return false }
+
+  space = prospect.space
+  departure = prospect.lights_in.map(turns => Departure { space, turn: @turn + turns - 1 })
+  var search = Search { driver: @waiting[0], space, points }
+  search.finds_a_way(Position { ..self, departure }.after(move))
 }

@@ -279,6 +279,15 @@ pub fn Referee.is_sure(self, driver: Driver, deadline: Int) -> Bool {
     and closable.all(aisle => @after(:close(aisle)).is_sure(driver, deadline))
 }
 
+// Looks three turns ahead, counting this one.
+pub fn Referee.soonest_sure_turn(self, driver: Driver) -> Int? {
+  for turn in @turn..@turn + 3 {
+    if @is_sure(driver, turn) { return turn }
+  }
+
+  none
+}
+
 // Whether some moves by all the drivers would win this one more than these points, at a space that
 // is free or has its lights on. A cone only takes moves away, so none is tried.
 pub fn Referee.could_win_more(self, driver: Driver, than: Int) -> Bool {
