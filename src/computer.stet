@@ -1,81 +1,19 @@
-// The computer drivers. One tries each of its moves, estimates the points that every driver could
-// then expect, and picks the move that's best for itself and worst for the others. One that could
-// park on this move thinks only of itself, and one that's sure of the last space tries only the
-// moves that keep it so. It weighs a cone the same way, by the best move after it.
+// How a computer driver, or the hint, chooses. It tries each of its moves, and picks the one whose
+// outlook is best for itself and worst for the others. One that could park on this move thinks only
+// of itself, and one that's sure of the last space tries only the moves that keep it so. It weighs
+// a cone the same way, by the best move after it.
 import ./grid { Aisle }
 import ./lookahead
 import ./outlook { Outlook }
 import ./round { Action, View }
-import ./score
-import ./traffic { Driver, Move }
+import ./score { Turn }
+import ./traffic { Driver, Move, Option, Trip }
 
 // How much a driver cares about costing the others a point, compared with winning one.
 pub table spite(driver: Driver) -> F64 {
   :rex => 0.7
   :zoe => 0.2
   :you => 0.5
-}
-
-fn points_won(trip: traffic.Trip, turn: score.Turn) -> Int {
-  if trip.ending is :parked(space) { score.points(turn, space) } else { 0 }
-}
-
-fn best_move(view: View, driver: Driver, spite: F64) -> Move {
-  outlook = Outlook.new(view, driver)
-  now = outlook.now
-  options = lookahead.sure_options(view, driver) else now.options()
-  at_hand = options.map(option => points_won(option.trip, view.turn)).max() else 0
-  best = options.find_max_by(option => {
-    won = points_won(option.trip, view.turn)
-    if won > 0 { return F64(won) }
-    if at_hand == 0 { return outlook.worth(option.move, spite) }
-
-    // Spite never puts off parking. Only a better space for this driver does.
-    expected = outlook.worth(option.move, spite: 0.0)
-    is_worth_the_wait = expected > F64(at_hand)
-      and outlook.leads.any(lead => lead.any(it => now.could_beat(at_hand, it, option.move)))
-    if is_worth_the_wait { expected } else { 0.0 }
-  })
-
-  options[best else panic("a car always has an option")].move
-}
-
-fn choose(view: View, driver: Driver) -> Move { best_move(view, driver, spite(driver)) }
-
-// Whether a car is being loaded or backing out, or a space is free.
-fn has_space_in_sight(view: View) -> Bool {
-  view.shoppers.any(shopper => shopper.stage is :loading(_, _))
-    or view.lot.stalls.any(stall => stall is :reversing | :free)
-}
-
-// The outlook after the best move, for a driver who can't park on it.
-fn best_outlook(outlook: Outlook, spite: F64) -> F64 {
-  outlooks = outlook.now.options().map(option => outlook.worth(option.move, spite))
-  outlooks.max_by(it => it) else panic("a car always has an option")
-}
-
-// Returns none unless a cone is expected to gain more than it costs.
-fn aisle_worth_closing(view: View, driver: Driver) -> Aisle? {
-  if not view.has_cone_in_hand(driver) or not has_space_in_sight(view) { return none }
-
-  options = view.lot.options(view.lot.car_of(driver))
-  if options.any(option => option.trip.ending is :parked(_)) { return none }
-  if lookahead.sure_options(view, driver) is not none { return none }
-
-  outlook = Outlook.new(view, driver)
-  var best: Aisle? = none
-  var to_beat = best_outlook(outlook, spite(driver)) + F64(score.cost_of_a_cone)
-  for aisle in Aisle.all {
-    if not view.may_close(driver, aisle) { continue }
-
-    expected = best_outlook(outlook.with_cone(aisle), spite(driver))
-    if expected > to_beat {
-      best = aisle
-      to_beat = expected
-    }
-  }
-
-  best
 }
 
 pub fn decide(view: View, driver: Driver) -> Action {
@@ -88,4 +26,85 @@ pub fn decide(view: View, driver: Driver) -> Action {
 
   if aisle_worth_closing(view, driver) is some(aisle) { return :close(aisle) }
   :drive(choose(view, driver))
+}
+
+fn choose(view: View, driver: Driver) -> Move { best_move(view, driver, spite(driver)) }
+
+fn best_move(view: View, driver: Driver, spite: F64) -> Move {
+  outlook = Outlook.new(view, driver)
+  options = lookahead.sure_options(view, driver) else outlook.now.options()
+  parking = best_parking(options, view.turn) else return best_plan(outlook, options, spite).move
+  way_to_hold_out(outlook, options, points_won(parking.trip, view.turn)) else parking.move
+}
+
+fn points_won(trip: Trip, turn: Turn) -> Int {
+  if trip.ending is :parked(space) { score.points(turn, space) } else { 0 }
+}
+
+// The option that takes the best space at hand. Returns none if no option parks.
+fn best_parking(options: [Option], turn: Turn) -> Option? {
+  try options.filter(it => it.trip.parks()).max_by(it => points_won(it.trip, turn))
+}
+
+// A move that doesn't park, and what its outlook is worth.
+data Plan { move: Move, worth: F64 }
+
+fn plans(outlook: Outlook, options: [Option], spite: F64) -> List<Plan> {
+  options
+    .filter(it => not it.trip.parks())
+    .map(it => Plan { move: it.move, worth: outlook.worth(it.move, spite) })
+}
+
+// This is for a driver who can't park on this move.
+fn best_plan(outlook: Outlook, options: [Option], spite: F64) -> Plan {
+  plans(outlook, options, spite).max_by(it => it.worth) else panic("a car always has an option")
+}
+
+// Rule 11 in NOTES.md. Returns the best move that passes up the points at hand for more elsewhere,
+// if there is one. Spite never puts off parking, so only the driver's own points count.
+fn way_to_hold_out(outlook: Outlook, options: [Option], at_hand: Int) -> Move? {
+  tempting = plans(outlook, options, spite: 0.0).filter(plan => plan.worth > F64(at_hand))
+
+  // An outlook counts parts of a turn and leaves out shoppers' cars, so it can see a gain where
+  // there's none. Playing the round onward settles it.
+  possible = tempting.filter(plan => {
+    outlook.leads.any(lead => lead.any(it => outlook.now.could_beat(at_hand, it, plan.move)))
+  })
+
+  possible.max_by(it => it.worth)?.move
+}
+
+// Whether a car is being loaded or backing out, or a space is free.
+fn has_space_in_sight(view: View) -> Bool {
+  view.shoppers.any(shopper => shopper.stage is :loading(_, _))
+    or view.lot.stalls.any(stall => stall is :reversing | :free)
+}
+
+// Whether the driver has a cone, a space to use it for, and no better way to get one.
+fn considers_a_cone(view: View, driver: Driver) -> Bool {
+  view.has_cone_in_hand(driver)
+    and has_space_in_sight(view)
+    and not view.lot.options(view.lot.car_of(driver)).any(it => it.trip.parks())
+    and lookahead.sure_options(view, driver) is none
+}
+
+// Returns none unless a cone is expected to gain more than it costs.
+fn aisle_worth_closing(view: View, driver: Driver) -> Aisle? {
+  if not considers_a_cone(view, driver) { return none }
+
+  outlook = Outlook.new(view, driver)
+  without_cone = best_plan(outlook, outlook.now.options(), spite(driver))
+  var best: Aisle? = none, to_beat = without_cone.worth + F64(score.cost_of_a_cone)
+  for aisle in Aisle.all {
+    if not view.may_close(driver, aisle) { continue }
+
+    closed = outlook.with_cone(aisle)
+    with_cone = best_plan(closed, closed.now.options(), spite(driver))
+    if with_cone.worth > to_beat {
+      best = aisle
+      to_beat = with_cone.worth
+    }
+  }
+
+  best
 }

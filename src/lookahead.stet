@@ -65,7 +65,7 @@ fn Position.finish_turn(edit self) {
 data Bid { driver: Driver, deadline: Int, rival_has_cone: Bool }
 
 fn Bid.is_sure_with(self, option: Option, now: Position) -> Bool {
-  if option.trip.ending is :parked(_) { return now.waiting[0] == @driver }
+  if option.trip.parks() { return now.waiting[0] == @driver }
   @is_sure(now.after(option.move))
 }
 

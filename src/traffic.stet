@@ -44,6 +44,8 @@ pub type Ending = in_the_clear | held_up(by: Driver?) | parked(Space) | left_the
 // One turn's driving. The path begins where the car stood, and `car` is how it ends up.
 pub data Trip { path: List<Cell>, car: Car, ending: Ending }
 
+pub fn Trip.parks(self) -> Bool { @ending is :parked(_) }
+
 // A driver's cone, which closes the way into an aisle until the end of its last turn.
 pub data Cone { driver: Driver, aisle: Aisle, last_turn: Turn }
 
