@@ -28,7 +28,8 @@ pub fn decide(view: View, driver: Driver) -> Action {
   :drive(choose(view, driver))
 }
 
-fn choose(view: View, driver: Driver) -> Move { best_move(view, driver, spite(driver)) }
+// The move that a driver makes, once they've set a cone or decided not to.
+pub fn choose(view: View, driver: Driver) -> Move { best_move(view, driver, spite(driver)) }
 
 fn best_move(view: View, driver: Driver, spite: F64) -> Move {
   outlook = Outlook.new(view, driver)
