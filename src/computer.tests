@@ -1,6 +1,7 @@
+// The computer's choices, by subject. Under each, set positions come first, and then drawn ones.
 import random
 import ./drawn { ConeCount, Temptation }
-import ./grid { Aisle, Cell, Heading, Space }
+import ./grid { Cell, Space }
 import ./referee { Referee }
 import ./round { Round }
 import ./routes { Closure, Routes }
@@ -12,6 +13,22 @@ import ./traffic { Car, Cone }
 fn View.drive(edit self, driver: Driver, move: Move) -> traffic.Ending {
   @lot.drive(@lot.index_of(driver), move).ending
 }
+
+// What the computer wins with the only car on the roads, by the end of the round.
+fn points_alone(take view: View, driver: Driver) -> Int {
+  for turn in view.turn..=40 {
+    view.turn = turn
+    if view.drive(driver, choose(view, driver)) is :parked(space) {
+      return score.points(turn, space)
+    }
+
+    view.lot.lift_cones(turn)
+  }
+
+  0
+}
+
+// Following shoppers, and holding up rivals.
 
 fn walking(cells: [(grid.X, grid.Y)]) -> Stage { :walking(cells.map(((x, y)) => Cell { x, y })) }
 
@@ -53,6 +70,8 @@ test "Rex dawdles just to hold the player up, where Zoe drives on" {
   expect best_move(ahead_of_the_player(:rex), :rex, spite: 0.0) == Move { speed: 2 }
 }
 
+// Finding the way when alone, with or without cones.
+
 test "a driver who is alone takes the quickest way to a free space, wherever it is" {
   space = each(grid.spaces)
   var view = first_shopper([], :gone(space))
@@ -64,63 +83,6 @@ test "a driver who is alone takes the quickest way to a free space, wherever it 
   expect view.drive(:rex, choose(view, :rex)) == :parked(space)
 }
 
-test "on the last turn, a driver takes the space at hand, and doesn't hold out for a better one" {
-  (b10, d8) = (19, 37)
-  cars = [car(:you, 9, 1, :east), car(:rex, 0, 1, :north), car(:zoe, 10, 1, :east)]
-  var view = race_for([b10, d8], cars, turn: 40)
-  expect view.drive(:zoe, choose(view, :zoe)) == :parked(b10)
-}
-
-test "a driver doesn't go for a better space that won't be clear until the round is over" {
-  (a10, c5) = (9, 24)
-  var view = race_for([a10], [car(:rex, 6, 1, :east)], turn: 38)
-  view.lot.start_engine(c5)
-  expect choose(view, :rex).turn == :south
-
-  view.turn = 39
-  expect points_alone(view, :rex) == score.points(40, a10)
-}
-
-test "a driver doesn't turn away from a space for a better one that lies just beyond it" {
-  (f6, e7) = (55, 46)
-  rex = Car { ..car(:rex, 6, 7, :east), speed: 0, turns_stopped: 2 }
-  var view = race_for([f6, e7], [car(:you, 12, 8, :south), rex, car(:zoe, 12, 7, :east)], 19)
-  expect view.drive(:rex, choose(view, :rex)) == :parked(f6)
-}
-
-test "a driver doesn't creep up to a space that they can't avoid, with nobody behind them" {
-  (d7, d1) = (36, 30)
-  var view = race_for([d7], [car(:you, 10, 4, :west), car(:rex, 0, 8, :north)], turn: 22)
-  view.shoppers = [Sighting { name: "Pam", stage: :loading(d1, 2) }]
-  expect view.drive(:you, choose(view, :you)) == :parked(d7)
-}
-
-test "a driver parks when a space nearer the door would score no more, in whole turns" {
-  (d10, e4, c9, g5) = (39, 43, 28, 64)
-  (at_hand, other, y) = each((d10, e4, 2), (c9, g5, 4))
-  var view = race_for([at_hand, other], [car(:rex, 12, y, :south)], turn: 21)
-  expect view.drive(:rex, choose(view, :rex)) == :parked(at_hand)
-}
-
-test "a driver parks when the car that's leaving a better space would make them too late for it" {
-  (b7, e4) = (16, 43)
-  var view = race_for([b7], [car(:rex, 5, 1, :east)], turn: 13)
-  view.lot.start_engine(e4)
-  expect not solo.could_outscore(view, :rex, e4, score.points(13, b7))
-  expect view.drive(:rex, choose(view, :rex)) == :parked(b7)
-}
-
-test "a driver holds out for a much better space that's free or sure to open" {
-  (a8, d4) = (7, 33)
-  stage = each(Stage.gone(d4), :starting_engine(d4), :loading(d4, 2))
-  free: List<Space> = if stage is :gone(_) { [a8, d4] } else { [a8] }
-  var view = race_for(free, [car(:rex, 6, 1, :east), car(:you, 5, 1, :east)], turn: 21)
-  if stage is :starting_engine(_) { view.lot.start_engine(d4) }
-  view.shoppers = [Sighting { name: "Pam", stage }]
-  expect view.lot.preview(view.lot.cars[0], Move { speed: 3 }).ending == :parked(a8)
-  expect view.drive(:rex, choose(view, :rex)) == :in_the_clear
-}
-
 test "a driver waits a cone out if they can, and goes around if they can't" {
   a7 = 6
   (x, parks_on) = each((3, 15), (6, 16))  // The way around is 20 cells, or 7 turns.
@@ -129,34 +91,11 @@ test "a driver waits a cone out if they can, and goes around if they can't" {
   expect points_alone(view, :rex) == score.points(parks_on, a7)
 }
 
-test "a driver doesn't hold out for a better space in an aisle that's closed to the end" {
-  (a10, c5) = (9, 24)
-  var view = race_for([a10, c5], [car(:rex, 6, 1, :east)], turn: 37)
-  expect points_alone(view, :rex) == score.points(38, c5)
-
-  view.lot.set_cone(Cone { driver: :you, aisle: :cd_west, last_turn: 40 })
-  expect points_alone(view, :rex) == score.points(38, a10)
-}
-
 test "a driver stands at a cone for a better space that's just in reach on the last turn" {
   (c5, e7) = (24, 46)
   var view = race_for([c5, e7], [Car { ..car(:rex, 6, 4, :south), speed: 1 }], turn: 38)
   view.lot.set_cone(Cone { driver: :you, aisle: :cd_west, last_turn: 39 })
   expect points_alone(view, :rex) == score.points(40, c5)
-}
-
-// What the computer wins for it.
-fn points_alone(take view: View, driver: Driver) -> Int {
-  for turn in view.turn..=40 {
-    view.turn = turn
-    if view.drive(driver, choose(view, driver)) is :parked(space) {
-      return score.points(turn, space)
-    }
-
-    view.lot.lift_cones(turn)
-  }
-
-  0
 }
 
 test "a driver who is alone parks before the round ends, if any moves could" (
@@ -190,6 +129,48 @@ test "a driver who is alone wins nearly the most that any moves could" (
   }
 }
 
+// Rule 10: nobody holds out for a space that can't be entered before the round ends.
+
+test "on the last turn, a driver takes the space at hand, and doesn't hold out for a better one" {
+  (b10, d8) = (19, 37)
+  cars = [car(:you, 9, 1, :east), car(:rex, 0, 1, :north), car(:zoe, 10, 1, :east)]
+  var view = race_for([b10, d8], cars, turn: 40)
+  expect view.drive(:zoe, choose(view, :zoe)) == :parked(b10)
+}
+
+fn last_points(trip: traffic.Trip) -> Int {
+  if trip.ending is :parked(space) { score.points(40, space) } else { 0 }
+}
+
+test "on the last turn, each driver takes the best space that a move can reach" (seed: Int) {
+  var dice = random.new(seed), view = race_for(dice.sample(grid.spaces, 2), [], turn: 40)
+  for driver in Driver.all { drawn.add_car(edit view, driver, edit dice) }
+  for each_car in view.lot.cars {
+    driver = each_car.driver else panic("only drivers are left")
+    most = view.lot.options(each_car).map(option => last_points(option.trip)).max()
+    expect last_points(view.lot.preview(each_car, choose(view, driver))) == most
+  }
+}
+
+test "a driver doesn't go for a better space that won't be clear until the round is over" {
+  (a10, c5) = (9, 24)
+  var view = race_for([a10], [car(:rex, 6, 1, :east)], turn: 38)
+  view.lot.start_engine(c5)
+  expect choose(view, :rex).turn == :south
+
+  view.turn = 39
+  expect points_alone(view, :rex) == score.points(40, a10)
+}
+
+test "a driver doesn't hold out for a better space in an aisle that's closed to the end" {
+  (a10, c5) = (9, 24)
+  var view = race_for([a10, c5], [car(:rex, 6, 1, :east)], turn: 37)
+  expect points_alone(view, :rex) == score.points(38, c5)
+
+  view.lot.set_cone(Cone { driver: :you, aisle: :cd_west, last_turn: 40 })
+  expect points_alone(view, :rex) == score.points(38, a10)
+}
+
 test "a driver who is alone loses no time over a car that they can't get to" (
   seed: Int,
   driver: Driver,
@@ -208,110 +189,20 @@ test "a driver who is alone loses no time over a car that they can't get to" (
   expect points_alone(view, driver) == limits.most_points
 }
 
-fn last_points(trip: traffic.Trip) -> Int {
-  if trip.ending is :parked(space) { score.points(40, space) } else { 0 }
+// Rule 10: nobody holds out for a space that lies beyond a free one.
+
+test "a driver doesn't turn away from a space for a better one that lies just beyond it" {
+  (f6, e7) = (55, 46)
+  rex = Car { ..car(:rex, 6, 7, :east), speed: 0, turns_stopped: 2 }
+  var view = race_for([f6, e7], [car(:you, 12, 8, :south), rex, car(:zoe, 12, 7, :east)], 19)
+  expect view.drive(:rex, choose(view, :rex)) == :parked(f6)
 }
 
-test "on the last turn, each driver takes the best space that a move can reach" (seed: Int) {
-  var dice = random.new(seed), view = race_for(dice.sample(grid.spaces, 2), [], turn: 40)
-  for driver in Driver.all { drawn.add_car(edit view, driver, edit dice) }
-  for each_car in view.lot.cars {
-    driver = each_car.driver else panic("only drivers are left")
-    most = view.lot.options(each_car).map(option => last_points(option.trip)).max()
-    expect last_points(view.lot.preview(each_car, choose(view, driver))) == most
-  }
-}
-
-// Checks a driver's choice against each space that they could take on this move.
-fn expect_nothing_thrown_away(view: View, driver: Driver, move: Move) {
-  mine = view.lot.cars.first_where(it => it.driver == driver) else panic("the driver has parked")
-  for option in view.lot.options(mine) {
-    :parked(at_hand) = option.trip.ending else continue
-    points = score.points(view.turn, at_hand)
-    if view.lot.preview(mine, move).ending is :parked(taken) {
-      expect score.points(view.turn, taken) >= points
-    } else {
-      expect grid.spaces.any(it => it != at_hand and solo.could_outscore(view, driver, it, points))
-    }
-  }
-}
-
-test "in a round, nobody passes up a space unless another could score them more" (seed: Int) {
-  var rng = random.new(seed), game = Round.deal(edit rng, 0)
-  while game.next_driver() is some(driver) {
-    action = decide(game.view(), driver)
-    if action is :drive(move) { expect_nothing_thrown_away(game.view(), driver, move) }
-    _ = game.play(action)
-  }
-}
-
-test "from anywhere, nobody passes up a space unless another could score them more" (
-  seed: Int,
-  driver: Driver,
-) {
-  var dice = random.new(seed)
-  for _ in 0..50 {
-    view = drawn.near_a_space(driver, edit dice)
-    expect_nothing_thrown_away(view, driver, choose(view, driver))
-  }
-}
-
-test "a driver who can park chooses the same, however spiteful" (seed: Int, driver: Driver) {
-  var dice = random.new(seed)
-  for _ in 0..10 {
-    view = drawn.near_a_space(driver, edit dice)
-    if view.lot.options(view.lot.cars[0]).any(option => option.trip.ending is :parked(_)) {
-      expect choose(view, driver) == best_move(view, driver, spite: 0.0)
-    }
-  }
-}
-
-test "in a jam, nobody passes up a space unless some moves of all the cars could score them more" (
-  seed: Int,
-  driver: Driver,
-) {
-  var dice = random.new(seed)
-  for _ in 0..20 {
-    view = drawn.in_a_jam(driver, edit dice)
-    mine = view.lot.car_of(driver)
-    at_hand = view.lot.options(mine).map(it => points_won(it.trip, view.turn)).max() else 0
-    move = choose(view, driver)
-    if points_won(view.lot.preview(mine, move), view.turn) < at_hand {
-      expect Referee.taking_over(view, driver).after(:drive(move)).could_win_more(driver, at_hand)
-    }
-  }
-}
-
-// Checks a driver's choice against every answer by its rival, if it's sure of the last space.
-fn expect_sure_space_kept(view: View, driver: Driver, action: Action) {
-  referee = Referee.taking_over(view, driver)
-  soonest = referee.soonest_sure_turn(driver) else return
-  expect action is :drive(_)
-  expect referee.after(action).is_sure(driver, soonest)
-}
-
-test "from anywhere, nobody loses or puts off a last space that they're sure of" (
-  seed: Int,
-  driver: Driver,
-) {
-  var dice = random.new(seed)
-  for _ in 0..10 {
-    view = drawn.race_for_the_last(driver, edit dice)
-    expect_sure_space_kept(view, driver, decide(view, driver))
-  }
-}
-
-test "in a round, nobody loses or puts off a last space that they're sure of" (seed: Int) {
-  var rng = random.new(seed), game = Round.deal(edit rng, rng.below(3))
-  while game.next_driver() is some(driver) {
-    view = game.view()
-    action = decide(view, driver)
-    if game.parkings.size == 1 and view.lot.stalls.has(:free) {
-      expect_sure_space_kept(view, driver, action)
-    }
-
-    _ = game.play(action)
-  }
+test "a driver doesn't creep up to a space that they can't avoid, with nobody behind them" {
+  (d7, d1) = (36, 30)
+  var view = race_for([d7], [car(:you, 10, 4, :west), car(:rex, 0, 8, :north)], turn: 22)
+  view.shoppers = [Sighting { name: "Pam", stage: :loading(d1, 2) }]
+  expect view.drive(:you, choose(view, :you)) == :parked(d7)
 }
 
 test "nobody turns away from a free space that they're closest to, if the other lies beyond it" (
@@ -355,6 +246,130 @@ test "but for spite, a space beyond a free one doesn't sway the driver who is cl
     expect best_move(view, driver, spite: 0.0) == untempted
   }
 }
+
+// Rule 11: nobody passes up a space, unless another could score them more.
+
+test "a driver parks when a space nearer the door would score no more, in whole turns" {
+  (d10, e4, c9, g5) = (39, 43, 28, 64)
+  (at_hand, other, y) = each((d10, e4, 2), (c9, g5, 4))
+  var view = race_for([at_hand, other], [car(:rex, 12, y, :south)], turn: 21)
+  expect view.drive(:rex, choose(view, :rex)) == :parked(at_hand)
+}
+
+test "a driver parks when the car that's leaving a better space would make them too late for it" {
+  (b7, e4) = (16, 43)
+  var view = race_for([b7], [car(:rex, 5, 1, :east)], turn: 13)
+  view.lot.start_engine(e4)
+  expect not solo.could_outscore(view, :rex, e4, score.points(13, b7))
+  expect view.drive(:rex, choose(view, :rex)) == :parked(b7)
+}
+
+test "a driver holds out for a much better space that's free or sure to open" {
+  (a8, d4) = (7, 33)
+  stage = each(Stage.gone(d4), :starting_engine(d4), :loading(d4, 2))
+  free: List<Space> = if stage is :gone(_) { [a8, d4] } else { [a8] }
+  var view = race_for(free, [car(:rex, 6, 1, :east), car(:you, 5, 1, :east)], turn: 21)
+  if stage is :starting_engine(_) { view.lot.start_engine(d4) }
+  view.shoppers = [Sighting { name: "Pam", stage }]
+  expect view.lot.preview(view.lot.cars[0], Move { speed: 3 }).ending == :parked(a8)
+  expect view.drive(:rex, choose(view, :rex)) == :in_the_clear
+}
+
+test "a driver who can park chooses the same, however spiteful" (seed: Int, driver: Driver) {
+  var dice = random.new(seed)
+  for _ in 0..10 {
+    view = drawn.near_a_space(driver, edit dice)
+    if view.lot.options(view.lot.cars[0]).any(option => option.trip.ending is :parked(_)) {
+      expect choose(view, driver) == best_move(view, driver, spite: 0.0)
+    }
+  }
+}
+
+// Checks a driver's choice against each space that they could take on this move.
+fn expect_nothing_thrown_away(view: View, driver: Driver, move: Move) {
+  mine = view.lot.cars.first_where(it => it.driver == driver) else panic("the driver has parked")
+  for option in view.lot.options(mine) {
+    :parked(at_hand) = option.trip.ending else continue
+    points = score.points(view.turn, at_hand)
+    if view.lot.preview(mine, move).ending is :parked(taken) {
+      expect score.points(view.turn, taken) >= points
+    } else {
+      expect grid.spaces.any(it => it != at_hand and solo.could_outscore(view, driver, it, points))
+    }
+  }
+}
+
+test "in a round, nobody passes up a space unless another could score them more" (seed: Int) {
+  var rng = random.new(seed), game = Round.deal(edit rng, 0)
+  while game.next_driver() is some(driver) {
+    action = decide(game.view(), driver)
+    if action is :drive(move) { expect_nothing_thrown_away(game.view(), driver, move) }
+    _ = game.play(action)
+  }
+}
+
+test "from anywhere, nobody passes up a space unless another could score them more" (
+  seed: Int,
+  driver: Driver,
+) {
+  var dice = random.new(seed)
+  for _ in 0..50 {
+    view = drawn.near_a_space(driver, edit dice)
+    expect_nothing_thrown_away(view, driver, choose(view, driver))
+  }
+}
+
+test "in a jam, nobody passes up a space unless some moves of all the cars could score them more" (
+  seed: Int,
+  driver: Driver,
+) {
+  var dice = random.new(seed)
+  for _ in 0..20 {
+    view = drawn.in_a_jam(driver, edit dice)
+    mine = view.lot.car_of(driver)
+    at_hand = view.lot.options(mine).map(it => points_won(it.trip, view.turn)).max() else 0
+    move = choose(view, driver)
+    if points_won(view.lot.preview(mine, move), view.turn) < at_hand {
+      expect Referee.taking_over(view, driver).after(:drive(move)).could_win_more(driver, at_hand)
+    }
+  }
+}
+
+// Rule 12: nobody loses or puts off a last space that they're sure of.
+
+// Checks a driver's choice against every answer by its rival, if it's sure of the last space.
+fn expect_sure_space_kept(view: View, driver: Driver, action: Action) {
+  referee = Referee.taking_over(view, driver)
+  soonest = referee.soonest_sure_turn(driver) else return
+  expect action is :drive(_)
+  expect referee.after(action).is_sure(driver, soonest)
+}
+
+test "from anywhere, nobody loses or puts off a last space that they're sure of" (
+  seed: Int,
+  driver: Driver,
+) {
+  var dice = random.new(seed)
+  for _ in 0..10 {
+    view = drawn.race_for_the_last(driver, edit dice)
+    expect_sure_space_kept(view, driver, decide(view, driver))
+  }
+}
+
+test "in a round, nobody loses or puts off a last space that they're sure of" (seed: Int) {
+  var rng = random.new(seed), game = Round.deal(edit rng, rng.below(3))
+  while game.next_driver() is some(driver) {
+    view = game.view()
+    action = decide(view, driver)
+    if game.parkings.size == 1 and view.lot.stalls.has(:free) {
+      expect_sure_space_kept(view, driver, action)
+    }
+
+    _ = game.play(action)
+  }
+}
+
+// Setting a cone.
 
 // C2 is free. The rival is at the fork before it, and the driver is a little further away.
 fn second_in_the_race(driver: Driver, rival: Driver) -> View {
