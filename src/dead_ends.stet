@@ -27,7 +27,7 @@ pub type DeadEnds { found: List<DeadEnd> }
 
 // The dead ends of a driver who is about to choose.
 pub fn DeadEnds.before_move(now: Position, driver: Driver) -> DeadEnds {
-  found = find(now.lot, now.turn, now.waiting, is_ahead_or_sooner)
+  found = find(now.lot, now.turn, now.yet_to_move, is_ahead_or_sooner)
   DeadEnds { found: found.filter(it => it.driver == driver) }
 }
 

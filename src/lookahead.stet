@@ -16,37 +16,37 @@ pub data Position {
   lot: Lot,
   turn: Turn,
   // Those who have yet to move this turn. It's empty once the last turn is over.
-  waiting: List<Driver>,
+  yet_to_move: List<Driver>,
   departure: Departure? = none,
 }
 
 // The position at this driver's move.
 pub fn Position.new(view: View, driver: Driver) -> Position {
-  waiting = view.lot.cars[view.lot.index_of(driver)..].filter_map(car => car.driver)
-  Position { lot: view.lot, turn: view.turn, waiting }
+  yet_to_move = view.lot.cars[view.lot.index_of(driver)..].filter_map(car => car.driver)
+  Position { lot: view.lot, turn: view.turn, yet_to_move }
 }
 
-pub fn Position.options(self) -> List<Option> { @lot.options(@lot.car_of(@waiting[0])) }
+pub fn Position.options(self) -> List<Option> { @lot.options(@lot.car_of(@yet_to_move[0])) }
 
 pub fn Position.after(self, move: Move) -> Position {
   var next = copy self
-  _ = next.lot.drive(@lot.index_of(@waiting[0]), move)
-  _ = next.waiting.remove(0)
-  if next.waiting.is_empty() { next.finish_turn() }
+  _ = next.lot.drive(@lot.index_of(@yet_to_move[0]), move)
+  _ = next.yet_to_move.remove(0)
+  if next.yet_to_move.is_empty() { next.finish_turn() }
   next
 }
 
 // The position once the next driver has closed this aisle, and still has their move to make.
 pub fn Position.with_cone(self, aisle: Aisle) -> Position {
   var next = copy self
-  next.lot.set_cone(Cone.new(@waiting[0], aisle, @turn))
+  next.lot.set_cone(Cone.new(@yet_to_move[0], aisle, @turn))
   next
 }
 
 fn Position.without(self, rival: Driver) -> Position {
-  waiting = @waiting.filter(driver => driver != rival)
-  var next = Position { ..self, lot: @lot.without(rival), waiting }
-  if next.waiting.is_empty() { next.finish_turn() }
+  yet_to_move = @yet_to_move.filter(driver => driver != rival)
+  var next = Position { ..self, lot: @lot.without(rival), yet_to_move }
+  if next.yet_to_move.is_empty() { next.finish_turn() }
   next
 }
 
@@ -58,20 +58,20 @@ fn Position.finish_turn(edit self) {
   round.move_departing_cars(edit @lot, edit news)
   if @departure is some(it) and it.turn == @turn { @lot.start_engine(it.space) }
   @turn += 1
-  @waiting = @lot.drivers()
+  @yet_to_move = @lot.drivers()
 }
 
 // A driver's bid to take the last space by the deadline, against the one rival who is left.
 data Bid { driver: Driver, deadline: Int, rival_has_cone: Bool }
 
 fn Bid.is_sure_with(self, option: Option, now: Position) -> Bool {
-  if option.trip.parks() { return now.waiting[0] == @driver }
+  if option.trip.parks() { return now.yet_to_move[0] == @driver }
   @is_sure(now.after(option.move))
 }
 
 fn Bid.is_sure(self, now: Position) -> Bool {
-  if now.waiting.is_empty() or now.turn > @deadline { return false }
-  if now.waiting[0] == @driver { return now.options().any(it => @is_sure_with(it, now)) }
+  if now.yet_to_move.is_empty() or now.turn > @deadline { return false }
+  if now.yet_to_move[0] == @driver { return now.options().any(it => @is_sure_with(it, now)) }
 
   if not now.options().all(it => @is_sure_with(it, now)) { return false }
   if not @rival_has_cone { return true }
@@ -103,7 +103,7 @@ pub fn sure_options(view: View, driver: Driver) -> List<Option>? {
 type Search { driver: Driver, space: Space, points: Int, answers: Map<Position, Bool> = Map() }
 
 fn Search.finds_a_way(edit self, now: Position) -> Bool {
-  if now.waiting.is_empty() or now.lot.stalls[@space] is :taken(_) { return false }
+  if now.yet_to_move.is_empty() or now.lot.stalls[@space] is :taken(_) { return false }
   if score.points(now.turn, @space) <= @points { return false }
   if @answers.get(now) is some(answer) { return answer }
 
@@ -114,7 +114,10 @@ fn Search.finds_a_way(edit self, now: Position) -> Bool {
 
   // The fastest moves come first, as they're the likeliest to work. A cone only takes moves away.
   answer = needs_no_help and now.options().reversed().any(option => {
-    if now.waiting[0] == @driver and option.trip.ending is :parked(space) { return space == @space }
+    if now.yet_to_move[0] == @driver and option.trip.ending is :parked(space) {
+      return space == @space
+    }
+
     @finds_a_way(now.after(option.move))
   })
 
@@ -129,6 +132,6 @@ pub fn Position.could_beat(self, points: Int, prospect: Prospect, move: Move) ->
 
   space = prospect.space
   departure = prospect.lights_in.map(turns => Departure { space, turn: @turn + turns - 1 })
-  var search = Search { driver: @waiting[0], space, points }
+  var search = Search { driver: @yet_to_move[0], space, points }
   search.finds_a_way(Position { ..self, departure }.after(move))
 }

@@ -92,7 +92,7 @@ fn player_move(edit input: io.Reader, title: Str, view: View, news: [Event]) -> 
   show("{title}, turn {view.turn} of {score.last_turn}", view, view.lot.options(car), news)
   Console.print(words.drivers(view))
   for line in words.cones(view) { Console.print(line) }
-  Console.print(words.odds(view))
+  Console.print(words.cars_to_leave(view))
   ask_move(edit input, view, car)
 }
 
@@ -114,11 +114,13 @@ spec fn has_asked_since_the_news() -> Bool {
 }
 
 // Who parked where in a round, and who set a cone.
-data Outcome { parkings: List<Parking>, cones: List<Cone> }
+data Outcome { parkings: List<Parking>, cones_set: List<Cone> }
 
 fn play_round(edit input: io.Reader, title: Str, edit game: Round) -> Outcome {
   claim if succeeds {
-    result.parkings == game.parkings and result.cones == game.cones and game.next_driver() is none
+    result.parkings == game.parkings
+      and result.cones_set == game.cones_set
+      and game.next_driver() is none
   }
 
   // The player hears all the news before choosing a move, and by the end of the round.
@@ -172,7 +174,7 @@ fn play_round(edit input: io.Reader, title: Str, edit game: Round) -> Outcome {
 
   show("{title} is over", game.view(), [], news)
   for line in words.still_circling(game.view()) { Console.print(line) }
-  Outcome { parkings: game.parkings, cones: game.cones }
+  Outcome { parkings: game.parkings, cones_set: game.cones_set }
 }
 
 // The points for the driver's parking, less 10 for each of their cones.
@@ -183,7 +185,7 @@ spec fn points_of(driver: Driver, outcome: Outcome) -> Int {
     0
   })
 
-  won - 10 * outcome.cones.count(cone => cone.driver == driver)
+  won - 10 * outcome.cones_set.count(cone => cone.driver == driver)
 }
 
 // Whether each driver's total is the sum of their points in every round that's been played.
@@ -203,7 +205,7 @@ fn add_points(edit totals: Totals, outcome: Outcome) {
   }
 
   for parking in outcome.parkings { totals[Int(parking.driver)] += parking.points() }
-  for cone in outcome.cones { totals[Int(cone.driver)] -= score.cost_of_a_cone }
+  for cone in outcome.cones_set { totals[Int(cone.driver)] -= score.cost_of_a_cone }
 }
 
 fn play_game(edit input: io.Reader, seed: Int, rounds: Rounds, has_cones: Bool) {

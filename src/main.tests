@@ -379,7 +379,7 @@ fn Script.play(edit self, title: Str, edit game: Round, habits: [Typed]) {
 
     car = view.lot.cars.first_where(it => it.driver == :you) else panic("the player has parked")
     @show("{title}, turn {view.turn} of 40", screen.map(view, view.lot.options(car)), edit untold)
-    @printed.extend([words.drivers(view)] + words.cones(view) + [words.odds(view)])
+    @printed.extend([words.drivers(view)] + words.cones(view) + [words.cars_to_leave(view)])
     action = @ask(view, car, habits)
     is_waiting = action is none
     untold.append(game.play(action else stop))
@@ -398,7 +398,7 @@ fn script_of_a_game(seed: Int, habits: [Typed], has_cones: Bool) -> Script {
     var game = Round.deal(edit rng, number - 1, has_cones)
     script.play("Round {number} of 3", edit game, habits)
     for parking in game.parkings { totals[Int(parking.driver)] += referee.points(parking) }
-    for cone in game.cones { totals[Int(cone.driver)] -= 10 }
+    for cone in game.cones_set { totals[Int(cone.driver)] -= 10 }
     script.printed.push(words.standings(totals))
   }
 

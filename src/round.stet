@@ -100,10 +100,10 @@ pub type Round {
   order: List<Driver>,
   turn: Turn = 1,
   // Those who have yet to move this turn. It's empty once the round is over.
-  waiting: List<Driver>,
+  yet_to_move: List<Driver>,
   pub readonly parkings: List<Parking> = [],
   has_cones: Bool,
-  pub readonly cones: List<Cone> = [],  // All that have been set, including those since lifted.
+  pub readonly cones_set: List<Cone> = [],  // All that have been set, including those since lifted.
 }
   // Points are given for just the spaces that were won, to their winners, and once for each.
   claim every parking in @parkings { @lot.stalls[parking.space] == :taken(parking.driver) }
@@ -116,12 +116,12 @@ pub type Round {
     every j in 0..i { @parkings[i].space != @parkings[j].space }
   }
   // No driver sets more than one cone.
-  claim every i in 0..@cones.size {
-    every j in 0..i { @cones[i].driver != @cones[j].driver }
+  claim every i in 0..@cones_set.size {
+    every j in 0..i { @cones_set[i].driver != @cones_set[j].driver }
   }
   // While the round lasts, a cone stands until its last turn ends, which is five turns at most.
-  claim if not @waiting.is_empty() { @lot.cones == standing(@cones, @turn) }
-  claim every cone in @cones { cone.last_turn < @turn + 5 }
+  claim if not @yet_to_move.is_empty() { @lot.cones == standing(@cones_set, @turn) }
+  claim every cone in @cones_set { cone.last_turn < @turn + 5 }
 
 spec fn standing(cones: [Cone], turn: Int) -> [Cone] {
   cones.filter(cone => cone.last_turn >= turn)
@@ -134,11 +134,11 @@ pub fn Round.deal(edit rng: random.Rng, number: Size, has_cones: Bool = true) ->
 
   // allow(slow-guard): the check runs three times a round.
   for seat, (at, heading) in starts { lot.admit(Car { driver: order[seat], at, heading }) }
-  Round { lot, shoppers: shoppers.deal(edit rng), order, waiting: order, has_cones }
+  Round { lot, shoppers: shoppers.deal(edit rng), order, yet_to_move: order, has_cones }
 }
 
 // Returns none once the round is over.
-pub fn Round.next_driver(self) -> Driver? { try @waiting.first() }
+pub fn Round.next_driver(self) -> Driver? { try @yet_to_move.first() }
 
 pub fn Round.view(self) -> View {
   claim result.turn == @turn and result.lot == @lot
@@ -152,7 +152,7 @@ pub fn Round.view(self) -> View {
     lot: @lot,
     shoppers: sightings(@shoppers, @turn - 1),
     has_cones: @has_cones,
-    cones_used_by: @cones.map(cone => cone.driver),
+    cones_used_by: @cones_set.map(cone => cone.driver),
   }
 }
 
@@ -164,7 +164,7 @@ fn sightings(everyone: [Shopper], turn: Int) -> List<Sighting> {
 // Sets the next driver's cone, or makes their move and finishes the turn if that was its last.
 pub fn Round.play(edit self, action: Action) -> List<Event> {
   require @next_driver() is not none
-  proved require if action is :close(aisle) { @view().may_close(@waiting[0], aisle) }
+  proved require if action is :close(aisle) { @view().may_close(@yet_to_move[0], aisle) }
 
   // Whatever the drivers do, every shopper keeps their car, their errand and their walk.
   claim @shoppers == old @shoppers
@@ -172,14 +172,16 @@ pub fn Round.play(edit self, action: Action) -> List<Event> {
   // No parking is ever lost. A new one is this driver's, on this turn, and is in the news.
   claim (old @parkings).is_prefix_of(@parkings) and @parkings.size <= old @parkings.size + 1
   claim every parking in @parkings[old @parkings.size..] {
-    parking.driver == old @waiting[0] and parking.turn == old @turn and result.has(:parked(parking))
+    parking.driver == old @yet_to_move[0]
+      and parking.turn == old @turn
+      and result.has(:parked(parking))
   }
 
   // This driver's car makes the move that was asked for, by the rules of the road.
   claim if action is :drive(move) {
     any Lot.drive(_, _, made) returned trip {
       made == move
-        and trip.car.driver == old @waiting[0]
+        and trip.car.driver == old @yet_to_move[0]
         and (trip.ending is :parked(_) or @lot.cars.has(trip.car))
     }
   }
@@ -196,30 +198,30 @@ pub fn Round.play(edit self, action: Action) -> List<Event> {
 
   // The other drivers' cars stay just as they were.
   claim every car in old @lot.cars {
-    if car.driver is some(other) and other != old @waiting[0] { @lot.cars.has(car) }
+    if car.driver is some(other) and other != old @yet_to_move[0] { @lot.cars.has(car) }
   }
 
   // A cone is this driver's, lasts five turns but not past turn 40, and is the only news. Nothing
   // else changes, so it costs no turn.
   claim if action is :close(aisle) {
-    cone = Cone { driver: old @waiting[0], aisle, last_turn: min(old @turn + 4, 40) }
-    @cones == old @cones + [cone]
+    cone = Cone { driver: old @yet_to_move[0], aisle, last_turn: min(old @turn + 4, 40) }
+    @cones_set == old @cones_set + [cone]
       and result == [:closed(cone)]
       and @lot.cars == old @lot.cars
       and @lot.stalls == old @lot.stalls
-      and self == Round { ..old self, lot: @lot, cones: @cones }
+      and self == Round { ..old self, lot: @lot, cones_set: @cones_set }
   } else {
-    @cones == old @cones
+    @cones_set == old @cones_set
   }
 
   // No cone outlasts the round.
-  claim if @waiting.is_empty() { @lot.cones.is_empty() }
+  claim if @yet_to_move.is_empty() { @lot.cones.is_empty() }
 
   match action {
     :drive(move) => @drive(move)
     :close(aisle) => {
-      cone = Cone.new(@waiting[0], aisle, @turn)
-      @cones.push(cone)
+      cone = Cone.new(@yet_to_move[0], aisle, @turn)
+      @cones_set.push(cone)
       @lot.set_cone(cone)
       [:closed(cone)]
     }
@@ -227,14 +229,14 @@ pub fn Round.play(edit self, action: Action) -> List<Event> {
 }
 
 fn Round.drive(edit self, move: Move) -> List<Event> {
-  proved require not @waiting.is_empty()
+  proved require not @yet_to_move.is_empty()
   claim any Lot.drive(_, _, made) returned trip {
     made == move
-      and trip.car.driver == old @waiting[0]
+      and trip.car.driver == old @yet_to_move[0]
       and (trip.ending is :parked(_) or @lot.cars.has(trip.car))
   }
 
-  driver = @waiting.remove(0)
+  driver = @yet_to_move.remove(0)
   index = @lot.index_of(driver)
   var events = List<Event>()
   if move.speed == 0 and @lot.cars[index].must_move() { events.push(:honked(driver)) }
@@ -250,32 +252,32 @@ fn Round.drive(edit self, move: Move) -> List<Event> {
   }
 
   if @parkings.size == shoppers.leavers {
-    @waiting.clear()  // There's nothing left to win.
-  } else if @waiting.is_empty() {
+    @yet_to_move.clear()  // There's nothing left to win.
+  } else if @yet_to_move.is_empty() {
     @finish_turn(edit events)
   }
 
   // Cones end with the round, with no news.
-  if @waiting.is_empty() { @lot.lift_cones(score.last_turn) }
+  if @yet_to_move.is_empty() { @lot.lift_cones(score.last_turn) }
 
   events
 }
 
 fn Round.finish_turn(edit self, edit events: List<Event>) {
-  proved require @lot.cones == standing(@cones, @turn)
+  proved require @lot.cones == standing(@cones_set, @turn)
   claim (old events).is_prefix_of(events)
   claim keeps_drivers(old @lot, @lot)
   claim before Lot.drive(now, index, move) { is_driving_home(now.cars[index], move) }
 
   if @turn == score.last_turn { return }
 
-  proof lifting_leaves_the_standing(@cones, @turn)
+  proof lifting_leaves_the_standing(@cones_set, @turn)
   reopen_aisles(@turn, edit @lot, edit events)
   move_departing_cars(edit @lot, edit events)
   before = sightings(@shoppers, @turn - 1)
   move_shoppers(before, sightings(@shoppers, @turn), edit @lot, edit events)
   @turn += 1
-  @waiting = @order.filter(driver => @lot.find(driver) is not none)
+  @yet_to_move = @order.filter(driver => @lot.find(driver) is not none)
 }
 
 proof fn lifting_leaves_the_standing(cones: [Cone], turn: Int) {

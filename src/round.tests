@@ -116,7 +116,8 @@ fn play_refereed(seed: Int, number: Size, next_action: fn(Int) -> Action) -> Lis
     expect view.turn == model.turn
     expect view.lot.cars == model.cars and view.lot.stalls == model.stalls
     expect round.parkings == model.parkings
-    expect view.lot.cones == model.cones and round.cones.map(cone => cone.driver) == model.payers
+    expect view.lot.cones == model.cones
+      and round.cones_set.map(cone => cone.driver) == model.payers
     expect view.undecided() == model.errands_to_come().size
     expect view.leavers_to_come() == model.errands_to_come().count(is_leaving => is_leaving)
     all_news.append(news)

@@ -24,7 +24,7 @@ pub fn keeps_secrets(
   action: Action,
 ) -> ProofOnly<Bool> {
   require round.next_driver() is not none, others.size == round.shoppers.size
-  require if action is :close(aisle) { round.view().may_close(round.waiting[0], aisle) }
+  require if action is :close(aisle) { round.view().may_close(round.yet_to_move[0], aisle) }
   claim result
 
   var twin = Round { ..round, shoppers: others }

@@ -91,7 +91,7 @@ fn pace(lot: Lot, car: Car) -> Text {
   if car.must_move() { "must move on" } else { "stopped" }
 }
 
-// A line with each driver's direction and speed, or the space that they've won.
+// A line with each driver's direction and speed, or just "parked".
 pub fn drivers(view: View) -> Text {
   Driver.all
     .map(driver => {
@@ -117,9 +117,9 @@ pub fn cones(view: View) -> List<Text> {
   lines
 }
 
-// A line with the odds that the next shopper drives off. It promises nothing, since the round may
-// end first.
-pub fn odds(view: View) -> Text {
+// A line with how many of the shoppers who are still to finish mean to drive off. It doesn't say
+// that they will, since the round may end first.
+pub fn cars_to_leave(view: View) -> Text {
   leavers = view.leavers_to_come()
   if leavers == 0 {
     is_backing_out = view.lot.stalls.has(:reversing)

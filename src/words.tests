@@ -58,14 +58,14 @@ test "the cone lines name the circling drivers who have theirs, and the closed a
   expect cones(view) == ["Cones in hand: none", "Closed: E/F 1-5 to turn 21, C/D 6-10 to turn 24"]
 }
 
-fn odds_line(have_left: Size, undecided: Size) -> Text {
+fn line_on_leavers(have_left: Size, undecided: Size) -> Text {
   var lot = Lot.full()
   for space in grid.spaces[..have_left] { vacate(edit lot, space) }
   kit = Sighting { name: "Kit", stage: :indoors }
-  odds(View { turn: 9, lot, shoppers: List.filled(undecided, kit) })
+  cars_to_leave(View { turn: 9, lot, shoppers: List.filled(undecided, kit) })
 }
 
-test odds_line {
+test line_on_leavers {
   0, 4 => "2 of the 4 shoppers still to finish mean to drive off."
   0, 2 => "2 of the 2 shoppers still to finish mean to drive off."
   1, 3 => "1 of the 3 shoppers still to finish means to drive off."
@@ -84,7 +84,7 @@ test "what the screen says of the cars that will leave comes true" (seed: Int, m
       lit.has(space) or views[i..].any(later => later.lot.stalls[space] != :occupied)
     })
 
-    match odds(view) {
+    match cars_to_leave(view) {
       "No more cars will leave." => expect leaving.is_empty()
       "No other cars will leave." => expect leaving == lit and not lit.is_empty()
       else => expect view.lot.stalls.count(stall => stall != :occupied) < 2
