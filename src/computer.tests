@@ -233,7 +233,8 @@ test "but for spite, a space beyond a free one doesn't sway the driver who is cl
     // The space's aisle may be closed, if that leaves no rival closer.
     if grid.aisle_of(near) is some(aisle) and dice.below(2) == 0 {
       turns = 1 + dice.below(5)
-      closed = view.lot.cars.map(it => Routes.from(it, [], [], [Closure { aisle, turns }]))
+      closure = Closure { aisle, turns, opens_on: view.turn + turns }
+      closed = view.lot.cars.map(it => Routes.from(it, [], [], [closure]))
       drives = closed.filter_map(it => it.to(grid.mouth(near)))
       is_first = drives.all(it => it.cells >= drives[0].cells and it.length() >= drives[0].length())
       if is_first {

@@ -3,15 +3,19 @@ import ./grid { Aisle, Heading }
 import ./score
 import ./traffic { Car, Lot, Road, Speed }
 
-// An aisle that's closed for this many of a car's coming moves.
-pub data Closure { aisle: Aisle, turns: Size, opens_for_last_turn: Bool = false }
+// A closed aisle, as one car sees it.
+pub data Closure {
+  aisle: Aisle,
+  turns: Size,    // How many of the car's coming moves it's closed for.
+  opens_on: Int,  // The first turn on which it's open again.
+}
 
 // The closed aisles, for a car that has had its move on this turn.
 pub fn closures_after(lot: Lot, turn: Int) -> List<Closure> {
   lot.cones.filter(cone => cone.last_turn > turn).map(cone => Closure {
     aisle: cone.aisle,
     turns: cone.last_turn - turn,
-    opens_for_last_turn: cone.last_turn + 1 == score.last_turn,
+    opens_on: cone.last_turn + 1,
   })
 }
 
@@ -70,29 +74,44 @@ pub fn distance(car: Car, to: Road, closures: [Closure] = []) -> Int {
   quickest(car, to, closures).length()
 }
 
+// How far a car at this speed falls behind one at top speed, before it reaches that speed too.
 pub fn cells_lost_speeding_up(speed: Speed) -> Int { [3, 1, 0, 0][speed] }
 
-// What it costs a car to wait out the closure of a fork that's this far ahead. Returns none if it
-// would be honked past.
-fn cells_lost_at_cone(car: Car, distance: Int, closure: Closure) -> Int? {
-  // One of the cells that a standing start loses is on its second move, which may never come.
-  if closure.turns == 0 {
-    return if car.speed == 0 and closure.opens_for_last_turn { -1 } else { 0 }
+fn cells_lost_in_a_move(speed: Speed) -> Int { traffic.top_speed - speed }
+
+// What a car at this speed loses in speeding up once the aisle opens. If it opens on the round's
+// last turn, only one move is left. Counting more would rule out a space that's just in reach.
+fn Closure.cells_lost_pulling_away(self, speed: Speed) -> Int {
+  if @opens_on == score.last_turn {
+    return cells_lost_in_a_move(min(speed + 1, traffic.top_speed))
   }
 
-  rest = Closure { ..closure, turns: closure.turns - 1 }
+  cells_lost_speeding_up(speed)
+}
+
+// The fewest cells that a car can lose in staying behind a fork that's this far ahead until it
+// opens, and then pulling away. Returns none if it would be honked past.
+fn Closure.cells_lost_outlasting(self, car: Car, distance: Int) -> Int? {
+  if @turns == 0 { return @cells_lost_pulling_away(car.speed) }
+
+  rest = Closure { ..self, turns: @turns - 1 }
   var least: Int? = none
   for speed in 0..=traffic.top_speed {
     if speed > distance or car.allowed_speed(speed) != speed { continue }
     turns_stopped = if speed == 0 { car.turns_stopped + 1 } else { 0 }
-    later =
-      cells_lost_at_cone(Car { ..car, speed, turns_stopped }, distance - speed, rest) else continue
-    slowing = cells_lost_speeding_up(speed) - cells_lost_speeding_up(car.speed)
-    lost = traffic.top_speed - speed + slowing + later
+    moved = Car { ..car, speed, turns_stopped }
+    later = rest.cells_lost_outlasting(moved, distance - speed) else continue
+    lost = cells_lost_in_a_move(speed) + later
     least = min(least else lost, lost)
   }
 
   least
+}
+
+// What the closure itself costs, since a slow car would have had to speed up anyway.
+fn cells_lost_at_cone(car: Car, distance: Int, closure: Closure) -> Int? {
+  lost = try closure.cells_lost_outlasting(car, distance)
+  lost - cells_lost_speeding_up(car.speed)
 }
 
 // The slower a car is going, the longer it's likely to be in the way.

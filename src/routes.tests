@@ -35,10 +35,12 @@ test "a route may finish at a dead end, but has to go around one to get beyond i
   expect routes.length_to(Cell { x: 6, y: 3 }) is none
 }
 
+fn ab_east_closed_for(turns: Size) -> Closure { Closure { aisle: :ab_east, turns, opens_on: 10 } }
+
 // The route to the first cell of A/B 6-10, from this far along the first aisle.
 fn into_closed_aisle(x: grid.X, turns: Size, blockers: [Car] = []) -> Route? {
   car = Car { driver: :you, at: Cell { x, y: 1 }, heading: :east, speed: 3 }
-  Routes.from(car, blockers, [], [Closure { aisle: :ab_east, turns }]).to(Cell { x: 7, y: 1 })
+  Routes.from(car, blockers, [], [ab_east_closed_for(turns)]).to(Cell { x: 7, y: 1 })
 }
 
 test "a cone costs nothing if it's gone before the car gets there" {
@@ -54,10 +56,17 @@ test "a car that can't wait that long goes around" {
   expect into_closed_aisle(6, turns: 3) == Route { cells: 18 + 1 }
 
   honked = Car { ..stopped_at(Cell { x: 5, y: 1 }), turns_stopped: 2 }
-  expect distance(honked, Cell { x: 7, y: 1 }, [Closure { aisle: :ab_east, turns: 4 }]) == 18 + 2
+  expect distance(honked, Cell { x: 7, y: 1 }, [ab_east_closed_for(4)]) == 18 + 2
 }
 
 test "a car that's ahead in the queue at a cone is still in the way afterward" {
   expect into_closed_aisle(0, 4, [stopped_at(Cell { x: 4, y: 1 })])
     == Route { cells: 7, at_cones: 6, in_traffic: 9 }
+}
+
+test "a standing start costs a cell less if the aisle opens on the round's last turn" {
+  (opens_on, at_cones) = each((39, 6 + 3), (40, 6 + 2))
+  car = Car { driver: :you, at: Cell { x: 6, y: 1 }, heading: :east, speed: 3 }
+  expect quickest(car, Cell { x: 7, y: 1 }, [Closure { aisle: :ab_east, turns: 2, opens_on }])
+    == Route { cells: 1, at_cones }
 }
