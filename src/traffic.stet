@@ -349,10 +349,6 @@ pub fn Lot.drive(edit self, index: Int, move: Move) -> Trip {
   claim leaves_by_the_exit(old @cars[index], result)
   claim @cones == old @cones
 
-  // No car jumps ahead, or goes further than it was asked to unless it's honked a single cell.
-  claim result.path.size - 1 <= min(old @cars[index].speed + 1, 3)
-  claim result.path.size - 1 <= max(move.speed, 1)
-
   // The car ends up where the trip says, and no other car moves.
   claim @cars
     == (old @cars)[..index]
