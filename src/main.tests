@@ -1,31 +1,24 @@
 // These tests run the real main on a simulated machine.
 import server/scenarios { CommandResult, run_command }
-import ./grid
+import ./player { Screen, play }
 import ./script { Script, Typed }
 
 fn with_game(scene: fn()) { scenarios.run(main, autostart: false, scene) }
 
-// What the game prints when these lines are typed after the Enter that starts it.
-fn transcript(arguments: Str, lines: Str) -> Text {
-  result = run_command(arguments, input: "\n{lines}")
-  expect result.exit_code == 0 and result.stderr == ""
-  result.stdout
-}
-
 test "a game has three rounds, and a seed repeats it" with scenarios {
   with_game(() => {
-    moves = "3w\n".repeat(130)
-    printed = transcript("--seed 7", moves)
+    moves = "3w, ".repeat(130)
+    printed = play("--seed 7", moves).printed
     expect printed.count("Scores: ") == 3 and printed.contains("== Round 3 of 3 is over ==")
     expect printed.count("left circling") + printed.count(" points!") == 3 * 3
     expect printed.contains(" wins!\n") or printed.contains("You win!\n")
-    expect transcript("--seed 7", moves) == printed
+    expect play("--seed 7", moves).printed == printed
   })
 }
 
 test "quit, or the end of the input, ends the game" with scenarios {
   with_game(() => {
-    expect transcript("--seed 7", each("", "quit\n3\n")).ends_with(
+    expect play("--seed 7", each("", "quit, 3")).printed.ends_with(
       "Your move? 0, 1, 2\nYou give up and drive home.\nTo meet the same shoppers again, pass --seed 7.\n"
     )
   })
@@ -33,7 +26,7 @@ test "quit, or the end of the input, ends the game" with scenarios {
 
 test "help and mistakes cost no turn" with scenarios {
   with_game(() => {
-    printed = transcript("--seed 7", "help\n9\nleft\n")
+    printed = play("--seed 7", "help, 9, left").printed
     expect printed.count("FOLLOWING THE SHOPPER") == 2 and printed.count(words.not_understood) == 2
     expect not printed.contains("turn 2 of 40")
   })
@@ -41,7 +34,7 @@ test "help and mistakes cost no turn" with scenarios {
 
 test "a hint costs no turn, and knows nothing of a shopper who hasn't taken a step" with scenarios {
   with_game(() => {
-    printed = transcript("--seed {each(1..=3)}", "hint\n")
+    printed = play("--seed {each(1..=3)}", "hint").printed
     expect printed.contains("2 of the 4 shoppers still to finish mean to drive off.")
     expect printed.contains("Amy's car: it could be any\nThe computer would play ")
     expect not printed.contains("turn 2 of 40")
@@ -50,13 +43,13 @@ test "a hint costs no turn, and knows nothing of a shopper who hasn't taken a st
 
 test "Enter keeps the speed" with scenarios {
   with_game(() => {
-    expect transcript("--seed 7", "2\n\n\n") == transcript("--seed 7", "2\n2\n2\n")
+    expect play("--seed 7", "2, Enter, Enter") == play("--seed 7", "2, 2, 2")
   })
 }
 
 test "a player who stays put is honked onward" with scenarios {
   with_game(() => {
-    printed = transcript("--seed 7", "0\n0\n0\n")
+    printed = play("--seed 7", "0, 0, 0").printed
     expect printed.contains("You: must move on") and printed.contains("Your move? 1\n")
     expect printed.count("* HONK! You have stood still too long.") == 1
   })
@@ -68,166 +61,172 @@ test "bad options are refused" with scenarios {
   })
 }
 
-// The hint on this turn of the first round, for a player who has typed 0 on every turn before it.
-fn hint_on_turn(seed: Int, turn: Size) -> Text {
-  printed = transcript("--seed {seed}", "{"0\n".repeat(turn - 1)}hint\n")
-  printed.cut_text("== Round 1 of 3, turn {turn} of 40 ==").1 else panic("the round ended early")
-}
-
 test "a hint leaves out the cars that other shoppers have just opened" with scenarios {
+  (seed, turn, line) = each(
+    (40, 11, "Kit's car: A2 29%, A3 20%, A4 15%, A6 6%, B1 5%"),
+    (443, 9, "Joy's car: A5 8%, A6 8%, A4 8%, A7 8%, B4 7%"),
+  )
   with_game(() => {
-    expect hint_on_turn(40, 11).contains("\nKit's car: A2 29%, A3 20%, A4 15%, A6 6%, B1 5%\n")
-    expect hint_on_turn(443, 9).contains("\nJoy's car: A5 8%, A6 8%, A4 8%, A7 8%, B4 7%\n")
+    game = play("--seed {seed}", "{"0, ".repeat(turn - 1)}hint")
+    expect game.turn(turn).says("\n{line}\n")
   })
 }
 
 test "a hint gives nothing away when another shopper is a step from their car" with scenarios {
   with_game(() => {
-    expect hint_on_turn(443, 8).contains("\nJoy's car: B3 6%, A9 5%, A8 5%, A10 5%, A7 4%\n")
+    game = play("--seed 443", "{"0, ".repeat(7)}hint")
+    expect game.turn(8).says("\nJoy's car: B3 6%, A9 5%, A8 5%, A10 5%, A7 4%\n")
   })
 }
 
 test "a hint leaves out a car where another shopper left a bag" with scenarios {
+  (seed, turn, line) = each(
+    (1, 11, "Kit's car: E4 6%, E5 5%, F1 4%, E6 4%, E7 3%"),
+    (118, 12, "Kit's car: A1 7%, C2 7%, B2 6%, C3 6%, B3 5%"),
+  )
   with_game(() => {
-    expect hint_on_turn(1, 11).contains("\nKit's car: E4 6%, E5 5%, F1 4%, E6 4%, E7 3%\n")
-    expect hint_on_turn(118, 12).contains("\nKit's car: A1 7%, C2 7%, B2 6%, C3 6%, B3 5%\n")
+    game = play("--seed {seed}", "{"0, ".repeat(turn - 1)}hint")
+    expect game.turn(turn).says("\n{line}\n")
   })
 }
 
 test "a car that was opened in one round can be anyone's in the next" with scenarios {
   with_game(() => {
-    first_round = transcript("--seed 2 --rounds 1", "0\n".repeat(40))
+    first_round = play("--seed 2 --rounds 1", "0, ".repeat(40)).printed
     expect first_round.contains("Pam only left a bag at G1")
 
-    moves = "0\n".repeat(first_round.count("Your move?"))
-    printed = transcript("--seed 2", "{moves}\n0\n0\n0\nhint\n")
-    (_, some(turn)) = printed.cut_text("== Round 2 of 3, turn 4 of 40 ==") else panic("no turn 4")
-    expect turn.contains("\nAmy's car: G1 5%, F1 5%, H1 5%, H2 4%, H3 4%\n")
+    moves = "0, ".repeat(first_round.count("Your move?"))
+    game = play("--seed 2", "{moves}Enter, 0, 0, 0, hint")
+    expect game.turn(4, round: 2).says("\nAmy's car: G1 5%, F1 5%, H1 5%, H2 4%, H3 4%\n")
   })
 }
 
-// A game of one round, for a player who types these words, one to a line.
-fn one_round(seed: Int, typed: Str) -> Text {
-  transcript("--seed {seed} --rounds 1", typed.replace(" ", "\n"))
-}
-
-// The same without cones, for positions that a rival's cone would keep the round from reaching.
-fn plain_round(seed: Int, typed: Str) -> Text {
-  transcript("--no-cones --seed {seed} --rounds 1", typed.replace(" ", "\n"))
-}
-
+// These three are played without cones, which would keep a round from reaching their positions.
 test "a computer driver takes the space at hand when there's no better one" with scenarios {
   (seed, news) = each(
     (2785, "Rex parks in E6, 8 steps from the door, on turn 20: 108 points!"),
     (970, "Rex parks in E8, 10 steps from the door, on turn 19: 103 points!"),
     (390, "Rex parks in E1, 2 steps from the door, on turn 8: 168 points!"),
   )
-  with_game(() => { expect plain_round(seed, "0 ".repeat(40)).contains(news) })
+  with_game(() => {
+    expect play("--no-cones --seed {seed} --rounds 1", "0, ".repeat(40)).news().has(news)
+  })
 }
 
 test "a hint takes the space at hand when there's no better one" with scenarios {
   with_game(() => {
-    moves = "2 2w 2 2 2s 1 2 3 3 3"
-    expect plain_round(1489, "{moves} hint").contains("The computer would play 2e.")
-    expect plain_round(1489, "{moves} 2e")
-      .contains("You park in E1, 2 steps from the door, on turn 11: 159 points!")
+    game = play("--no-cones --seed 1489 --rounds 1", "2, 2w, 2, 2, 2s, 1, 2, 3, 3, 3, hint, 2e")
+    expect game.turn(11).advice() == ["2e"]
+    expect game.news().has("You park in E1, 2 steps from the door, on turn 11: 159 points!")
   })
 }
 
 test "a hint holds out for a better space that's sure to open" with scenarios {
   with_game(() => {
-    printed = plain_round(213, "2 2w 1 2 1 0 1 2 3 0 1 1 1 0 1 0 0 1 2 2 hint")
-    (_, some(turn)) = printed.cut_text("turn 21 of 40") else panic("the round ended early")
-    expect turn.contains(" 3 (parks in A8)") and turn.contains("The computer would play ")
-    expect not turn.contains("The computer would play 3.")
+    moves = "2, 2w, 1, 2, 1, 0, 1, 2, 3, 0, 1, 1, 1, 0, 1, 0, 0, 1, 2, 2, hint"
+    shown = play("--no-cones --seed 213 --rounds 1", moves).turn(21)
+    expect shown.says(" 3 (parks in A8)")
+    expect shown.advice() is [move] and move != "3"
   })
-}
-
-// The same, for a player who types these moves, then closes an aisle, and then goes on.
-fn round_with_a_cone(seed: Int, before: Str, space: Str, after: Str) -> Text {
-  lines = [before.replace(" ", "\n"), "cone {space}", after.replace(" ", "\n")]
-  transcript("--seed {seed} --rounds 1", lines.join("\n"))
 }
 
 test "a hint doesn't stop where a cone could shut it out of a last space that it has won"
     with scenarios {
   with_game(() => {
-    printed = round_with_a_cone(
-      8000,
-      "2 3w 3 0 0 1s 1 1 0 0 1e 0 0 1 2 3",
-      "E1",
-      "3 3 2 2 2 3 hint 3e hint 1",
-    )
-    (_, some(ending)) = printed.cut_text("turn 23 of 40") else panic("the round ended early")
-    expect ending.lines().filter_map(line => line.strip_prefix("The computer would play "))
-      == ["3e.", "1."]
-    expect ending.contains("You park in E2, 3 steps from the door, on turn 24: 116 points!")
+    opening = "2, 3w, 3, 0, 0, 1s, 1, 1, 0, 0, 1e, 0, 0, 1, 2, 3, cone E1"
+    game = play("--seed 8000 --rounds 1", "{opening}, 3, 3, 2, 2, 2, 3, hint, 3e, hint, 1")
+    expect game.turn(23).advice() == ["3e"] and game.turn(24).advice() == ["1"]
+    expect game.closing()
+      .news()
+      .has("You park in E2, 3 steps from the door, on turn 24: 116 points!")
   })
 }
 
 test "Rex doesn't stop where a cone could shut him out of a last space that he has won"
     with scenarios {
   with_game(() => {
-    expect round_with_a_cone(961, "2 2w 2 2 0 0 1 2 3 3 3 3 3s 3 0 0 1 2 3 3", "E1", "0")
-      .contains("Rex parks in F3, 6 steps from the door, on turn 21: 113 points!")
+    opening = "2, 2w, 2, 2, 0, 0, 1, 2, 3, 3, 3, 3, 3s, 3, 0, 0, 1, 2, 3, 3"
+    game = play("--seed 961 --rounds 1", "{opening}, cone E1, 0")
+    expect game.news().has("Rex parks in F3, 6 steps from the door, on turn 21: 113 points!")
   })
 }
 
 test "a hint doesn't go around for a space beyond a free one that the player is closest to"
     with scenarios {
-  (seed, before, after, parking) = each(
-    (69162, "2 2w 3 1 0 0 1s 1 0 1 2 0", "1 2 3 2 2 2 0 1 2 3 2 2 hint 2s 3w 1", "27: 99 points!"),
-    (29583, "2 2w 2 0 0 1 1 0 0 1s 2 0 0", "1 2 3 3 3 3 3 3 3 hint 2s 2w", "24: 108 points!"),
+  (seed, before, after, turn, parking) = each(
+    (
+      69162,
+      "2, 2w, 3, 1, 0, 0, 1s, 1, 0, 1, 2, 0",
+      "1, 2, 3, 2, 2, 2, 0, 1, 2, 3, 2, 2, hint, 2s, 3w, 1",
+      25,
+      "27: 99 points!",
+    ),
+    (
+      29583,
+      "2, 2w, 2, 0, 0, 1, 1, 0, 0, 1s, 2, 0, 0",
+      "1, 2, 3, 3, 3, 3, 3, 3, 3, hint, 2s, 2w",
+      23,
+      "24: 108 points!",
+    ),
   )
   with_game(() => {
-    printed = round_with_a_cone(seed, before, "C1", after)
-    expect printed.contains("The computer would play 2s.")
-    expect printed.lines().any(line => line.starts_with("* You park") and line.ends_with(parking))
+    game = play("--seed {seed} --rounds 1", "{before}, cone C1, {after}")
+    expect game.turn(turn).advice() == ["2s"]
+    expect game.news().any(it => it.starts_with("You park") and it.ends_with(parking))
   })
 }
 
 test "Rex doesn't go around for a space beyond a free one that he's closest to" with scenarios {
   with_game(() => {
-    printed = round_with_a_cone(49177, "2 2w 2 2 0 0 1s 1 1 0 0 1e 2 1", "C1", "0 1 2 3 3 3 3 3")
-    (_, some(turn)) = printed.cut_text("turn 23 of 40") else panic("the round ended early")
-    expect turn.contains("Rex: south at ")
+    opening = "2, 2w, 2, 2, 0, 0, 1s, 1, 1, 0, 0, 1e, 2, 1"
+    game = play("--seed 49177 --rounds 1", "{opening}, cone C1, 0, 1, 2, 3, 3, 3, 3, 3")
+    expect game.turn(23).says("Rex: south at ")
   })
 }
 
 test "Zoe parks when a driver is holding up the car that has to clear a better space"
     with scenarios {
+  (seed, opening, ending, news) = each(
+    (
+      5652,
+      "2, 3w, 3, 1s, 1, 0, 0, 1, 1e, 0, 1",
+      "2, 1, 0, 1, 2, 3, 2, 1, 2, 0, 0",
+      "Zoe parks in H6, 13 steps from the door, on turn 22: 82 points!",
+    ),
+    (
+      368858,
+      "2, 3w, 1, 2, 0, 0, 1s, 2, 0, 1e, 2, 3, 3, 3, 1, 0, 0",
+      "cone E1, 1, 1, 2, 3, 3, 3e, 2, 1, 0, 1, 0, 1s, 2, 0",
+      "Zoe parks in H7, 14 steps from the door, on turn 31: 51 points!",
+    ),
+    (
+      1330033,
+      "2, 3w, 2, 2, 3, 3, 3, 1, 2, 2, 3, 3, 2, 0",
+      "cone E1, 0, 1",
+      "Zoe parks in H3, 9 steps from the door, on turn 16: 116 points!",
+    ),
+  )
   with_game(() => {
-    expect one_round(5652, "2 3w 3 1s 1 0 0 1 1e 0 1 2 1 0 1 2 3 2 1 2 0 0")
-      .contains("Zoe parks in H6, 13 steps from the door, on turn 22: 82 points!")
-
-    (before, after) = ("2 3w 1 2 0 0 1s 2 0 1e 2 3 3 3 1 0 0", "1 1 2 3 3 3e 2 1 0 1 0 1s 2 0")
-    expect round_with_a_cone(368858, before, "E1", after)
-      .contains("Zoe parks in H7, 14 steps from the door, on turn 31: 51 points!")
-    expect round_with_a_cone(1330033, "2 3w 2 2 3 3 3 1 2 2 3 3 2 0", "E1", "0 1")
-      .contains("Zoe parks in H3, 9 steps from the door, on turn 16: 116 points!")
+    expect play("--seed {seed} --rounds 1", "{opening}, {ending}").news().has(news)
   })
 }
 
 test "a hint still holds out for a facing space that could score a little more" with scenarios {
   with_game(() => {
-    printed = one_round(1308252, "2 2w 2 2 0 1s 2 3 1 2 2 2 hint")
-    expect printed.contains(" 3e (parks in F1)\n") and printed.contains("would play 1.\n")
+    game = play("--seed 1308252 --rounds 1", "2, 2w, 2, 2, 0, 1s, 2, 3, 1, 2, 2, 2, hint")
+    expect game.turn(13).says(" 3e (parks in F1)\n") and game.turn(13).advice() == ["1"]
   })
 }
 
 test "news that happens three times is told three times" with scenarios {
   with_game(() => {
-    printed = plain_round(1109, "0 ".repeat(40))
-    (_, some(closing)) = printed.cut_text("== Round 1 of 1 is over ==") else panic("it isn't over")
-    expect closing.contains("You park in G9, 14 steps from the door, on turn 30:")
-    expect closing.count("* The car in F8 can't back out, with another alongside.\n") == 3
-  })
-}
+    game = play("--no-cones --seed 1109 --rounds 1", "0, ".repeat(40))
+    expect game.printed.contains("== Round 1 of 1 is over ==")
+    expect game.closing().says("You park in G9, 14 steps from the door, on turn 30:")
 
-// What's printed on one turn of a round, for a player who types `hint` and then 0 on every turn.
-fn turn_with_hints(seed: Int, turn: Size) -> Text {
-  screens = one_round(seed, "hint 0 ".repeat(turn)).split_text("\n== ").map(it => "{it}")
-  screens[turn]
+    boxed_in = "The car in F8 can't back out, with another alongside."
+    expect game.closing().news().count(it => it == boxed_in) == 3
+  })
 }
 
 test "the screen says how many shoppers mean to drive off" with scenarios {
@@ -236,39 +235,44 @@ test "the screen says how many shoppers mean to drive off" with scenarios {
     (5, "1 of the 3 shoppers still to finish means to drive off."),
     (13, "The one shopper still to finish means to drive off."),
   )
-  with_game(() => { expect turn_with_hints(390, turn).contains("\n{line}\n") })
+  with_game(() => {
+    expect play("--seed 390 --rounds 1", "hint, 0, ".repeat(turn)).turn(turn).says("\n{line}\n")
+  })
 }
 
 test "the screen doesn't say that no more cars will leave while one is backing out" with scenarios {
   with_game(() => {
-    [.., lights, free] = screens_for(List.filled(14, "1"), "--seed 7") else panic("too few")
-    expect lights.contains("turn 14 of 40") and free.contains("turn 15 of 40")
-    expect news_on(lights).has("Amy gets in. Reversing lights at F7!")
-    expect lights.contains("\nNo other cars will leave.\n") and not lights.contains("No more")
-    expect news_on(free).has("A car backs out, and F7 is free!")
-    expect free.contains("\nNo more cars will leave.\n") and not free.contains("No other")
+    game = play("--seed 7", "1, ".repeat(14))
+    expect game.turns_shown().ends_with([14, 15])
+
+    (lights, free) = (game.turn(14), game.turn(15))
+    expect lights.news().has("Amy gets in. Reversing lights at F7!")
+    expect lights.says("\nNo other cars will leave.\n") and not lights.says("No more")
+    expect free.news().has("A car backs out, and F7 is free!")
+    expect free.says("\nNo more cars will leave.\n") and not free.says("No other")
   })
 }
 
 test "a hint for a shopper who hasn't taken a step allows for an opened car" with scenarios {
   with_game(() => {
-    expect turn_with_hints(390, 1).contains("\nAmy's car: it could be any\n")
-    expect turn_with_hints(390, 3)
-      .contains("\nJoy's car: it could be any that hasn't been opened\n")
+    game = play("--seed 390 --rounds 1", "hint, 0, ".repeat(3))
+    expect game.turn(1).says("\nAmy's car: it could be any\n")
+    expect game.turn(3).says("\nJoy's car: it could be any that hasn't been opened\n")
   })
 }
 
 test "all three tie if nobody parks" with scenarios {
   with_game(() => {
-    expect plain_round(766, "1 ".repeat(40))
-      .contains("Scores: You 0, Rex 0, Zoe 0\nIt's a tie: You, Rex and Zoe.\n")
+    expect play("--no-cones --seed 766 --rounds 1", "1, ".repeat(40))
+      .closing()
+      .says("Scores: You 0, Rex 0, Zoe 0\nIt's a tie: You, Rex and Zoe.\n")
   })
 }
 
 test "each total is the sum of the points that were announced or paid, in all rounds so far"
     with scenarios {
   with_game(() => {
-    printed = transcript("--seed {each(1..=4)} --rounds 4", "3w\n".repeat(170))
+    printed = play("--seed {each(1..=4)} --rounds 4", "3w, ".repeat(170)).printed
     var totals: Totals = [0, 0, 0], rounds = 0
     for line in printed.lines() {
       if line.words().list() is ["*", name, .., points, "points!"] {
@@ -335,10 +339,10 @@ test "a game follows the script for a player who keeps waiting" with scenarios {
 
 test "the seed, which would give every car away, is told only at the end" with scenarios {
   with_game(() => {
-    printed = transcript("", "hint\n3\n3\n")
+    printed = play("", "hint, 3, 3").printed
     (_, some(ending)) = printed.cut_text("pass --seed ") else panic("no seed was told")
-    expect transcript("--seed {ending.trim_suffix(".\n")}", "hint\n3\n3\n") == printed
-    expect transcript("", "hint\n3\n3\n") != printed
+    expect play("--seed {ending.trim_suffix(".\n")}", "hint, 3, 3").printed == printed
+    expect play("", "hint, 3, 3").printed != printed
   })
 }
 
@@ -363,11 +367,12 @@ test "help before a round prints the rules and asks again" with scenarios {
 
 test "help before a later round changes nothing else" with scenarios {
   with_game(() => {
-    first_round = "0\n".repeat(one_round(2, "0 ".repeat(40)).count("Your move?"))
+    turns = play("--seed 2 --rounds 1", "0, ".repeat(40)).printed.count("Your move?")
+    first_round = "0, ".repeat(turns)
     prompt = "Press Enter to start round 2.\n"
-    plain = transcript("--seed 2", "{first_round}\n2\n")
+    plain = play("--seed 2", "{first_round}Enter, 2").printed
     expect plain.contains("== Round 2 of 3, turn 2 of 40 ==")
-    expect transcript("--seed 2", "{first_round}help\n\n2\n")
+    expect play("--seed 2", "{first_round}help, Enter, 2").printed
       == plain.replace(prompt, "{prompt}{words.instructions(has_cones: true)}\n\n{prompt}")
   })
 }
@@ -375,117 +380,107 @@ test "help before a later round changes nothing else" with scenarios {
 test "any other line starts a round" with scenarios {
   with_game(() => {
     result = run_command("--seed 5", input: "{each("hint", "3s", "help me", "wait")}\n")
-    expect result.stdout == transcript("--seed 5", "")
+    expect result.stdout == play("--seed 5", "").printed
   })
-}
-
-// Each screen that's drawn, up to the next, for a player who types these lines.
-fn screens_for(lines: [Str], arguments: Str = "--seed 12") -> List<Text> {
-  transcript(arguments, "{lines.join("\n")}\n").split_text("\n== ").map(it => "{it}").split_off(1)
-}
-
-fn news_on(shown: Str) -> List<Text> {
-  shown.lines().filter_map(line => line.strip_prefix("* ").map(it => "{it}"))
-}
-
-// What the map draws in this cell.
-fn drawn_at(shown: Str, x: grid.X, y: grid.Y) -> Text {
-  shown.lines()[y + 2].pad_end(80)[7 + 5 * x..12 + 5 * x].trim()
 }
 
 test "a cone costs no turn, and closes the aisle to its owner too" with scenarios {
   with_game(() => {
-    [_, again, second, third] = screens_for(["cone D8", "2", "2w"]) else panic("there are four")
-    expect again.starts_with("Round 1 of 3, turn 1 of 40 ==")
-    expect news_on(again) == ["You pay 10 points to close C/D 6-10 until the end of turn 5."]
-    expect again.contains("Zoe: north at 1\nCones in hand: Rex, Zoe\nClosed: C/D 6-10 to turn 5\n")
-    expect drawn_at(second, 12, 4) == "YOU" and second.contains("Your move? 0, 1, 2, 3\n")
-    expect drawn_at(third, 12, 6) == "YOU" and drawn_at(third, 12, 4) == "vx"
-    expect third.contains("You: south at 2")
+    game = play("--seed 12", "cone D8, 2, 2w")
+    expect game.turns_shown() == [1, 1, 2, 3]
+
+    (again, second, third) = (game.turn(1), game.turn(2), game.turn(3))
+    expect again.news() == ["You pay 10 points to close C/D 6-10 until the end of turn 5."]
+    expect again.says("Zoe: north at 1\nCones in hand: Rex, Zoe\nClosed: C/D 6-10 to turn 5\n")
+    expect second.at(12, 4) == "YOU" and second.says("Your move? 0, 1, 2, 3\n")
+    expect third.at(12, 6) == "YOU" and third.at(12, 4) == "vx" and third.says("You: south at 2")
   })
 }
 
 test "a driver can wait a cone out" with scenarios {
   with_game(() => {
-    [.., fifth, sixth] = screens_for(["cone D8", "1", "0", "0", "1", "0"]) else panic("too few")
-    expect fifth.contains("turn 5 of 40") and fifth.contains("\nClosed: C/D 6-10 to turn 5\n")
-    expect fifth.contains("Your move? 0, 1, 2\n")
-    expect news_on(sixth).has("C/D 6-10 is open again.") and not sixth.contains("Closed:")
-    expect sixth.contains("Your move? 0, 1, 1w\n")
+    game = play("--seed 12", "cone D8, 1, 0, 0, 1, 0")
+    expect game.turns_shown().ends_with([5, 6])
+
+    (fifth, sixth) = (game.turn(5), game.turn(6))
+    expect fifth.says("\nClosed: C/D 6-10 to turn 5\n") and fifth.says("Your move? 0, 1, 2\n")
+    expect sixth.news().has("C/D 6-10 is open again.") and not sixth.says("Closed:")
+    expect sixth.says("Your move? 0, 1, 1w\n")
   })
 }
 
 test "a driver who waits at a cone is honked past it" with scenarios {
   with_game(() => {
-    [.., fourth, fifth] = screens_for(["cone D8", "2", "0", "0", "0w"]) else panic("too few")
-    expect fourth.contains("turn 4 of 40") and fourth.contains("Your move? 1\n")
-    expect news_on(fifth).has("HONK! You have stood still too long.")
-    expect drawn_at(fifth, 12, 5) == "YOU" and fifth.contains("You: south at 1")
+    game = play("--seed 12", "cone D8, 2, 0, 0, 0w")
+    expect game.turns_shown().ends_with([4, 5])
+    expect game.turn(4).says("Your move? 1\n")
+    expect game.turn(5).news().has("HONK! You have stood still too long.")
+    expect game.turn(5).at(12, 5) == "YOU" and game.turn(5).says("You: south at 1")
   })
 }
 
 test "a driver who was going straight on into a closed aisle takes the other road" with scenarios {
   with_game(() => {
-    [.., again, _, fifth] = screens_for(["2", "3w", "cone C2", "2", "2"]) else panic("too few")
-    expect news_on(again) == ["You pay 10 points to close C/D 1-5 until the end of turn 7."]
-    expect fifth.contains("turn 5 of 40") and fifth.contains("You: south at 2")
-    expect drawn_at(fifth, 6, 5) == "YOU"
+    game = play("--seed 12", "2, 3w, cone C2, 2, 2")
+    expect game.turns_shown().ends_with([3, 4, 5])
+    expect game.turn(3).news() == ["You pay 10 points to close C/D 1-5 until the end of turn 7."]
+    expect game.turn(5).at(6, 5) == "YOU" and game.turn(5).says("You: south at 2")
   })
 }
 
 test "a driver who is already inside a closed aisle drives on" with scenarios {
   with_game(() => {
-    [.., fourth] = screens_for(["2", "3w", "cone D8", "2"]) else panic("too few")
-    expect fourth.contains("turn 4 of 40") and fourth.contains("You: west at 2")
-    expect drawn_at(fourth, 7, 4) == "YOU"
+    game = play("--seed 12", "2, 3w, cone D8, 2")
+    expect game.turns_shown().ends_with([4])
+    expect game.turn(4).at(7, 4) == "YOU" and game.turn(4).says("You: west at 2")
   })
 }
 
 test "a cone that's refused costs nothing, and gets the first reason that fits" with scenarios {
   with_game(() => {
-    no_space = ["cone", "cone I3", "cone D11", "cone D8 E3"]
-    typed =
-      no_space[..] + ["cone A2", "cone H7", "CONE e7", "cone D8", "cone E7", "cone A2", "cone"]
-    [first, again] = screens_for(typed) else panic("only the cone that's set draws a screen")
+    refused = "cone, cone I3, cone D11, cone D8 E3, cone A2, cone H7"
+    game = play("--seed 12", "{refused}, CONE e7, cone D8, cone E7, cone A2, cone")
+    expect game.turns_shown() == [1, 1]  // Only the cone that's set draws a screen.
+
+    (first, again) = (game.screens[0], game.turn(1))
     asks = "Your move? 0, 1, 2\n"
     name_one = "Name a space in the aisle to close, as in cone D8.\n{asks}"
     no_fork = "Only an aisle that begins at a fork can be closed.\n{asks}"
     used = "You've used your cone this round.\n{asks}"
-    expect first.ends_with("drive off.\n{asks}{name_one.repeat(4)}{no_fork.repeat(2)}")
-    expect again.contains("turn 1 of 40") and again.contains("\nClosed: E/F 6-10 to turn 5\n")
-    expect again.contains("drive off.\n{asks}{used.repeat(3)}{name_one}You give up")
+    expect first.text.ends_with("drive off.\n{asks}{name_one.repeat(4)}{no_fork.repeat(2)}")
+    expect again.says("\nClosed: E/F 6-10 to turn 5\n")
+    expect again.says("drive off.\n{asks}{used.repeat(3)}{name_one}You give up")
   })
 }
 
 test "a rival's cone is in the news, and its aisle can't be closed again" with scenarios {
   with_game(() => {
-    printed = transcript("--seed 6", "{"0\n".repeat(7)}cone D8\n")
-    (_, some(turn)) = printed.cut_text("turn 8 of 40") else panic("no turn 8")
-    expect turn.contains("* Rex pays 10 points to close C/D 6-10 until the end of turn 11.\n")
-    expect turn.contains("\nCones in hand: You, Zoe\nClosed: C/D 6-10 to turn 11\n")
-    expect turn.contains("\nC/D 6-10 is already closed.\nYour move? ")
+    shown = play("--seed 6", "{"0, ".repeat(7)}cone D8").turn(8)
+    expect shown.news().has("Rex pays 10 points to close C/D 6-10 until the end of turn 11.")
+    expect shown.says("\nCones in hand: You, Zoe\nClosed: C/D 6-10 to turn 11\n")
+    expect shown.says("\nC/D 6-10 is already closed.\nYour move? ")
   })
 }
 
 test "a cone comes off the total, and the next round starts with every cone in hand"
     with scenarios {
   with_game(() => {
-    screens = screens_for(["cone D8"] + List.filled(41, "0"))
-    last = screens.find_where(it => it.starts_with("Round 1 of 3 is over")) else panic("it isn't")
-    parking =
-      screens[..=last].flat_map(it => news_on(it)).first_where(it => it.starts_with("You park"))
+    game = play("--seed 12", "cone D8, {"0, ".repeat(41)}")
+    news = game.screens.filter(it => it.round == 1).flat_map(it => it.news())
+    parking = news.first_where(it => it.starts_with("You park"))
     won = parking?.words().filter_map(word => word.to_int()).last() else 0
-    expect screens[last].replace("\n", ",").contains(" You {won - 10},")
+    expect game.closing().text.replace("\n", ",").contains(" You {won - 10},")
 
-    next = screens[last + 1]
-    expect next.starts_with("Round 2 of 3, turn 1 of 40") and not next.contains("Closed:")
-    expect next.contains("\nCones in hand: You, Rex, Zoe\n")
+    next = game.screens.first_where(it => it.round == 2) else panic("round 2 didn't start")
+    expect next.turn == 1 and not next.says("Closed:")
+    expect next.says("\nCones in hand: You, Rex, Zoe\n")
   })
 }
 
 test "with --no-cones, cone isn't a command, and nothing mentions cones" with scenarios {
   with_game(() => {
-    printed = transcript("--no-cones --seed 12", "cone D8\ncone\nhelp\n{"hint\n0\n".repeat(130)}")
+    typed = "cone D8, cone, help, {"hint, 0, ".repeat(130)}"
+    printed = play("--no-cones --seed 12", typed).printed
     expect printed.count(words.not_understood) == 2 and printed.count("Scores: ") == 3
     expect not printed.lower_ascii().contains("cone") and not printed.contains("Closed")
   })
@@ -494,54 +489,47 @@ test "with --no-cones, cone isn't a command, and nothing mentions cones" with sc
 test "a wait skips the turns that bring no news" with scenarios {
   with_game(() => {
     arguments = each("--seed 12", "--no-cones --seed 12")
-    [first, _, third] = screens_for(["0", "0"], arguments) else panic("there are three")
-    expect screens_for(["wait"], arguments) == [first, third]
-    expect third.starts_with("Round 1 of 3, turn 3 of 40")
-    expect news_on(third) == ["Joy comes out of the store."]
+    game = play(arguments, "0, 0")
+    expect game.turns_shown() == [1, 2, 3]
+    expect play(arguments, "wait").screens == [game.turn(1), game.turn(3)]
+    expect game.turn(3).news() == ["Joy comes out of the store."]
   })
 }
 
 test "only wait itself is a wait, and it may last a single turn" with scenarios {
   with_game(() => {
-    [first, _, third] = screens_for(["wait 2", "waiting", "w", "1", "WAIT"]) else panic("not three")
+    game = play("--seed 12", "wait 2, waiting, w, 1, WAIT")
+    expect game.turns_shown() == [1, 2, 3]
+
     asks = "Your move? 0, 1, 2\n"
-    expect first.ends_with("drive off.\n{asks}{"{words.not_understood}\n{asks}".repeat(3)}")
-    expect third.starts_with("Round 1 of 3, turn 3 of 40")
-    expect third.contains("\nYou: stopped ") and third.contains("\nYour move? 0, 1\n")
+    refusals = "{words.not_understood}\n{asks}".repeat(3)
+    expect game.turn(1).text.ends_with("drive off.\n{asks}{refusals}")
+    expect game.turn(3).says("\nYou: stopped ") and game.turn(3).says("\nYour move? 0, 1\n")
   })
 }
 
 test "a wait ends when an aisle is open again" with scenarios {
   with_game(() => {
-    [.., fourth, next] = screens_for(["cone D8", "1", "1", "1", "wait"]) else panic("too few")
-    expect fourth.starts_with("Round 1 of 3, turn 4 of 40")
-    expect next.starts_with("Round 1 of 3, turn 6 of 40")
-    expect news_on(next).has("C/D 6-10 is open again.")
+    game = play("--seed 12", "cone D8, 1, 1, 1, wait")
+    expect game.turns_shown().ends_with([4, 6])
+    expect game.turn(6).news().has("C/D 6-10 is open again.")
   })
-}
-
-// The screen where the player types wait, after typing 1 on every turn before it, and the next.
-fn wait_on_turn(seed: Int, turn: Size) -> (Text, Text) {
-  typed = List.filled(turn - 1, "1") + ["wait"]
-  [.., waited, next] = screens_for(typed, "--seed {seed}") else panic("too few")
-  expect waited.starts_with("Round 1 of 3, turn {turn} of 40")
-  (waited, next)
 }
 
 test "news that was already on the screen doesn't end a wait" with scenarios {
   with_game(() => {
-    (waited, next) = wait_on_turn(1, 7)
-    expect news_on(waited) == ["Joy opens the trunk at E3.", "Kit comes out of the store."]
-    expect next.starts_with("Round 1 of 3, turn 9 of 40")
-    expect news_on(next) == ["Joy only left a bag at E3, and goes back inside."]
+    game = play("--seed 1", "{"1, ".repeat(6)}wait")
+    expect game.turns_shown().ends_with([7, 9])
+    expect game.turn(7).news() == ["Joy opens the trunk at E3.", "Kit comes out of the store."]
+    expect game.turn(9).news() == ["Joy only left a bag at E3, and goes back inside."]
   })
 }
 
 test "a wait outlasts a rival being stuck, and tells of it when the rival parks" with scenarios {
   with_game(() => {
-    (_, next) = wait_on_turn(10, 19)
-    expect next.starts_with("Round 1 of 3, turn 21 of 40")
-    expect news_on(next) == [
+    game = play("--seed 10", "{"1, ".repeat(18)}wait")
+    expect game.turns_shown().ends_with([19, 21])
+    expect game.turn(21).news() == [
       "Rex is stuck behind a shopper's car.",
       "Rex parks in B2, 5 steps from the door, on turn 20: 120 points!",
     ]
@@ -550,51 +538,52 @@ test "a wait outlasts a rival being stuck, and tells of it when the rival parks"
 
 test "a wait ends when a rival sets a cone" with scenarios {
   with_game(() => {
-    (_, next) = wait_on_turn(23, 17)
-    expect next.starts_with("Round 1 of 3, turn 19 of 40")
-    expect news_on(next) == ["Rex pays 10 points to close C/D 1-5 until the end of turn 22."]
+    game = play("--seed 23", "{"1, ".repeat(16)}wait")
+    expect game.turns_shown().ends_with([17, 19])
+    expect game.turn(19).news() == ["Rex pays 10 points to close C/D 1-5 until the end of turn 22."]
   })
 }
 
 test "a wait ends with the round" with scenarios {
   with_game(() => {
-    typed = List.filled(38, "1") + ["wait", ""]
-    [.., waited, closing, next] = screens_for(typed, "--seed 8") else panic("too few")
-    expect waited.starts_with("Round 1 of 3, turn 39 of 40")
-    expect closing.starts_with("Round 1 of 3 is over")
-    expect closing.contains("\nScores: Rex 100, You 0, Zoe -10\n")
-    expect next.starts_with("Round 2 of 3, turn 1 of 40") and next.contains("\nYour move? ")
+    game = play("--seed 8", "{"1, ".repeat(38)}wait, Enter")
+    expect game.turns_shown().ends_with([39, none, 1])
+    expect game.closing().says("\nScores: Rex 100, You 0, Zoe -10\n")
+    expect game.turn(1, round: 2).says("\nYour move? ")
   })
 }
 
 test "a player who waits is honked onward like one who types 0, and goes on waiting"
     with scenarios {
   with_game(() => {
-    [_, third, next] = screens_for(["wait", "wait"]) else panic("there are three")
-    expect third.contains("\nYou: must move on ") and drawn_at(third, 12, 2) == "YOU"
-    expect next.starts_with("Round 1 of 3, turn 7 of 40") and drawn_at(next, 12, 4) == "YOU"
+    game = play("--seed 12", "wait, wait")
+    expect game.turns_shown() == [1, 3, 7]
+
+    (third, next) = (game.turn(3), game.turn(7))
+    expect third.says("\nYou: must move on ") and third.at(12, 2) == "YOU"
+    expect next.at(12, 4) == "YOU"
 
     honk = "HONK! You have stood still too long."
-    expect news_on(next) == [honk, honk, "Kit comes out of the store."]
-    expect screens_for(List.filled(6, "0")).last() == next.replace("* {honk}\n* {honk}", "* {honk}")
+    expect next.news() == [honk, honk, "Kit comes out of the store."]
+    expect play("--seed 12", "0, ".repeat(6)).turn(7).text
+      == next.text.replace("* {honk}\n* {honk}", "* {honk}")
   })
 }
 
 test "the rules say that a honk moves a waiting car, at the start and in help" with scenarios {
   with_game(() => {
-    printed = transcript(each("--seed 12", "--no-cones --seed 12"), "1\n1\n1\nwait\nhelp\n")
+    game = play(each("--seed 12", "--no-cones --seed 12"), "1, 1, 1, wait, help")
     line = "\n      wait      play 0 until something happens. A honk still rolls you onward\n"
-    expect printed.count(line) == 2 and not printed.contains("stay where you are")
+    expect game.printed.count(line) == 2 and not game.printed.contains("stay where you are")
 
-    [.., waited, next] = printed.split_text("\n== ").list() else panic("too few")
-    expect waited.contains("turn 4 of 40") and drawn_at(waited, 12, 5) == "YOU"
-    expect next.contains("turn 7 of 40") and drawn_at(next, 12, 6) == "YOU"
-    expect news_on(next).has("HONK! You have stood still too long.")
+    expect game.turns_shown().ends_with([4, 7])
+    expect game.turn(4).at(12, 5) == "YOU" and game.turn(7).at(12, 6) == "YOU"
+    expect game.turn(7).news().has("HONK! You have stood still too long.")
   })
 }
 
 // The column of the player's car, for each line of the map.
-fn player_on(shown: Str) -> List<Int?> { shown.lines()[..14].map(line => line.find_bytes("YOU")) }
+fn player_on(shown: Screen) -> List<Int?> { shown.map().map(line => line.find_bytes("YOU")) }
 
 type Moves = List<Move> where it.size <= 6
 
@@ -604,11 +593,12 @@ test "whenever a wait moves the player's car, the rules' line on wait has warned
 ) with scenarios {
   with_game(() => {
     typed = moves.map(move => screen.move_name(move)) + ["wait"]
-    printed = transcript("--seed={seed} --rounds 1", "{typed.join("\n")}\n")
-    rule = printed.lines().first_where(it => it.starts_with("      wait ")) else panic("no line")
-    [.., waited, next] = printed.split_text("\n== ").list() else panic("too few")
-    if next.contains("\nYour move? ") and player_on(next) != player_on(waited) {
-      expect news_on(next).has("HONK! You have stood still too long.")
+    game = play("--seed={seed} --rounds 1", typed.join(", "))
+    rule =
+      game.printed.lines().first_where(it => it.starts_with("      wait ")) else panic("no line")
+    [.., waited, next] = game.screens else panic("too few")
+    if next.says("\nYour move? ") and player_on(next) != player_on(waited) {
+      expect next.news().has("HONK! You have stood still too long.")
       expect rule.contains("honk")
     }
   })
@@ -616,41 +606,41 @@ test "whenever a wait moves the player's car, the rules' line on wait has warned
 
 test "news that reads the same as the last screen's is fresh, and ends a wait" with scenarios {
   with_game(() => {
-    [.., waited, next] = screens_for(List.filled(17, "wait"), "--seed 57") else panic("too few")
-    expect waited.starts_with("Round 1 of 3, turn 32 of 40")
-    expect next.starts_with("Round 1 of 3, turn 33 of 40")
-    expect news_on(waited) == ["The car in F8 can't back out, with another alongside."]
-    expect news_on(next) == news_on(waited)
+    game = play("--seed 57", "wait, ".repeat(17))
+    expect game.turns_shown().ends_with([32, 33])
+    expect game.turn(32).news() == ["The car in F8 can't back out, with another alongside."]
+    expect game.turn(33).news() == game.turn(32).news()
   })
 }
 
 test "a hint doesn't close the player's own aisle, just to leave a rival closer" with scenarios {
   with_game(() => {
-    printed = one_round(7401, "2 2w 2 2 0 1 2 3 1 2 2 2 2 hint 2s 2w")
-    (_, some(ending)) = printed.cut_text("turn 14 of 40") else panic("the round ended early")
-    expect ending.contains("\nThe computer would play 2s.\n")
-    expect news_on(ending).has("You park in C5, 7 steps from the door, on turn 15: 127 points!")
+    opening = "2, 2w, 2, 2, 0, 1, 2, 3, 1, 2, 2, 2, 2"
+    game = play("--seed 7401 --rounds 1", "{opening}, hint, 2s, 2w")
+    expect game.turn(14).advice() == ["2s"]
+    expect game.news().has("You park in C5, 7 steps from the door, on turn 15: 127 points!")
   })
 }
 
 test "Rex goes around when he's first in line at a cone, but a rival would get there sooner"
     with scenarios {
   with_game(() => {
-    (before, after) = ("2 2w 3 1 0 0 1s 1 0 1 2 0", "1 2 3 2 2 2 0 1 2 3 2 2 2s 3w 1")
-    screens = round_with_a_cone(69162, before, "C1", after).split_text("\n== ").list()
-    expect screens.any(it => it.contains("turn 22 of 40") and it.contains("Rex: east at 3"))
-    expect news_on(screens[screens.size - 1])
+    opening = "2, 2w, 3, 1, 0, 0, 1s, 1, 0, 1, 2, 0, cone C1"
+    game =
+      play("--seed 69162 --rounds 1", "{opening}, 1, 2, 3, 2, 2, 2, 0, 1, 2, 3, 2, 2, 2s, 3w, 1")
+    expect game.turn(22).says("Rex: east at 3")
+    expect game.closing()
+      .news()
       .has("Rex parks in C1, 3 steps from the door, on turn 28: 104 points!")
   })
 }
 
 test "a waiting car that's honked to a free space parks there" with scenarios {
   with_game(() => {
-    [.., waited, closing] =
-      screens_for(List.filled(13, "wait"), "--seed 22 --rounds 1") else panic("too few")
-    expect waited.ends_with("\nYour move? 0, 1 (parks in H10)\n")
-    expect closing.starts_with("Round 1 of 1 is over")
-    expect news_on(closing) == [
+    game = play("--seed 22 --rounds 1", "wait, ".repeat(13))
+    expect game.screens.size == 14
+    expect game.screens[12].text.ends_with("\nYour move? 0, 1 (parks in H10)\n")
+    expect game.closing().news() == [
       "HONK! You have stood still too long.",
       "You park in H10, 17 steps from the door, on turn 27: 51 points!",
     ]
@@ -659,11 +649,9 @@ test "a waiting car that's honked to a free space parks there" with scenarios {
 
 test "cones that end together are lifted oldest first, before a car backs out" with scenarios {
   with_game(() => {
-    [.., before, next] =
-      screens_for(List.filled(17, "1"), "--seed 46 --rounds 1") else panic("too few")
-    expect before.contains("\nClosed: E/F 6-10 to turn 17, E/F 1-5 to turn 17\n")
-    expect next.starts_with("Round 1 of 1, turn 18 of 40")
-    expect news_on(next)
+    game = play("--seed 46 --rounds 1", "1, ".repeat(17))
+    expect game.turn(17).says("\nClosed: E/F 6-10 to turn 17, E/F 1-5 to turn 17\n")
+    expect game.turn(18).news()
       == ["E/F 6-10 is open again.", "E/F 1-5 is open again.", "A car backs out, and E10 is free!"]
   })
 }
@@ -679,7 +667,7 @@ test "? and Q before a round print the rules again and quit" with scenarios {
 
 test "a line may end in LF or CRLF, and the last needs no ending" with scenarios {
   with_game(() => {
-    printed = transcript("--seed 7", "2\n3w\n")
+    printed = play("--seed 7", "2, 3w").printed
     expect printed.contains("turn 3 of 40")
     expect run_command("--seed 7", input: each("\r\n2\r\n3w\r\n", "\n2\n3w", "\r\n2\r\n3w"))
       == CommandResult { exit_code: 0, stdout: printed }

@@ -1,3 +1,4 @@
+import ./player { text_in }
 import ./shoppers { Stage }
 import ./spectator
 import ./traffic { Car, Cone, Driver, Lot }
@@ -34,11 +35,6 @@ test "the map shows cars, spaces, shoppers, footprints and the moves on offer" {
     """
 
   expect map(view, view.lot.options(view.lot.cars[0])).join("\n") == expected
-}
-
-fn text_in(lines: [Text], cell: Cell) -> Text {
-  start = 7 + 5 * cell.x
-  lines[cell.y + 1].pad_end(start + 5)[start..start + 5].trim()
 }
 
 fn drawn(lot: Lot, stages: [Stage], cell: Cell) -> Text {
