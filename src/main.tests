@@ -47,6 +47,15 @@ test "Enter keeps the speed" with scenarios {
   })
 }
 
+test "a line may end in LF or CRLF, and the last needs no ending" with scenarios {
+  with_game(() => {
+    printed = play("--seed 7", "2, 3w").printed
+    expect printed.contains("turn 3 of 40")
+    expect run_command("--seed 7", input: each("\r\n2\r\n3w\r\n", "\n2\n3w", "\r\n2\r\n3w"))
+      == CommandResult { exit_code: 0, stdout: printed }
+  })
+}
+
 test "a player who stays put is honked onward" with scenarios {
   with_game(() => {
     printed = play("--seed 7", "0, 0, 0").printed
@@ -181,6 +190,28 @@ test "Rex doesn't go around for a space beyond a free one that he's closest to" 
     opening = "2, 2w, 2, 2, 0, 0, 1s, 1, 1, 0, 0, 1e, 2, 1"
     game = play("--seed 49177 --rounds 1", "{opening}, cone C1, 0, 1, 2, 3, 3, 3, 3, 3")
     expect game.turn(23).says("Rex: south at ")
+  })
+}
+
+test "a hint doesn't close the player's own aisle, just to leave a rival closer" with scenarios {
+  with_game(() => {
+    opening = "2, 2w, 2, 2, 0, 1, 2, 3, 1, 2, 2, 2, 2"
+    game = play("--seed 7401 --rounds 1", "{opening}, hint, 2s, 2w")
+    expect game.turn(14).advice() == ["2s"]
+    expect game.news().has("You park in C5, 7 steps from the door, on turn 15: 127 points!")
+  })
+}
+
+test "Rex goes around when he's first in line at a cone, but a rival would get there sooner"
+    with scenarios {
+  with_game(() => {
+    opening = "2, 2w, 3, 1, 0, 0, 1s, 1, 0, 1, 2, 0, cone C1"
+    game =
+      play("--seed 69162 --rounds 1", "{opening}, 1, 2, 3, 2, 2, 2, 0, 1, 2, 3, 2, 2, 2s, 3w, 1")
+    expect game.turn(22).says("Rex: east at 3")
+    expect game.closing()
+      .news()
+      .has("Rex parks in C1, 3 steps from the door, on turn 28: 104 points!")
   })
 }
 
@@ -365,6 +396,15 @@ test "help before a round prints the rules and asks again" with scenarios {
   })
 }
 
+test "? and Q before a round print the rules again and quit" with scenarios {
+  with_game(() => {
+    asking = "{words.instructions(has_cones: true)}\n\nPress Enter to start round 1.\n"
+    ending = "You give up and drive home.\nTo meet the same shoppers again, pass --seed 5.\n"
+    expect run_command("--seed 5", input: "?\nQ\n")
+      == CommandResult { exit_code: 0, stdout: "{asking.repeat(2)}{ending}" }
+  })
+}
+
 test "help before a later round changes nothing else" with scenarios {
   with_game(() => {
     turns = play("--seed 2 --rounds 1", "0, ".repeat(40)).printed.count("Your move?")
@@ -459,6 +499,15 @@ test "a rival's cone is in the news, and its aisle can't be closed again" with s
     expect shown.news().has("Rex pays 10 points to close C/D 6-10 until the end of turn 11.")
     expect shown.says("\nCones in hand: You, Zoe\nClosed: C/D 6-10 to turn 11\n")
     expect shown.says("\nC/D 6-10 is already closed.\nYour move? ")
+  })
+}
+
+test "cones that end together are lifted oldest first, before a car backs out" with scenarios {
+  with_game(() => {
+    game = play("--seed 46 --rounds 1", "1, ".repeat(17))
+    expect game.turn(17).says("\nClosed: E/F 6-10 to turn 17, E/F 1-5 to turn 17\n")
+    expect game.turn(18).news()
+      == ["E/F 6-10 is open again.", "E/F 1-5 is open again.", "A car backs out, and E10 is free!"]
   })
 }
 
@@ -570,6 +619,18 @@ test "a player who waits is honked onward like one who types 0, and goes on wait
   })
 }
 
+test "a waiting car that's honked to a free space parks there" with scenarios {
+  with_game(() => {
+    game = play("--seed 22 --rounds 1", "wait, ".repeat(13))
+    expect game.screens.size == 14
+    expect game.screens[12].text.ends_with("\nYour move? 0, 1 (parks in H10)\n")
+    expect game.closing().news() == [
+      "HONK! You have stood still too long.",
+      "You park in H10, 17 steps from the door, on turn 27: 51 points!",
+    ]
+  })
+}
+
 test "the rules say that a honk moves a waiting car, at the start and in help" with scenarios {
   with_game(() => {
     game = play(each("--seed 12", "--no-cones --seed 12"), "1, 1, 1, wait, help")
@@ -610,66 +671,5 @@ test "news that reads the same as the last screen's is fresh, and ends a wait" w
     expect game.turns_shown().ends_with([32, 33])
     expect game.turn(32).news() == ["The car in F8 can't back out, with another alongside."]
     expect game.turn(33).news() == game.turn(32).news()
-  })
-}
-
-test "a hint doesn't close the player's own aisle, just to leave a rival closer" with scenarios {
-  with_game(() => {
-    opening = "2, 2w, 2, 2, 0, 1, 2, 3, 1, 2, 2, 2, 2"
-    game = play("--seed 7401 --rounds 1", "{opening}, hint, 2s, 2w")
-    expect game.turn(14).advice() == ["2s"]
-    expect game.news().has("You park in C5, 7 steps from the door, on turn 15: 127 points!")
-  })
-}
-
-test "Rex goes around when he's first in line at a cone, but a rival would get there sooner"
-    with scenarios {
-  with_game(() => {
-    opening = "2, 2w, 3, 1, 0, 0, 1s, 1, 0, 1, 2, 0, cone C1"
-    game =
-      play("--seed 69162 --rounds 1", "{opening}, 1, 2, 3, 2, 2, 2, 0, 1, 2, 3, 2, 2, 2s, 3w, 1")
-    expect game.turn(22).says("Rex: east at 3")
-    expect game.closing()
-      .news()
-      .has("Rex parks in C1, 3 steps from the door, on turn 28: 104 points!")
-  })
-}
-
-test "a waiting car that's honked to a free space parks there" with scenarios {
-  with_game(() => {
-    game = play("--seed 22 --rounds 1", "wait, ".repeat(13))
-    expect game.screens.size == 14
-    expect game.screens[12].text.ends_with("\nYour move? 0, 1 (parks in H10)\n")
-    expect game.closing().news() == [
-      "HONK! You have stood still too long.",
-      "You park in H10, 17 steps from the door, on turn 27: 51 points!",
-    ]
-  })
-}
-
-test "cones that end together are lifted oldest first, before a car backs out" with scenarios {
-  with_game(() => {
-    game = play("--seed 46 --rounds 1", "1, ".repeat(17))
-    expect game.turn(17).says("\nClosed: E/F 6-10 to turn 17, E/F 1-5 to turn 17\n")
-    expect game.turn(18).news()
-      == ["E/F 6-10 is open again.", "E/F 1-5 is open again.", "A car backs out, and E10 is free!"]
-  })
-}
-
-test "? and Q before a round print the rules again and quit" with scenarios {
-  with_game(() => {
-    asking = "{words.instructions(has_cones: true)}\n\nPress Enter to start round 1.\n"
-    ending = "You give up and drive home.\nTo meet the same shoppers again, pass --seed 5.\n"
-    expect run_command("--seed 5", input: "?\nQ\n")
-      == CommandResult { exit_code: 0, stdout: "{asking.repeat(2)}{ending}" }
-  })
-}
-
-test "a line may end in LF or CRLF, and the last needs no ending" with scenarios {
-  with_game(() => {
-    printed = play("--seed 7", "2, 3w").printed
-    expect printed.contains("turn 3 of 40")
-    expect run_command("--seed 7", input: each("\r\n2\r\n3w\r\n", "\n2\n3w", "\r\n2\r\n3w"))
-      == CommandResult { exit_code: 0, stdout: printed }
   })
 }
