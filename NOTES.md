@@ -22,7 +22,8 @@
 - The drivers move one after another, and then the shoppers and their cars do. The order and the starting places rotate each round, so they even out over three. Every car starts at speed 1.
 - Asking for more speed than you can reach gives the most that you can. A direction that no fork offers during the move is ignored.
 - Being held up slows you down, and turns spent stuck count toward a honk.
-- A honked driver rolls one cell in the direction that they chose. If a car is there, they stay put, even at a fork whose other road is clear, which is how one stays first in line. A closed aisle can't be chosen, so a car inside one is nobody's reason to stand at its fork.
+- A honked driver rolls one cell in the direction that they chose, and stays put if a car is there.
+- A driver may queue at a fork behind a car on the road that they chose, with no honk, even if the other road is clear. That's how one stays first in line. A closed aisle can't be chosen, so a car inside one is nobody's reason to stand at its fork.
 
 ### Shoppers
 - Shoppers walk through aisles and between cars alike, and shoppers and cars never block each other.

@@ -673,3 +673,19 @@ test "news that reads the same as the last screen's is fresh, and ends a wait" w
     expect game.turn(33).news() == game.turn(32).news()
   })
 }
+
+const readme: [u8] = embed "../README.md"
+
+test "the first round in README.md goes as shown" with scenarios {
+  with_game(() => {
+    text = readme.utf8() else panic("it isn't text")
+    (arguments, opening, ending) = ("--seed 367 --rounds 1", "2, 3w, 2, 1, 0, 0, 1", "0, 0, 1, 1")
+    expect text.contains("tmp/main {arguments}\n")
+    for moves in [opening, ending] { expect text.contains("`{moves.replace(", ", "`, `")}`.") }
+
+    [_, asked, _, hinted, _, closing, _] = text.split_text("```\n").list() else panic("not three")
+    game = play(arguments, "{opening}, hint, {ending}")
+    expect "== {game.turn(8).text}" == "{asked}{hinted}"
+    expect "== {game.closing().text}" == closing
+  })
+}
