@@ -5,7 +5,7 @@ import ./grid { Cell, Space }
 import ./referee { Referee }
 import ./round { Round }
 import ./routes { Closure, Routes }
-import ./scenes { car, first_shopper, race_for, vacate }
+import ./scenes { car, cells_to, first_shopper, race_for, vacate }
 import ./shoppers { Sighting, Stage }
 import ./solo
 import ./traffic { Car, Cone }
@@ -78,7 +78,7 @@ test "a driver who is alone takes the quickest way to a free space, wherever it 
   vacate(edit view.lot, space)
   view.lot.admit(car(:rex, 6, 5, :south))
 
-  turns = routes.distance(view.lot.cars[0], grid.mouth(space)).ceil_div(traffic.top_speed)
+  turns = cells_to(view.lot.cars[0], space).ceil_div(traffic.top_speed)
   for _ in 1..turns { expect view.drive(:rex, choose(view, :rex)) == :in_the_clear }
   expect view.drive(:rex, choose(view, :rex)) == :parked(space)
 }
@@ -216,8 +216,7 @@ test "nobody turns away from a free space that they're closest to, if the other 
     drawn.open_space(edit view, beyond, edit dice)
     mine = view.lot.cars[0]
     trip = view.lot.preview(mine, choose(view, driver))
-    expect trip.ending is :parked(_)
-      or routes.distance(trip.car, grid.mouth(near)) <= routes.distance(mine, grid.mouth(near))
+    expect trip.ending is :parked(_) or cells_to(trip.car, near) <= cells_to(mine, near)
   }
 }
 

@@ -3,7 +3,7 @@ import random
 import ./grid { Aisle, Cell, Space }
 import ./round { View }
 import ./routes { Routes }
-import ./scenes { race_for, vacate }
+import ./scenes { cells_to, race_for, vacate }
 import ./shoppers { Sighting }
 import ./traffic { Car, Cone, Driver, Lot, Move }
 
@@ -31,7 +31,7 @@ fn add_car_where(edit view: View, driver: Driver, edit dice: random.Rng, fits: f
 
 // Puts a car at most this many cells before a space, at any speed.
 fn add_car_near(edit view: View, driver: Driver, space: Space, cells: Int, edit dice: random.Rng) {
-  add_car_where(edit view, driver, edit dice, it => routes.distance(it, grid.mouth(space)) <= cells)
+  add_car_where(edit view, driver, edit dice, it => cells_to(it, space) <= cells)
 }
 
 pub type ConeCount = Int where 0 <= it <= 3
@@ -75,7 +75,7 @@ pub fn near_a_space(driver: Driver, edit dice: random.Rng) -> View {
   loop {
     var placed = copy view
     add_car(edit placed, driver, edit dice)
-    if routes.distance(placed.lot.cars[0], grid.mouth(near)) > 3 { continue }
+    if cells_to(placed.lot.cars[0], near) > 3 { continue }
     rivals = Driver.all.filter(it => it != driver)
     for rival in rivals[..dice.below(3)] { add_car(edit placed, rival, edit dice) }
     if dice.below(2) == 0 { close_aisles(edit placed, 1 + dice.below(3), edit dice) }
@@ -142,7 +142,7 @@ pub fn first_in_line(driver: Driver, edit dice: random.Rng) -> Temptation {
       add_car_near(edit view, rival, near, 20, edit dice)
     }
 
-    distances = view.lot.cars.map(it => routes.distance(it, grid.mouth(near)))
+    distances = view.lot.cars.map(it => cells_to(it, near))
     if distances.min() == distances[0] and view.lot.car_at(grid.mouth(beyond)) is none {
       return Temptation { view, near, beyond }
     }

@@ -70,10 +70,6 @@ pub fn quickest(car: Car, to: Road, closures: [Closure] = []) -> Route {
   Routes.from(car, [], [], closures).to(to) else panic("every road can be reached from every other")
 }
 
-pub fn distance(car: Car, to: Road, closures: [Closure] = []) -> Int {
-  quickest(car, to, closures).length()
-}
-
 // How far a car at this speed falls behind one at top speed, before it reaches that speed too.
 pub fn cells_lost_speeding_up(speed: Speed) -> Int { [3, 1, 0, 0][speed] }
 

@@ -56,7 +56,7 @@ test "a car that can't wait that long goes around" {
   expect into_closed_aisle(6, turns: 3) == Route { cells: 18 + 1 }
 
   honked = Car { ..stopped_at(Cell { x: 5, y: 1 }), turns_stopped: 2 }
-  expect distance(honked, Cell { x: 7, y: 1 }, [ab_east_closed_for(4)]) == 18 + 2
+  expect quickest(honked, Cell { x: 7, y: 1 }, [ab_east_closed_for(4)]).length() == 18 + 2
 }
 
 test "a car that's ahead in the queue at a cone is still in the way afterward" {

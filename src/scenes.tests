@@ -1,6 +1,7 @@
 // Helpers that set up a position by hand, for the tests of several modules.
 import ./grid { Cell, Heading, Space }
 import ./round { View }
+import ./routes
 import ./score { Turn }
 import ./shoppers { Sighting, Stage }
 import ./traffic { Car, Driver, Lot, Move }
@@ -14,6 +15,9 @@ pub fn road_cells() -> List<Cell> {
 pub fn car(driver: Driver, x: grid.X, y: grid.Y, heading: Heading) -> Car {
   Car { driver, at: Cell { x, y }, heading, speed: 2 }
 }
+
+// How many cells a car has to drive to get to a space, with nothing in its way.
+pub fn cells_to(from: Car, space: Space) -> Int { routes.quickest(from, grid.mouth(space)).cells }
 
 // Frees a space, and gives its car this many turns to drive toward the exit. The default is enough
 // for it to leave the lot, if the roads are empty.
