@@ -5,6 +5,9 @@
 // That's judged before a driver acts, again with any cone that they set, and again after their
 // move. Each time can only add dead ends. Otherwise a driver could turn away, or close their own
 // aisle, just to leave a rival closer.
+//
+// `outlook` gives a driver no hope of a space beyond a dead end. It does the same for one that they
+// can't enter before the round ends, which is the rest of rule 10.
 import ./grid
 import ./lookahead { Position }
 import ./routes { Route }
