@@ -51,9 +51,10 @@ fn best_parking(options: [Option], turn: Turn) -> Option? {
 data Plan { move: Move, worth: F64 }
 
 fn plans(outlook: Outlook, options: [Option], spite: F64) -> List<Plan> {
-  options
-    .filter(it => not it.trip.parks())
-    .map(it => Plan { move: it.move, worth: outlook.worth(it.move, spite) })
+  options.filter_map(option => {
+    if option.trip.parks() { return none }
+    some(Plan { move: option.move, worth: outlook.worth(option.move, spite) })
+  })
 }
 
 // This is for a driver who can't park on this move.

@@ -10,7 +10,7 @@
 // can't enter before the round ends, which is the rest of rule 10.
 import ./grid
 import ./lookahead { Position }
-import ./routes { Route }
+import ./routes { Route, Routes }
 import ./score { Turn }
 import ./traffic { Driver, Lot, Road }
 
@@ -55,17 +55,19 @@ fn find(
   yet_to_move: [Driver],
   is_closer: fn(Route, Route) -> Bool,
 ) -> List<DeadEnd> {
+  free = grid.spaces.filter(space => lot.stalls[space] == :free)
+  if free.is_empty() { return [] }
+
   drivers = lot.drivers()
+  open_roads = drivers.map(driver => {
+    last_moved = if yet_to_move.has(driver) { turn - 1 } else { turn }
+    Routes.from(lot.car_of(driver), [], [], routes.closures_after(lot, last_moved))
+  })
+
   var found = List<DeadEnd>()
-  for space in grid.spaces {
-    if lot.stalls[space] != :free { continue }
-
+  for space in free {
     at = Road(grid.mouth(space))
-    quickest = drivers.map(driver => {
-      last_moved = if yet_to_move.has(driver) { turn - 1 } else { turn }
-      routes.quickest(lot.car_of(driver), at, routes.closures_after(lot, last_moved))
-    })
-
+    quickest = open_roads.map(it => it.to(at) else panic("every road leads to every other"))
     for i, mine in quickest {
       if not quickest.any(it => is_closer(it, mine)) {
         found.push(DeadEnd { driver: drivers[i], at })

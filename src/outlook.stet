@@ -111,7 +111,7 @@ data Hope { chance: F64 = 0.0, points: F64 = 0.0 }
 fn hopes(racers: [Racer], lead: Lead, turn: Turn) -> List<Hope> {
   var shares = List.filled(racers.size, Hope {})
   for prospect in lead {
-    if prospect.opens_in > F64(turns_after(turn)) { continue }
+    if prospect.chance == 0.0 or prospect.opens_in > F64(turns_after(turn)) { continue }
 
     times = racers.map(racer => racer.turns_to(prospect))
     doubt = least_doubt + doubt_per_turn * prospect.opens_in

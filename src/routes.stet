@@ -65,11 +65,6 @@ pub fn Routes.from(
 // Returns none if every way there passes a dead end.
 pub fn Routes.to(self, cell: Road) -> Route? { @best[cell.y][cell.x] }
 
-// The shortest drive with no other car in the way.
-pub fn quickest(car: Car, to: Road, closures: [Closure] = []) -> Route {
-  Routes.from(car, [], [], closures).to(to) else panic("every road can be reached from every other")
-}
-
 // How far a car at this speed falls behind one at top speed, before it reaches that speed too.
 pub fn cells_lost_speeding_up(speed: Speed) -> Int { [3, 1, 0, 0][speed] }
 

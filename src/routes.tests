@@ -56,7 +56,8 @@ test "a car that can't wait that long goes around" {
   expect into_closed_aisle(6, turns: 3) == Route { cells: 18 + 1 }
 
   honked = Car { ..stopped_at(Cell { x: 5, y: 1 }), turns_stopped: 2 }
-  expect quickest(honked, Cell { x: 7, y: 1 }, [ab_east_closed_for(4)]).length() == 18 + 2
+  expect Routes.from(honked, [], [], [ab_east_closed_for(4)]).length_to(Cell { x: 7, y: 1 })
+    == 18 + 2
 }
 
 test "a car that's ahead in the queue at a cone is still in the way afterward" {
@@ -67,6 +68,6 @@ test "a car that's ahead in the queue at a cone is still in the way afterward" {
 test "a standing start costs a cell less if the aisle opens on the round's last turn" {
   (opens_on, at_cones) = each((39, 6 + 3), (40, 6 + 2))
   car = Car { driver: :you, at: Cell { x: 6, y: 1 }, heading: :east, speed: 3 }
-  expect quickest(car, Cell { x: 7, y: 1 }, [Closure { aisle: :ab_east, turns: 2, opens_on }])
-    == Route { cells: 1, at_cones }
+  routes = Routes.from(car, [], [], [Closure { aisle: :ab_east, turns: 2, opens_on }])
+  expect routes.to(Cell { x: 7, y: 1 }) == Route { cells: 1, at_cones }
 }

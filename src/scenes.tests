@@ -1,7 +1,7 @@
 // Helpers that set up a position by hand, for the tests of several modules.
 import ./grid { Cell, Heading, Space }
 import ./round { View }
-import ./routes
+import ./routes { Routes }
 import ./score { Turn }
 import ./shoppers { Sighting, Stage }
 import ./traffic { Car, Driver, Lot, Move }
@@ -17,7 +17,10 @@ pub fn car(driver: Driver, x: grid.X, y: grid.Y, heading: Heading) -> Car {
 }
 
 // How many cells a car has to drive to get to a space, with nothing in its way.
-pub fn cells_to(from: Car, space: Space) -> Int { routes.quickest(from, grid.mouth(space)).cells }
+pub fn cells_to(from: Car, space: Space) -> Int {
+  route = Routes.from(from, []).to(grid.mouth(space)) else panic("every road leads to every other")
+  route.cells
+}
 
 // Frees a space, and gives its car this many turns to drive toward the exit. The default is enough
 // for it to leave the lot, if the roads are empty.
